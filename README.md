@@ -1,0 +1,3 @@
+# Automatic weather station
+
+A polled weather station that callers reach over TCP. SPEC.md is the brief.

@@ -1,0 +1,24 @@
+// Turns a caller's line into a command. README.md describes each one.
+import ./station_time { Minutes, parse_minutes }
+
+pub type Command = advance(Minutes)
+
+pub type BadLine = unknown_command | bad_arguments(usage: Text)
+
+table Verb | usage: Str {
+  advance  | "ADVANCE minutes"
+}
+
+pub fn parse(line: [u8]) -> Command fails BadLine {
+  text = line.utf8()?.lower_ascii() else fail BadLine.unknown_command
+  words = text.words().list()
+  verb = Verb.from_name(words.first() else "") else fail BadLine.unknown_command
+  parse_arguments(verb, words[1..]) else fail BadLine.bad_arguments(verb.usage)
+}
+
+fn parse_arguments(verb: Verb, arguments: [Str]) -> Command? {
+  match (verb, arguments) {
+    (:advance, [minutes]) => :advance(try parse_minutes(minutes))
+    else => none
+  }
+}

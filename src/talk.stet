@@ -1,0 +1,52 @@
+// Handles one connection: it reads each line, runs its command, and sends the reply.
+import net
+import shared_state
+import tasks
+import server/listener
+import ./protocol { Command }
+import ./state { Shared }
+import ./station_time { samples_per_minute }
+
+const max_line_size = 256
+
+pub const options: listener.Options = listener.Options {
+  shutdown_timeout: 4s,
+  files_per_connection: 0,
+  limits: tasks.Limits { cpu: :per_slice(10s), memory: 16 << 20 },
+}
+
+pub fn handle_connection(edit connection: listener.Connection) {
+  loop {
+    connection.mark_idle()  // A shutdown doesn't wait for a connection that is between requests.
+    line = connection.read_line(max_line_size)
+    command = protocol.parse(line) catch e {
+      match e {
+        // This closes the connection, since the caller may be speaking some other protocol.
+        :unknown_command => return connection.send("ERR unknown_command\n")
+        :bad_arguments(usage) => connection.send("ERR usage {usage}\n")
+      }
+
+      continue
+    }
+
+    connection.send("{reply_to(command)}\n")
+  }
+}
+
+fn reply_to(command: Command) -> Text {
+  match command {
+    :advance(minutes) => shared_state.change(Shared, (state, _) => {
+      state.run(minutes * samples_per_minute)
+      "OK {station_time.text(state.now)}"
+    })
+  }
+}
+
+// The listener calls this whenever a connection ends, unless handle_connection returned normally.
+pub fn send_goodbye(socket: net.Conn, reason: listener.EndReason) {
+  match reason {
+    :full => _ = Net.write(socket, "ERR full\n")
+    :too_long => _ = Net.write(socket, "ERR too_long\n")
+    :draining | :idle | :stopped(_) | :closed | :aborted => {}
+  }
+}
