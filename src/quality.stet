@@ -1,0 +1,109 @@
+// Decides which of a sensor's samples are good, and whether there are enough of them to report.
+import ./station_time { samples_per_minute }
+
+// Why a sample was rejected.
+pub type Flaw = silent | stuck | spike | maintenance
+
+pub type Sample<T> = good(T) | rejected(Flaw)
+
+// What a sensor gave at one sampling, before any check. A silent sensor gives no reading.
+pub data Raw<T> { reading: T?, is_in_maintenance: Bool = false }
+
+// A kind of reading, and what a working sensor of that kind can do.
+pub trait Reading {
+  // Whether a working sensor would never give this reading several times running.
+  should_flicker(self) -> Bool
+
+  // Whether a working sensor could give both readings within a few seconds.
+  agrees_with(self, other: Self) -> Bool
+}
+
+// A sample is judged between this many samples on each side. Waiting for the later ones means that
+// even the first sample of a stuck run is rejected, and that a real step isn't taken for a spike.
+pub const neighbors = 3
+const context_size = 2 * neighbors + 1
+const stuck_run = neighbors + 1
+
+// Whether the middle reading is part of a run of identical ones.
+fn is_in_stuck_run<T: Equal + Copy>(context: [Raw<T>]) -> Bool {
+  require context.size == context_size
+
+  for start in 0..=neighbors {
+    run = context[start..start + stuck_run]
+    if run.all(raw => raw.reading == context[neighbors].reading) { return true }
+  }
+
+  false
+}
+
+// Judges the middle one of `context`.
+fn judge<T: Reading + Equal + Copy>(context: [Raw<T>]) -> Sample<T> {
+  require context.size == context_size
+
+  // A good sample is just what the sensor read, and wasn't taken in maintenance.
+  claim if result is :good(reading) {
+    context[neighbors].reading == reading and not context[neighbors].is_in_maintenance
+  }
+
+  // No sample of a stuck run is good, wherever it comes in the run.
+  claim if result is :good(reading) and reading.should_flicker() {
+    every start in 0..=neighbors {
+      any at in start..start + stuck_run { context[at].reading != reading }
+    }
+  }
+
+  middle = context[neighbors]
+  if middle.is_in_maintenance { return :rejected(:maintenance) }
+  reading = middle.reading else return :rejected(:silent)
+  if reading.should_flicker() and is_in_stuck_run(context) { return :rejected(:stuck) }
+
+  // The count includes the reading itself, so half of its neighbors have to agree with it.
+  agreeing = context.count(raw => raw.reading is some(other) and reading.agrees_with(other))
+  if agreeing <= neighbors { :rejected(:spike) } else { :good(reading) }
+}
+
+// No value looks further back than this many samples.
+pub const long_window = 10 * samples_per_minute
+pub const short_window = 2 * samples_per_minute
+
+// One sensor's latest samples, oldest first.
+pub type Channel<T> { context: List<Raw<T>>, pub readonly samples: List<Sample<T>> = [] }
+  where context.size == context_size
+
+pub fn new_channel<T: Copy>() -> Channel<T> {
+  Channel { context: List.filled(context_size, Raw<T> { reading: none }) }
+}
+
+// Adds a sample, and judges the earlier one that now has all of its neighbors.
+pub fn Channel.add<T: Reading + Equal + Copy + Owned>(edit self, take raw: Raw<T>) {
+  @context = @context[1..] + [raw]
+  push_to_window(edit @samples, judge(@context))
+}
+
+pub fn push_to_window<T>(edit samples: List<Sample<T>>, take sample: Sample<T>) {
+  if samples.size == long_window { _ = samples.remove(0) }
+  samples.push(sample)
+}
+
+pub fn Sample.reading<T: Copy>(self) -> T? {
+  if self is :good(reading) { reading } else { none }
+}
+
+// How many of the latest `window` samples are good.
+pub spec fn good_count<T>(samples: [Sample<T>], window: Int) -> Int {
+  samples[max(samples.size - max(window, 0), 0)..].count(sample => sample is :good(_))
+}
+
+// The good readings among the latest `window` samples, or none if they're under `percent` of it.
+// Samples that haven't been taken yet count as bad.
+pub fn good_readings<T: Equal + Copy>(
+  samples: [Sample<T>],
+  window: Size,
+  percent: u8 = 75,
+) -> List<T>? {
+  claim (result is none) == (good_count(samples, window) * 100 < window * percent)
+  claim if result is some(readings) { readings.size == good_count(samples, window) }
+
+  readings = samples.last_items(window).filter_map(sample => sample.reading())
+  if readings.size * 100 < window * percent { none } else { readings }
+}
