@@ -1,0 +1,34 @@
+// Turns barometer samples into a mean pressure.
+import ./quality { Reading, Sample, good_count, good_readings, short_window }
+import ./units { Hectopascals }
+
+pub data PressureReading { pressure: Hectopascals }
+
+const spike_size: Hectopascals = 1
+
+pub PressureReading is Reading {
+  fn should_flicker(self) -> Bool { true }
+
+  fn agrees_with(self, other: PressureReading) -> Bool {
+    (@pressure - other.pressure).abs() <= spike_size
+  }
+}
+
+// Samples are in hundredths of a hectopascal, and reports are in tenths.
+pub type ReportedPressure = Decimal(1)
+
+// The mean of the last two minutes.
+pub fn mean_pressure(samples: [Sample<PressureReading>]) -> ReportedPressure? {
+  claim (result is none) == (good_count(samples, 24) < 18)
+
+  readings = try good_readings(samples, short_window)
+  mean = readings.sum(reading => reading.pressure).div(readings.size, :down)
+  ReportedPressure.from_decimal(mean, :half_up) else panic("fewer places always fit")
+}
+
+test "the mean is rounded to a tenth, and needs enough good samples" {
+  low = List.filled(9, Sample.good(PressureReading { pressure: 1000.1 }))
+  high = List.filled(9, Sample.good(PressureReading { pressure: 1000.2 }))
+  expect mean_pressure(low + high) == 1000.2
+  expect mean_pressure(low + high[1..]) is none
+}

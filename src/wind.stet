@@ -1,0 +1,60 @@
+// Turns wind samples into a mean, a direction and a gust.
+import ./quality { Reading, Sample, good_count, good_readings, long_window, short_window }
+import ./units { Bearing, Knots, bearing }
+
+pub data WindReading { from: Bearing, speed: Knots }
+
+// This is more than a real gust adds to the wind around it.
+const spike_size: Knots = 40
+
+pub WindReading is Reading {
+  // Even in a calm the vane wanders, which is what tells a calm from frozen cups.
+  fn should_flicker(self) -> Bool { true }
+
+  fn agrees_with(self, other: WindReading) -> Bool { (@speed - other.speed).abs() <= spike_size }
+}
+
+// North is 360, as is the custom, so that a direction is never zero.
+pub type Direction = from(degrees: Int) | variable | calm
+
+pub data MeanWind { direction: Direction, knots: Int }
+
+// A peak counts as a gust if it's this many knots above the mean.
+const gust_margin = 10
+
+// The mean of the directions' unit vectors is 1 long in a steady wind, and 0 if they cancel out.
+const min_steadiness = 0.5
+
+// The mean wind of the last two minutes.
+pub fn mean_wind(samples: [Sample<WindReading>]) -> MeanWind? {
+  claim (result is none) == (good_count(samples, 24) < 18)
+
+  readings = try good_readings(samples, short_window)
+  knots = whole_knots(readings.sum(reading => reading.speed).div(readings.size, :down))
+  direction = if knots == 0 { :calm } else { mean_direction(readings.map(reading => reading.from)) }
+  MeanWind { direction, knots }
+}
+
+fn mean_direction(bearings: [Bearing]) -> Direction {
+  var east = 0.0, north = 0.0
+  for degrees in bearings {
+    east += F64(degrees).to_radians().sin()
+    north += F64(degrees).to_radians().cos()
+  }
+
+  if east.hypot(north) < min_steadiness * F64(bearings.size) { return :variable }
+  angle = east.atan2(north).to_degrees().round().to_int() else panic("an angle is finite")
+  :from(if bearing(angle) == 0 { 360 } else { bearing(angle) })
+}
+
+// The fastest sample of the last ten minutes.
+pub fn peak_knots(samples: [Sample<WindReading>]) -> Int? {
+  claim (result is none) == (good_count(samples, 120) < 90)
+
+  readings = try good_readings(samples, long_window)
+  whole_knots(readings.map(reading => reading.speed).max() else panic("there are enough readings"))
+}
+
+pub fn is_gust(peak: Int, mean: MeanWind) -> Bool { peak >= mean.knots + gust_margin }
+
+fn whole_knots(speed: Knots) -> Int { speed.to_int(:half_up) }

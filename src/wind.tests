@@ -1,0 +1,52 @@
+fn blowing(from: Bearing, speed: Knots, count: Size) -> List<Sample<WindReading>> {
+  List.filled(count, Sample.good(WindReading { from, speed }))
+}
+
+fn stuck(count: Size) -> List<Sample<WindReading>> {
+  List.filled(count, Sample<WindReading>.rejected(:stuck))
+}
+
+test "winds on either side of north average to north" {
+  expect mean_wind(blowing(350, 10, 12) + blowing(10, 13, 12))
+    == MeanWind { direction: :from(360), knots: 12 }
+}
+
+test "the mean of two directions is halfway round the shorter arc, all round the compass" {
+  for middle in 1..=360 {
+    for spread in 0..60 {
+      expect mean_direction([bearing(middle - spread), bearing(middle + spread)]) == :from(middle)
+    }
+  }
+}
+
+type Offset = Int where 0 <= it <= 90
+
+test "a mean direction lies within the arc that holds its samples" (
+  start: Bearing,
+  offsets: [Offset; 24],
+) {
+  :from(degrees) = mean_direction(offsets.map(offset => bearing(start + offset)))
+    else panic("winds in one quarter have a direction")
+  expect (offsets.min() else 0) <= bearing(degrees - start) <= (offsets.max() else 0)
+}
+
+test "opposite winds are variable, and still air is calm" {
+  expect mean_wind(blowing(90, 8, 12) + blowing(270, 8, 12))
+    == MeanWind { direction: :variable, knots: 8 }
+  expect mean_wind(blowing(90, 0.4, 24)) == MeanWind { direction: :calm, knots: 0 }
+  expect mean_wind(blowing(90, 0.5, 24)) == MeanWind { direction: :from(90), knots: 1 }
+}
+
+test "rejected samples don't drag the mean down, and too many make it missing" {
+  expect mean_wind(blowing(90, 20, 18) + stuck(6))?.knots == 20
+  expect mean_wind(blowing(90, 20, 100) + stuck(7)) is none
+}
+
+test "a peak is remembered for ten minutes, and is a gust at ten knots above the mean" {
+  expect peak_knots(blowing(90, 29.5, 1) + blowing(90, 20, 119)) == 30
+  expect peak_knots(blowing(90, 29.5, 1) + blowing(90, 20, 120)) == 20
+  expect peak_knots(blowing(90, 20, 89) + stuck(31)) is none
+
+  mean = MeanWind { direction: :from(90), knots: 20 }
+  expect is_gust(30, mean) and not is_gust(29, mean)
+}
