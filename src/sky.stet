@@ -1,0 +1,79 @@
+// Clusters the ceilometer's hits into cloud layers.
+import ./quality { Reading, Sample, good_count, good_readings, long_window }
+import ./units { Feet, Oktas }
+
+// What came back from one pulse, straight up.
+pub type Echo = nothing | hit(Feet)
+
+const max_range: Feet = 30_000
+
+fn Echo.height(self) -> Feet? {
+  if self is :hit(height) { height } else { none }
+}
+
+fn Echo.is_in_range(self) -> Bool { self is not :hit(height) or height <= max_range }
+
+pub Echo is Reading {
+  // A clear sky gives nothing for hours, but no cloud's base stays at the very same foot.
+  fn should_flicker(self) -> Bool { self is :hit(_) }
+
+  // Gaps let the beam jump between layers, so only an impossible height is a spike.
+  fn agrees_with(self, other: Echo) -> Bool { @is_in_range() and other.is_in_range() }
+}
+
+// `base` is rounded down to a hundred feet. `cover` includes the layers below, which hide part of
+// this one from the ground.
+pub data Layer { base: Feet, cover: Oktas }
+
+// Fewer hits than this may be birds, so they can't make a layer by themselves.
+const min_hits = 5
+
+// The layers of the last ten minutes, lowest first. A clear sky has an empty list.
+pub fn layers(samples: [Sample<Echo>]) -> List<Layer>? {
+  claim (result is none) == (good_count(samples, 120) < 90)
+
+  echoes = try good_readings(samples, long_window)
+  cluster(echoes.filter_map(echo => echo.height()).sorted(), echoes.size)
+}
+
+// Splits the heights at each wide gap. A few stray hits join the layer above them, where they
+// don't move its base, since that's the median.
+fn cluster(heights: [Feet], echo_count: Size) -> List<Layer> {
+  require heights.size <= echo_count
+
+  // However scattered the hits are, the sky is only clear if there are hardly any.
+  claim result.is_empty() == (heights.size < 5)
+
+  var found = List<Layer>(), start = 0
+  for at, height in heights {
+    invariant 0 <= start <= at and found.is_empty() == (start == 0)
+    invariant if at < min_hits { start == 0 } else if at == heights.size { start > 0 } else { true }
+
+    end = at + 1
+    is_top = end == heights.size or is_wide_gap(height, heights[end])
+    if not is_top or end - start < min_hits { continue }
+    median = heights[(start + end) / 2]
+    found.push(Layer { base: median / 100 * 100, cover: cover(end, echo_count) })
+    start = end
+  }
+
+  found
+}
+
+// Higher cloud has a more ragged base.
+fn is_wide_gap(lower: Feet, upper: Feet) -> Bool { upper - lower > max(100, lower / 10) }
+
+// The nearest number of eighths, but any layer has at least one.
+fn cover(hits: Size, echo_count: Size) -> Oktas {
+  require 0 < hits <= echo_count
+
+  max((16 * hits + echo_count) / (2 * echo_count), 1)
+}
+
+// The base of the lowest layer that covers at least this much of the sky.
+pub fn lowest_base(sky: [Layer], min_cover: Oktas) -> Feet? {
+  sky.first_where(layer => layer.cover >= min_cover)?.base
+}
+
+// The ceiling is the lowest layer that covers more than half of the sky.
+pub fn ceiling(sky: [Layer]) -> Feet? { lowest_base(sky, 5) }

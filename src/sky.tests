@@ -1,0 +1,45 @@
+// Hits that are spread over the 40 feet above `base`.
+fn deck(base: Feet, count: Size) -> List<Sample<Echo>> {
+  List.filled_by(count, i => Sample.good(Echo.hit(base + i % 40)))
+}
+
+fn gaps(count: Size) -> List<Sample<Echo>> { List.filled(count, Sample.good(Echo.nothing)) }
+
+test "each deck is a layer, whose cover includes those below it" {
+  sky = layers(deck(9000, 45) + deck(800, 15) + gaps(30) + deck(2500, 30)) else []
+  expect sky == [
+    Layer { base: 800, cover: 1 },
+    Layer { base: 2500, cover: 3 },
+    Layer { base: 9000, cover: 6 },
+  ]
+  expect ceiling(sky) == 9000 and ceiling(sky[..2]) is none
+}
+
+test "decks that are close for their height are one layer" {
+  expect layers(deck(10_000, 70) + deck(10_500, 50)) == [Layer { base: 10_000, cover: 8 }]
+  expect layers(deck(500, 60) + deck(1000, 60))
+    == [Layer { base: 500, cover: 4 }, Layer { base: 1000, cover: 8 }]
+}
+
+test "birds neither make a layer nor lower one" {
+  expect layers(deck(200, 4) + gaps(116)) == []
+  expect layers(deck(200, 4) + deck(3000, 116)) == [Layer { base: 3000, cover: 8 }]
+  expect layers(deck(200, 5) + gaps(115)) == [Layer { base: 200, cover: 1 }]
+}
+
+test "cover is a share of the good samples, and too few aren't a clear sky" {
+  silent = List.filled(30, Sample<Echo>.rejected(:silent))
+  expect layers(deck(3000, 90) + silent) == [Layer { base: 3000, cover: 8 }]
+  expect layers(gaps(89) + silent) is none
+}
+
+type Height = Int where 0 <= it <= max_range
+
+test "going up, bases rise and cover never shrinks" (heights: [Height; 60]) {
+  sky = cluster(heights.sorted(), 120)
+  for at in 1..sky.size {
+    expect sky[at - 1].base < sky[at].base and sky[at - 1].cover <= sky[at].cover
+  }
+
+  expect sky.last()?.cover == 4
+}
