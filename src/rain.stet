@@ -1,0 +1,118 @@
+// Accounts for the rain bucket's tips. They're numbered from 1 as the station reads them, and each
+// period owns a run of those numbers.
+import ./quality { Raw, Sample, good_count, good_readings, long_window, push_to_window }
+import ./station_time { hour, sample_interval }
+import ./units { Millimeters }
+
+// How many times the bucket has tipped since the gauge last answered.
+pub type Tips = Size
+
+pub const tip_size: Millimeters = 0.2
+
+// The bucket can't fill faster than this, so more tips in one sample are its switch chattering.
+const max_tips_per_sample = 5
+
+// A gap makes a total too small, where it leaves an average about right. So rain needs more of its
+// samples than the other instruments do.
+const min_good_percent = 95
+
+const samples_per_period = hour / sample_interval
+
+// The tips after number `tips_before`, through number `last_tip`.
+pub data TipRange { tips_before: Int, last_tip: Int }
+
+pub spec fn TipRange.owns(self, tip: Int) -> Bool { @tips_before < tip <= @last_tip }
+
+// `rejected_tips` are in `tips`, but not in `total`.
+pub data Period { tips: TipRange, rejected_tips: Int, total: Millimeters? }
+
+pub type Gauge {
+  pub readonly samples: List<Sample<Tips>> = [],
+  was_silent: Bool = false,
+
+  // The open period.
+  pub readonly tips: TipRange = TipRange { tips_before: 0, last_tip: 0 },
+  pub readonly good_tips: Int = 0,
+  pub readonly good_samples: Int = 0,
+  pub readonly closed: ProofOnly<List<TipRange>> = proof_only([]),
+}
+  claim 0 <= @tips.tips_before and 0 <= @good_tips <= @tips.last_tip - @tips.tips_before
+
+  // Every tip so far belongs to exactly one period, and no period owns one that hasn't happened.
+  claim every tip: Int {
+    @closed.count(range => range.owns(tip)) + (if @tips.owns(tip) { 1 } else { 0 })
+      == if 1 <= tip <= @tips.last_tip { 1 } else { 0 }
+  }
+
+pub fn Gauge.new() -> Gauge { Gauge {} }
+
+fn judge(raw: Raw<Tips>, was_silent: Bool) -> Sample<Tips> {
+  if raw.is_in_maintenance { return :rejected(:maintenance) }
+  tips = raw.reading else return :rejected(:silent)
+
+  // Tips that piled up in a silence could have fallen at any time in it.
+  if was_silent and tips > 0 { return :rejected(:silent) }
+  if tips > max_tips_per_sample { :rejected(:spike) } else { :good(tips) }
+}
+
+pub fn Gauge.add(edit self, raw: Raw<Tips>) {
+  // Whatever is wrong with a sample, its tips go into the open period.
+  claim @tips.last_tip == old @tips.last_tip + (raw.reading else 0)
+  claim @tips.tips_before == old @tips.tips_before and @closed == old @closed
+
+  // Silence, chatter and maintenance add neither rain nor a good sample.
+  claim if raw.is_in_maintenance or raw.reading is none or (raw.reading else 0) > 5 {
+    @good_tips == old @good_tips and @good_samples == old @good_samples
+  }
+
+  sample = judge(raw, @was_silent)
+  @was_silent = raw.reading is none
+  @tips.last_tip += raw.reading else 0
+  if sample is :good(tips) {
+    @good_tips += tips
+    @good_samples += 1
+  }
+
+  push_to_window(edit @samples, sample)
+}
+
+// Ends the open period, and begins the next.
+pub fn Gauge.close_period(edit self) -> Period {
+  claim result.tips == old @tips and @closed == old @closed + [result.tips]
+  claim @tips == TipRange { tips_before: result.tips.last_tip, last_tip: result.tips.last_tip }
+  claim @good_tips == 0 and @good_samples == 0
+
+  // There's a total if 95% of the hour's 720 samples are good, unless all its tips were rejected.
+  claim (result.total is not none)
+    == (old @good_samples >= 684 and (old @good_tips > 0 or result.rejected_tips == 0))
+
+  // Each of its tips is either 0.2 mm of the total or counted as rejected.
+  claim if result.total is some(total) {
+    total.units == 2 * (result.tips.last_tip - result.tips.tips_before - result.rejected_tips)
+  }
+
+  // An hour in which the bucket tipped is never called dry.
+  claim if result.total is some(total) and total == 0 {
+    result.tips.last_tip == result.tips.tips_before
+  }
+
+  tips = @tips
+  rejected_tips = tips.last_tip - tips.tips_before - @good_tips
+  has_enough_samples = @good_samples * 100 >= samples_per_period * min_good_percent
+  is_doubtfully_dry = @good_tips == 0 and rejected_tips > 0
+  total = if has_enough_samples and not is_doubtfully_dry { tip_size * @good_tips } else { none }
+
+  @closed = proof_only(@closed + [tips])
+  @tips.tips_before = tips.last_tip
+  @good_tips = 0
+  @good_samples = 0
+  Period { tips, rejected_tips, total }
+}
+
+// How hard it has rained in the last ten minutes.
+pub fn rate_per_hour(samples: [Sample<Tips>]) -> Millimeters? {
+  claim (result is none) == (good_count(samples, 120) < 114)
+
+  tips = try good_readings(samples, long_window, min_good_percent)
+  (tip_size * tips.sum() * samples_per_period).div(tips.size, :half_up)
+}
