@@ -1,10 +1,20 @@
 // These tests run the real main on a simulated network and clock.
 import tasks
-import server/scenarios { checkpoint, send_sigterm, wait, write_bytes }
+import server/scenarios { checkpoint, send_sigterm, start, wait, write_bytes }
 
-// Starts a station whose time only moves on ADVANCE.
-fn with_station(scenario: fn()) {
-  scenarios.run(main, settings: ["--listen", "127.0.0.1:8090", "--speed", "0"], scenario)
+const steady_day = """
+  00:00 wind 360 20
+  00:00 pressure 1000
+  00:00 rain 1.2
+  00:00 cloud 3050/8
+  """
+
+const flags: [Str] = ["--listen", "127.0.0.1:8090", "--speed", "0", "--script", "day.txt"]
+
+// Starts a station whose time only moves on ADVANCE. `lines` are added to its steady day.
+fn with_station(lines: Str = "", scenario: fn()) {
+  day = "{steady_day}\n{lines}"
+  scenarios.run(main, settings: flags, files: [("day.txt", day.bytes)], scenario)
 }
 
 // Sends a line on the named connection, which stays open, and returns the reply.
@@ -55,5 +65,42 @@ test "a shutdown doesn't wait for an idle caller" with scenarios {
     send_sigterm()
     expect since.exit_codes() == [0]
     expect checkpoint().at - since.at < 1000
+  })
+}
+
+// The value of one field in a reply.
+fn field(reply: Str, name: Str) -> Text {
+  word = reply.words().first_where(word => word.starts_with("{name}="))
+    else panic("no {name} in {reply}")
+  word.trim_prefix("{name}=")
+}
+
+test "NOW is missing until there are enough samples, and then gives the weather" with scenarios {
+  with_station(() => {
+    expect ask("NOW").count("=missing") == 7
+    _ = ask("ADVANCE 2")
+    expect ask("NOW").count("=missing") == 4
+    _ = ask("ADVANCE 8")
+    expect ask("NOW")
+      == "OK day=1 time=00:10:00 wind_dir=358 wind_kt=20 gust_kt=none peak_kt=22 "
+        + "pressure_hpa=1000.0 sky=OVC030 rain_mm_h=1.2"
+  })
+}
+
+test "scripted faults make values missing, and they come back" with scenarios {
+  faults = "00:20 ice wind 9\n00:20 spikes pressure 9\n00:20 outage rain 9\n00:20 ice cloud 9"
+  with_station(faults, () => {
+    _ = ask("ADVANCE 25")
+    expect ask("NOW").count("=missing") == 7
+    _ = ask("ADVANCE 15")
+    expect field(ask("NOW"), "wind_kt") == "20" and not ask("NOW").contains("missing")
+  })
+}
+
+test "a bad script stops the station from starting" with scenarios {
+  scenarios.run(main, autostart: false, files: [("day.txt", "00:00 rain lots")], () => {
+    since = checkpoint()
+    start(flags.map(flag => "{flag}"))
+    expect since.exit_codes() == [2] and since.was_logged("line 1: expected `rain MM_PER_HOUR`")
   })
 }

@@ -1,11 +1,12 @@
 // Turns a caller's line into a command. README.md describes each one.
 import ./station_time { Minutes, parse_minutes }
 
-pub type Command = advance(Minutes)
+pub type Command = now | advance(Minutes)
 
 pub type BadLine = unknown_command | bad_arguments(usage: Text)
 
 table Verb | usage: Str {
+  now      | "NOW"
   advance  | "ADVANCE minutes"
 }
 
@@ -18,6 +19,7 @@ pub fn parse(line: [u8]) -> Command fails BadLine {
 
 fn parse_arguments(verb: Verb, arguments: [Str]) -> Command? {
   match (verb, arguments) {
+    (:now, []) => :now
     (:advance, [minutes]) => :advance(try parse_minutes(minutes))
     else => none
   }

@@ -35,9 +35,10 @@ pub fn handle_connection(edit connection: listener.Connection) {
 
 fn reply_to(command: Command) -> Text {
   match command {
+    :now => shared_state.read(Shared, state => "OK {state.station.observe().text()}")
     :advance(minutes) => shared_state.change(Shared, (state, _) => {
       state.run(minutes * samples_per_minute)
-      "OK {station_time.text(state.now)}"
+      "OK {station_time.text(state.station.now)}"
     })
   }
 }

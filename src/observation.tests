@@ -1,0 +1,35 @@
+const stormy = Observation {
+  at: 3600,
+  wind: MeanWind { direction: :from(40), knots: 22 },
+  peak_knots: 35,
+  pressure: 990,
+  sky: [Layer { base: 800, cover: 2 }, Layer { base: 12_000, cover: 5 }],
+  rain_per_hour: 0,
+}
+
+test "an observation is one line of fields" {
+  expect stormy.text()
+    == "day=1 time=01:00:00 wind_dir=040 wind_kt=22 gust_kt=35 peak_kt=35 "
+      + "pressure_hpa=990.0 sky=FEW008,BKN120 rain_mm_h=0.0"
+}
+
+test "what's missing is never written as zero, calm, clear or none" {
+  blind = Observation {
+    at: 0,
+    wind: none,
+    peak_knots: none,
+    pressure: none,
+    sky: none,
+    rain_per_hour: none,
+  }
+
+  expect blind.text()
+    == "day=1 time=00:00:00 wind_dir=missing wind_kt=missing gust_kt=missing "
+      + "peak_kt=missing pressure_hpa=missing sky=missing rain_mm_h=missing"
+}
+
+test "a gust needs both the mean and the peak" {
+  expect Observation { ..stormy, wind: none }.text().contains("gust_kt=missing peak_kt=35")
+  expect Observation { ..stormy, peak_knots: none }.text().contains("wind_kt=22 gust_kt=missing")
+  expect Observation { ..stormy, peak_knots: 31 }.text().contains("gust_kt=none peak_kt=31")
+}

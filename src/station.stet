@@ -1,0 +1,53 @@
+// The station itself: it samples its sensors, checks what they say, and makes observations.
+import ./observation { Observation }
+import ./pressure { PressureReading }
+import ./quality { Channel, Raw, good_count, new_channel }
+import ./rain { Gauge }
+import ./script { Script }
+import ./sensors { Sensors }
+import ./sky { Echo }
+import ./station_time { Time, sample_interval }
+import ./wind { WindReading }
+
+pub type Station {
+  pub readonly now: Time = 0,
+  script: Frozen<Script>,
+  sensors: Sensors,
+  anemometer: Channel<WindReading> = new_channel(),
+  barometer: Channel<PressureReading> = new_channel(),
+  ceilometer: Channel<Echo> = new_channel(),
+  gauge: Gauge = Gauge(),
+}
+
+pub fn Station.new(take day: Script, seed: Int) -> Station {
+  Station { script: Frozen.of(day), sensors: Sensors(seed) }
+}
+
+// Lets one sampling interval pass.
+pub fn Station.tick(edit self) {
+  for fault in @script.faults_starting_at(@now) { @sensors.begin_fault(fault) }
+  readings = @sensors.sample(@script.weather_at(@now))
+  @now += sample_interval
+  @anemometer.add(Raw { reading: readings.wind })
+  @barometer.add(Raw { reading: readings.pressure })
+  @ceilometer.add(Raw { reading: readings.echo })
+  @gauge.add(Raw { reading: readings.tips })
+}
+
+pub fn Station.observe(self) -> Observation {
+  // A value is missing exactly when too few of its own instrument's samples are good.
+  claim (result.wind is none) == (good_count(@anemometer.samples, 24) < 18)
+  claim (result.peak_knots is none) == (good_count(@anemometer.samples, 120) < 90)
+  claim (result.pressure is none) == (good_count(@barometer.samples, 24) < 18)
+  claim (result.sky is none) == (good_count(@ceilometer.samples, 120) < 90)
+  claim (result.rain_per_hour is none) == (good_count(@gauge.samples, 120) < 114)
+
+  Observation {
+    at: @now,
+    wind: wind.mean_wind(@anemometer.samples),
+    peak_knots: wind.peak_knots(@anemometer.samples),
+    pressure: pressure.mean_pressure(@barometer.samples),
+    sky: sky.layers(@ceilometer.samples),
+    rain_per_hour: rain.rate_per_hour(@gauge.samples),
+  }
+}
