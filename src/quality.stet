@@ -24,13 +24,12 @@ pub const neighbors = 3
 const context_size = 2 * neighbors + 1
 const stuck_run = neighbors + 1
 
-// Whether the middle reading is part of a run of identical ones.
-fn is_in_stuck_run<T: Equal + Copy>(context: [Raw<T>]) -> Bool {
+// Whether the middle sample is part of a run of samples that all pass `test`.
+fn is_in_run<T>(context: [Raw<T>], test: fn(Raw<T>) -> Bool) -> Bool {
   require context.size == context_size
 
   for start in 0..=neighbors {
-    run = context[start..start + stuck_run]
-    if run.all(raw => raw.reading == context[neighbors].reading) { return true }
+    if context[start..start + stuck_run].all(test) { return true }
   }
 
   false
@@ -45,17 +44,24 @@ fn judge<T: Reading + Equal + Copy>(context: [Raw<T>]) -> Sample<T> {
     context[neighbors].reading == reading and not context[neighbors].is_in_maintenance
   }
 
-  // No sample of a stuck run is good, wherever it comes in the run.
+  // No sample of a stuck run is good, wherever it comes in the run, even if part of it is silent.
   claim if result is :good(reading) and reading.should_flicker() {
     every start in 0..=neighbors {
-      any at in start..start + stuck_run { context[at].reading != reading }
+      any at in start..start + stuck_run { context[at].reading is some(other) and other != reading }
     }
   }
 
   middle = context[neighbors]
   if middle.is_in_maintenance { return :rejected(:maintenance) }
   reading = middle.reading else return :rejected(:silent)
-  if reading.should_flicker() and is_in_stuck_run(context) { return :rejected(:stuck) }
+  if reading.should_flicker() {
+    if is_in_run(context, raw => raw.reading == reading) { return :rejected(:stuck) }
+
+    // A silence may hide the rest of a stuck run.
+    if is_in_run(context, raw => raw.reading is none or raw.reading == reading) {
+      return :rejected(:silent)
+    }
+  }
 
   // The count includes the reading itself, so half of its neighbors have to agree with it.
   agreeing = context.count(raw => raw.reading is some(other) and reading.agrees_with(other))

@@ -23,6 +23,7 @@ fn verdicts(raws: [Raw<Level>]) -> Text {
   letters
 }
 
+// The first sample follows a silence, so it's always rejected.
 // A word that isn't a number stands for silence, and `m` before one for maintenance.
 fn check(words: Str) -> Text {
   verdicts(words.words().map(word => Raw {
@@ -32,21 +33,26 @@ fn check(words: Str) -> Text {
 }
 
 test "a spike is rejected, and its neighbors aren't" {
-  expect check("1 2 3 4 90 5 6 7 8 9 8") == "....^..."
-  expect check("1 2 3 4 90 91 6 7 8 9 8 7 6") == "....^^...."
-  expect check("1 2 3 4 90 5 6 91 7 8 92 9 8 7 6 5") == "....^..^..^.."
+  expect check("1 2 3 4 90 5 6 7 8 9 8") == "_...^..."
+  expect check("1 2 3 4 90 91 6 7 8 9 8 7 6") == "_...^^...."
+  expect check("1 2 3 4 90 5 6 91 7 8 92 9 8 7 6 5") == "_...^..^..^.."
 }
 
-test "a step that lasts is weather" { expect check("1 2 3 4 90 91 92 93 94 95 96") == "........" }
+test "a step that lasts is weather" { expect check("1 2 3 4 90 91 92 93 94 95 96") == "_......." }
 
 test "all of a stuck run is rejected, but three alike can happen" {
-  expect check("1 2 3 4 0 0 0 0 5 6 7 8 9") == "....====.."
-  expect check("1 2 3 4 0 0 0 5 6 7 8 9") == "........."
+  expect check("1 2 3 4 0 0 0 0 5 6 7 8 9") == "_...====.."
+  expect check("1 2 3 4 0 0 0 5 6 7 8 9") == "_........"
 }
 
 test "silence and maintenance are rejected, and so is a reading with nothing to back it" {
-  expect check("1 2 3 4 - - m5 m- 6 7 8 9 8") == "....__mm.."
-  expect check("- - - 90 - - - -") == "___^_"
+  expect check("1 2 3 4 - - m5 m- 6 7 8 9 8") == "_...__mm.."
+  expect check("- - - 90 - - - -") == "_____"
+  expect check("1 2 - 90 - 3 4 5 6").ends_with("_^_.")
+}
+
+test "a stuck run that a silence cuts short isn't taken for good" {
+  expect check("1 2 3 4 0 0 - - - - -") == "_...____"
 }
 
 test "three quarters of a window have to be good" {
