@@ -104,3 +104,30 @@ test "a bad script stops the station from starting" with scenarios {
     expect since.exit_codes() == [2] and since.was_logged("line 1: expected `rain MM_PER_HOUR`")
   })
 }
+
+test "a routine report is issued on each hour, with that hour's tips" with scenarios {
+  with_station("01:30 rain 0", () => {
+    _ = ask("ADVANCE 59")
+    expect ask("ROUTINE") == "ERR none_yet" and ask("REPORTS") == "OK 0"
+    _ = ask("ADVANCE 2")
+    expect ask("ROUTINE").starts_with("OK 1 ROUTINE day=1 time=01:00:00 wind_dir=")
+    expect ask("ROUTINE").contains(" rain_mm=1.2 tips=1-6 rejected_tips=0")
+
+    _ = ask("ADVANCE 120")
+    page = ask("REPORTS 2")
+    [count, second, third] = page.lines() else panic("expected two reports in {page}")
+    expect count == "OK 2" and ask("ROUTINE") == "OK {third}"
+    expect second.contains(" rain_mm=0.6 tips=7-9 ") and third.contains(" rain_mm=0.0 tips=none ")
+    expect ask("REPORTS 4") == "OK 0" and ask("REPORTS 5") == "ERR not_issued next=4"
+    expect ask("REPORTS 0") == "ERR usage REPORTS [first_number]"
+  })
+}
+
+test "tips made in an outage across the hour are listed once, and not as rain" with scenarios {
+  with_station("00:45 outage rain 30", () => {
+    _ = ask("ADVANCE 60")
+    expect ask("ROUTINE").contains(" rain_mm=missing tips=1-4 rejected_tips=0")
+    _ = ask("ADVANCE 60")
+    expect ask("ROUTINE").contains(" rain_mm=missing tips=5-12 rejected_tips=3")
+  })
+}

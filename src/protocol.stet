@@ -1,12 +1,16 @@
 // Turns a caller's line into a command. README.md describes each one.
 import ./station_time { Minutes, parse_minutes }
 
-pub type Command = now | advance(Minutes)
+pub type ReportNumber = Int where it >= 1
+
+pub type Command = now | routine | reports(first: ReportNumber?) | advance(Minutes)
 
 pub type BadLine = unknown_command | bad_arguments(usage: Text)
 
 table Verb | usage: Str {
   now      | "NOW"
+  routine  | "ROUTINE"
+  reports  | "REPORTS [first_number]"
   advance  | "ADVANCE minutes"
 }
 
@@ -20,6 +24,9 @@ pub fn parse(line: [u8]) -> Command fails BadLine {
 fn parse_arguments(verb: Verb, arguments: [Str]) -> Command? {
   match (verb, arguments) {
     (:now, []) => :now
+    (:routine, []) => :routine
+    (:reports, []) => :reports(none)
+    (:reports, [first]) => :reports(try ReportNumber.of(try first.parse_digits(10)))
     (:advance, [minutes]) => :advance(try parse_minutes(minutes))
     else => none
   }

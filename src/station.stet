@@ -1,12 +1,13 @@
-// The station itself: it samples its sensors, checks what they say, and makes observations.
+// The station itself: it samples its sensors, checks what they say, and issues reports.
 import ./observation { Observation }
 import ./pressure { PressureReading }
 import ./quality { Channel, Raw, good_count, new_channel }
 import ./rain { Gauge }
+import ./report { Report }
 import ./script { Script }
 import ./sensors { Sensors }
 import ./sky { Echo }
-import ./station_time { Time, sample_interval }
+import ./station_time { Time, hour, sample_interval }
 import ./wind { WindReading }
 
 pub type Station {
@@ -23,8 +24,29 @@ pub fn Station.new(take day: Script, seed: Int) -> Station {
   Station { script: Frozen.of(day), sensors: Sensors(seed) }
 }
 
-// Lets one sampling interval pass.
-pub fn Station.tick(edit self) {
+// Lets one sampling interval pass, and returns the reports that are then due. A sample that's taken
+// on the hour covers the seconds before it, so it belongs to the period that ends there.
+pub fn Station.tick(edit self) -> List<Report> {
+  claim @now == old @now + sample_interval
+
+  // A rain period ends on each hour and at no other time, and its routine report is the only one.
+  claim result.count(report => report.kind is :routine(_)) == if @now % 3600 == 0 { 1 } else { 0 }
+  claim if @now % 3600 != 0 { @gauge.closed == old @gauge.closed }
+  claim every report in result {
+    if report.kind is :routine(period) { @gauge.closed == old @gauge.closed + [period.tips] }
+  }
+
+  @take_samples()
+  var reports = List<Report>()
+  if @now % hour == 0 {
+    period = @gauge.close_period()
+    reports.push(Report { kind: :routine(period), observation: @observe() })
+  }
+
+  reports
+}
+
+fn Station.take_samples(edit self) {
   for fault in @script.faults_starting_at(@now) { @sensors.begin_fault(fault) }
   readings = @sensors.sample(@script.weather_at(@now))
   @now += sample_interval

@@ -32,8 +32,8 @@ test "no faulty reading is taken for a good one, however two faults overlap" {
   for step in 0..60 {
     if step == 10 { broken.sensors.begin_fault(first) }
     if step == 10 + delay { broken.sensors.begin_fault(second) }
-    sound.tick()
-    broken.tick()
+    _ = sound.tick()
+    _ = broken.tick()
   }
 
   expect is_untainted(broken.anemometer.samples, sound.anemometer.samples)

@@ -36,11 +36,30 @@ pub fn handle_connection(edit connection: listener.Connection) {
 fn reply_to(command: Command) -> Text {
   match command {
     :now => shared_state.read(Shared, state => "OK {state.station.observe().text()}")
+    :routine => shared_state.read(Shared, state => latest(state.archive.latest_routine))
+    :reports(first) => listing(
+      shared_state.read(Shared, state => state.archive.page(first))
+    ) catch e {
+      match e {
+        :expired(oldest) => "ERR expired oldest={oldest}"
+        :not_issued(next) => "ERR not_issued next={next}"
+      }
+    }
     :advance(minutes) => shared_state.change(Shared, (state, _) => {
       state.run(minutes * samples_per_minute)
       "OK {station_time.text(state.station.now)}"
     })
   }
+}
+
+fn latest(report: Str?) -> Text {
+  if report is some(line) { "OK {line}" } else { "ERR none_yet" }
+}
+
+fn listing(lines: [Text]) -> Text {
+  var reply = "OK {lines.size}"
+  for line in lines { reply.add("\n{line}") }
+  reply
 }
 
 // The listener calls this whenever a connection ends, unless handle_connection returned normally.
