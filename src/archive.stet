@@ -11,6 +11,7 @@ pub type Archive {
   lines: Queue<Text> = Queue(),
   issued: Int = 0,
   pub readonly latest_routine: Text? = none,
+  pub readonly latest_special: Text? = none,
 }
 
 pub fn Archive.new() -> Archive { Archive {} }
@@ -22,6 +23,7 @@ pub fn Archive.add(edit self, report: Report) {
   line = "{@issued} {report.text()}"
   match report.kind {
     :routine(_) => @latest_routine = line
+    :special(_) => @latest_special = line
   }
 
   @lines.push_back(line)

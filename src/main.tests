@@ -131,3 +131,43 @@ test "tips made in an outage across the hour are listed once, and not as rain" w
     expect ask("ROUTINE").contains(" rain_mm=missing tips=5-12 rejected_tips=3")
   })
 }
+
+// The reasons of every special report so far.
+fn special_reasons() -> List<Text> {
+  ask("REPORTS")
+    .lines()
+    .filter(line => line.contains(" SPECIAL "))
+    .map(line => field(line, "reasons"))
+}
+
+test "a wind that hovers at the threshold for hours gets one special, and one when it drops"
+    with scenarios {
+  var lines = ""
+  for hour in 1..=8 {
+    lines.add("0{hour}:00 wind 360 27\n0{hour}:30 wind 360 22\n")
+  }
+
+  with_station("{lines}09:00 wind 360 10", () => {
+    expect ask("SPECIAL") == "ERR none_yet"
+    _ = ask("ADVANCE 510")
+    expect special_reasons() == ["high_wind:began"]
+    expect ask("SPECIAL").starts_with("OK 1 SPECIAL day=1 time=00:")
+    expect field(ask("SPECIAL"), "wind_kt") == "25"
+    _ = ask("ADVANCE 60")
+    expect special_reasons() == ["high_wind:began", "high_wind:ended"]
+  })
+}
+
+test "faults raise no special, and don't end one" with scenarios {
+  var lines = "00:05 cloud 500/8\n"
+  for instrument in ["wind", "pressure", "rain", "cloud"] {
+    lines.add(
+      "01:00 ice {instrument} 30\n02:00 spikes {instrument} 1\n03:00 outage {instrument} 50\n"
+    )
+  }
+
+  with_station(lines, () => {
+    _ = ask("ADVANCE 300")
+    expect special_reasons() == ["low_ceiling:began"]
+  })
+}

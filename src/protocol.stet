@@ -3,13 +3,14 @@ import ./station_time { Minutes, parse_minutes }
 
 pub type ReportNumber = Int where it >= 1
 
-pub type Command = now | routine | reports(first: ReportNumber?) | advance(Minutes)
+pub type Command = now | routine | special | reports(first: ReportNumber?) | advance(Minutes)
 
 pub type BadLine = unknown_command | bad_arguments(usage: Text)
 
 table Verb | usage: Str {
   now      | "NOW"
   routine  | "ROUTINE"
+  special  | "SPECIAL"
   reports  | "REPORTS [first_number]"
   advance  | "ADVANCE minutes"
 }
@@ -25,6 +26,7 @@ fn parse_arguments(verb: Verb, arguments: [Str]) -> Command? {
   match (verb, arguments) {
     (:now, []) => :now
     (:routine, []) => :routine
+    (:special, []) => :special
     (:reports, []) => :reports(none)
     (:reports, [first]) => :reports(try ReportNumber.of(try first.parse_digits(10)))
     (:advance, [minutes]) => :advance(try parse_minutes(minutes))

@@ -1,14 +1,16 @@
 // The reports that the station issues, and how they're written.
 import ./observation { Observation, field }
 import ./rain { Period }
+import ./specials { Reason }
 
-pub type Kind = routine(rain: Period)
+pub type Kind = routine(rain: Period) | special(reasons: List<Reason>)
 
 pub data Report { kind: Kind, observation: Observation }
 
 pub fn Report.text(self) -> Text {
   match @kind {
     :routine(rain) => "ROUTINE {@observation.text()} {period_text(rain)}"
+    :special(reasons) => "SPECIAL {@observation.text()} reasons={reasons_text(reasons)}"
   }
 }
 
@@ -22,4 +24,8 @@ fn period_text(period: Period) -> Text {
 
   total = field("rain_mm", period.total.map(total => total.text()))
   "{total} tips={numbers} rejected_tips={period.rejected_tips}"
+}
+
+fn reasons_text(reasons: [Reason]) -> Text {
+  reasons.map(reason => "{reason.condition}:{reason.change}").join(",")
 }

@@ -7,7 +7,8 @@ import ./report { Report }
 import ./script { Script }
 import ./sensors { Sensors }
 import ./sky { Echo }
-import ./station_time { Time, hour, sample_interval }
+import ./specials { Watch }
+import ./station_time { Time, hour, minute, sample_interval }
 import ./wind { WindReading }
 
 pub type Station {
@@ -18,6 +19,7 @@ pub type Station {
   barometer: Channel<PressureReading> = new_channel(),
   ceilometer: Channel<Echo> = new_channel(),
   gauge: Gauge = Gauge(),
+  pub readonly watch: Watch = Watch(),
 }
 
 pub fn Station.new(take day: Script, seed: Int) -> Station {
@@ -29,7 +31,7 @@ pub fn Station.new(take day: Script, seed: Int) -> Station {
 pub fn Station.tick(edit self) -> List<Report> {
   claim @now == old @now + sample_interval
 
-  // A rain period ends on each hour and at no other time, and its routine report is the only one.
+  // A rain period ends on each hour and at no other time, and goes into one routine report.
   claim result.count(report => report.kind is :routine(_)) == if @now % 3600 == 0 { 1 } else { 0 }
   claim if @now % 3600 != 0 { @gauge.closed == old @gauge.closed }
   claim every report in result {
@@ -38,9 +40,16 @@ pub fn Station.tick(edit self) -> List<Report> {
 
   @take_samples()
   var reports = List<Report>()
+  if @now % minute != 0 { return reports }
+
+  seen = @observe()
+  reasons = @watch.update(seen)
+  if not reasons.is_empty() {
+    reports.push(Report { kind: :special(reasons), observation: seen })
+  }
+
   if @now % hour == 0 {
-    period = @gauge.close_period()
-    reports.push(Report { kind: :routine(period), observation: @observe() })
+    reports.push(Report { kind: :routine(@gauge.close_period()), observation: seen })
   }
 
   reports

@@ -37,6 +37,7 @@ fn reply_to(command: Command) -> Text {
   match command {
     :now => shared_state.read(Shared, state => "OK {state.station.observe().text()}")
     :routine => shared_state.read(Shared, state => latest(state.archive.latest_routine))
+    :special => shared_state.read(Shared, state => latest(state.archive.latest_special))
     :reports(first) => listing(
       shared_state.read(Shared, state => state.archive.page(first))
     ) catch e {

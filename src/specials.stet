@@ -1,0 +1,47 @@
+// The conditions that call for a special report, and their thresholds.
+import ./alarm { Alarm, Change, Zone, zone_of }
+import ./observation { Observation }
+import ./sky { Layer }
+import ./units { Millimeters }
+
+pub type Condition = high_wind | strong_gusts | low_ceiling | heavy_rain | low_pressure
+
+pub data Reason { condition: Condition, change: Change }
+
+fn Condition.zone(self, seen: Observation) -> Zone {
+  match self {
+    :high_wind => zone_of(seen.wind?.knots, begins_at: 25, clear_below: 20)
+    :strong_gusts => zone_of(seen.peak_knots, begins_at: 35, clear_below: 30)
+    :low_ceiling => ceiling_zone(seen.sky else return :missing)
+    :heavy_rain => zone_of<Millimeters>(seen.rain_per_hour, begins_at: 8, clear_below: 4)
+    :low_pressure => {
+      pressure = seen.pressure else return :missing
+      if pressure <= 990 { :beyond } else if pressure > 991 { :clear } else { :near }
+    }
+  }
+}
+
+// A ceiling can hover in its cover as well as in its height, so both have a margin.
+fn ceiling_zone(layers: [Layer]) -> Zone {
+  if sky.ceiling(layers) is some(base) and base < 1000 { return :beyond }
+  if sky.lowest_base(layers, min_cover: 3) is some(base) and base < 1200 { :near } else { :clear }
+}
+
+pub type Watch { alarms: [Alarm; 5] = [Alarm(); 5] }
+
+pub fn Watch.new() -> Watch { Watch {} }
+
+// Takes each minute's observation, and returns the reasons for a special report, if there are any.
+pub fn Watch.update(edit self, seen: Observation) -> List<Reason> {
+  var reasons = List<Reason>()
+  for condition in Condition.all {
+    change = @alarms[Int(condition)].update(condition.zone(seen)) else continue
+    reasons.push(Reason { condition, change })
+  }
+
+  reasons
+}
+
+pub fn Watch.raised(self) -> List<Condition> {
+  Condition.all.filter(condition => @alarms[Int(condition)].is_raised)
+}
