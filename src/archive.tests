@@ -12,7 +12,9 @@ fn Archive.issue(edit self, count: Size) {
   }
 
   rain = Period { tips: TipRange { tips_before: 0, last_tip: 0 }, rejected_tips: 0, total: none }
-  for _ in 0..count { @add(Report { kind: :routine(rain), observation }) }
+  for _ in 0..count {
+    @add(Report { kind: :routine(rain), observation, notes: [] })
+  }
 }
 
 fn numbers(lines: [Text]) -> List<Int> {

@@ -1,6 +1,6 @@
 // These tests run the real main on a simulated network and clock.
 import tasks
-import server/scenarios { checkpoint, send_sigterm, start, wait, write_bytes }
+import server/scenarios { checkpoint, close, send_sigterm, start, wait, write_bytes }
 
 const steady_day = """
   00:00 wind 360 20
@@ -83,7 +83,7 @@ test "NOW is missing until there are enough samples, and then gives the weather"
     _ = ask("ADVANCE 8")
     expect ask("NOW")
       == "OK day=1 time=00:10:00 wind_dir=358 wind_kt=20 gust_kt=none peak_kt=22 "
-        + "pressure_hpa=1000.0 sky=OVC030 rain_mm_h=1.2"
+        + "pressure_hpa=1000.0 sky=OVC030 rain_mm_h=1.2 notes=none"
   })
 }
 
@@ -169,5 +169,67 @@ test "faults raise no special, and don't end one" with scenarios {
   with_station(lines, () => {
     _ = ask("ADVANCE 300")
     expect special_reasons() == ["low_ceiling:began"]
+  })
+}
+
+test "iced cups are missing and never calm, until the heater clears them" with scenarios {
+  with_station(() => {
+    _ = ask("ADVANCE 20")
+    expect ask("ICE wind") == "OK day=1 time=00:20:00"
+    for _ in 0..10 {
+      _ = ask("ADVANCE 1")
+      expect ask("NOW").contains(" wind_dir=missing wind_kt=missing gust_kt=missing ")
+    }
+
+    expect ask("HEATER wind on") == "OK day=1 time=00:30:00"
+    _ = ask("ADVANCE 6")
+    expect field(ask("NOW"), "wind_kt") == "missing"
+    _ = ask("ADVANCE 1")
+    expect field(ask("NOW"), "wind_kt") == "20"
+    _ = ask("HEATER wind off")
+    _ = ask("ADVANCE 23")
+    expect field(ask("ROUTINE"), "notes") == "wind:heater,wind:stuck"
+    _ = ask("ADVANCE 60")
+    expect field(ask("ROUTINE"), "notes") == "none"
+  })
+}
+
+test "maintenance hides only its own instrument's values, and is noted" with scenarios {
+  (instrument, values) = each(
+    ("wind", "wind_dir wind_kt gust_kt peak_kt"),
+    ("pressure", "pressure_hpa"),
+    ("rain", "rain_mm_h rain_mm"),
+    ("cloud", "sky"),
+  )
+  with_station(() => {
+    _ = ask("ADVANCE 40")
+    _ = ask_as("technician", "MAINTENANCE {instrument} on")
+    close("technician")
+    _ = ask("ADVANCE 20")
+    routine = ask("ROUTINE")
+    expect routine.words().filter_map(word => word.strip_suffix("=missing")).join(" ") == values
+    expect field(routine, "notes") == "{instrument}:maintenance"
+
+    _ = ask("MAINTENANCE {instrument} off")
+    _ = ask("ADVANCE 60")
+    expect not ask("ROUTINE").contains("missing") and field(ask("ROUTINE"), "notes") == "none"
+  })
+}
+
+test "callers that work on different instruments at once are all noted" with scenarios {
+  lines = ["HEATER wind on", "ICE pressure 5", "MAINTENANCE rain on", "MAINTENANCE cloud on"]
+  with_station(() => {
+    _ = simulate(only: [], () => tasks.map(lines, line => ask_as(line, line)))
+    _ = ask("ADVANCE 60")
+    expect field(ask("ROUTINE"), "notes")
+      == "wind:heater,pressure:stuck,rain:maintenance,cloud:maintenance"
+  })
+}
+
+test "a control needs a real instrument and setting" with scenarios {
+  with_station(() => {
+    for line in ["HEATER roof on", "HEATER wind", "MAINTENANCE wind maybe", "ICE", "ICE wind 0"] {
+      expect ask(line).starts_with("ERR usage {line.cut(' ').0} wind|pressure|rain|cloud ")
+    }
   })
 }

@@ -1,18 +1,32 @@
 // Turns a caller's line into a command. README.md describes each one.
 import ./station_time { Minutes, parse_minutes }
+import ./units { Instrument }
+
+const default_ice_minutes = 60
 
 pub type ReportNumber = Int where it >= 1
 
-pub type Command = now | routine | special | reports(first: ReportNumber?) | advance(Minutes)
+pub type Command =
+  | now
+  | routine
+  | special
+  | reports(first: ReportNumber?)
+  | heater(Instrument, is_on: Bool)
+  | maintenance(Instrument, is_on: Bool)
+  | ice(Instrument, Minutes)
+  | advance(Minutes)
 
 pub type BadLine = unknown_command | bad_arguments(usage: Text)
 
-table Verb | usage: Str {
-  now      | "NOW"
-  routine  | "ROUTINE"
-  special  | "SPECIAL"
-  reports  | "REPORTS [first_number]"
-  advance  | "ADVANCE minutes"
+table Verb    | usage: Str {
+  now         | "NOW"
+  routine     | "ROUTINE"
+  special     | "SPECIAL"
+  reports     | "REPORTS [first_number]"
+  heater      | "HEATER wind|pressure|rain|cloud on|off"
+  maintenance | "MAINTENANCE wind|pressure|rain|cloud on|off"
+  ice         | "ICE wind|pressure|rain|cloud [minutes]"
+  advance     | "ADVANCE minutes"
 }
 
 pub fn parse(line: [u8]) -> Command fails BadLine {
@@ -29,7 +43,20 @@ fn parse_arguments(verb: Verb, arguments: [Str]) -> Command? {
     (:special, []) => :special
     (:reports, []) => :reports(none)
     (:reports, [first]) => :reports(try ReportNumber.of(try first.parse_digits(10)))
+    (:heater, [name, word]) => :heater(try Instrument.from_name(name), try parse_switch(word))
+    (:maintenance, [name, word]) =>
+      :maintenance(try Instrument.from_name(name), try parse_switch(word))
+    (:ice, [name]) => :ice(try Instrument.from_name(name), default_ice_minutes)
+    (:ice, [name, minutes]) => :ice(try Instrument.from_name(name), try parse_minutes(minutes))
     (:advance, [minutes]) => :advance(try parse_minutes(minutes))
+    else => none
+  }
+}
+
+fn parse_switch(word: Str) -> Bool? {
+  match word {
+    "on" => true
+    "off" => false
     else => none
   }
 }

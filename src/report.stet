@@ -1,17 +1,28 @@
 // The reports that the station issues, and how they're written.
+import ./logbook { Note }
 import ./observation { Observation, field }
 import ./rain { Period }
 import ./specials { Reason }
 
 pub type Kind = routine(rain: Period) | special(reasons: List<Reason>)
 
-pub data Report { kind: Kind, observation: Observation }
+pub data Report { kind: Kind, observation: Observation, notes: List<Note> }
 
 pub fn Report.text(self) -> Text {
-  match @kind {
+  body = match @kind {
     :routine(rain) => "ROUTINE {@observation.text()} {period_text(rain)}"
-    :special(reasons) => "SPECIAL {@observation.text()} reasons={reasons_text(reasons)}"
+    :special(reasons) => "SPECIAL {@observation.text()} {reasons_field(reasons)}"
   }
+
+  "{body} {notes_field(@notes)}"
+}
+
+pub fn notes_field(notes: [Note]) -> Text {
+  list_field("notes", notes.map(note => "{note.instrument}:{note.remark}"))
+}
+
+pub fn list_field(name: Str, items: [Text]) -> Text {
+  if items.is_empty() { "{name}=none" } else { "{name}={items.join(",")}" }
 }
 
 fn period_text(period: Period) -> Text {
@@ -26,6 +37,6 @@ fn period_text(period: Period) -> Text {
   "{total} tips={numbers} rejected_tips={period.rejected_tips}"
 }
 
-fn reasons_text(reasons: [Reason]) -> Text {
-  reasons.map(reason => "{reason.condition}:{reason.change}").join(",")
+fn reasons_field(reasons: [Reason]) -> Text {
+  list_field("reasons", reasons.map(reason => "{reason.condition}:{reason.change}"))
 }

@@ -6,7 +6,7 @@ import ./station { Station }
 
 pub shared port Shared = SharedState<State>
 
-pub type State { pub readonly station: Station, pub readonly archive: Archive = Archive() }
+pub type State { pub station: Station, pub readonly archive: Archive = Archive() }
 
 fn State.visit_tables(edit self, edit visitor: Visitor) { @archive.visit_tables(edit visitor) }
 

@@ -1,25 +1,29 @@
 // The station itself: it samples its sensors, checks what they say, and issues reports.
+import ./logbook { Logbook, Note, Remark }
 import ./observation { Observation }
 import ./pressure { PressureReading }
-import ./quality { Channel, Raw, good_count, new_channel }
+import ./quality { Channel, Flaw, Raw, Sample, good_count, new_channel }
 import ./rain { Gauge }
 import ./report { Report }
-import ./script { Script }
+import ./script { Fault, Script }
 import ./sensors { Sensors }
 import ./sky { Echo }
 import ./specials { Watch }
-import ./station_time { Time, hour, minute, sample_interval }
+import ./station_time { Minutes, Time, hour, minute, sample_interval }
+import ./units { Instrument }
 import ./wind { WindReading }
 
 pub type Station {
   pub readonly now: Time = 0,
   script: Frozen<Script>,
-  sensors: Sensors,
+  pub readonly sensors: Sensors,
+  in_maintenance: [Bool; 4] = [false; 4],
   anemometer: Channel<WindReading> = new_channel(),
   barometer: Channel<PressureReading> = new_channel(),
   ceilometer: Channel<Echo> = new_channel(),
   gauge: Gauge = Gauge(),
   pub readonly watch: Watch = Watch(),
+  logbook: Logbook = Logbook(),
 }
 
 pub fn Station.new(take day: Script, seed: Int) -> Station {
@@ -45,11 +49,12 @@ pub fn Station.tick(edit self) -> List<Report> {
   seen = @observe()
   reasons = @watch.update(seen)
   if not reasons.is_empty() {
-    reports.push(Report { kind: :special(reasons), observation: seen })
+    reports.push(Report { kind: :special(reasons), observation: seen, notes: @notes() })
   }
 
   if @now % hour == 0 {
-    reports.push(Report { kind: :routine(@gauge.close_period()), observation: seen })
+    period = @gauge.close_period()
+    reports.push(Report { kind: :routine(period), observation: seen, notes: @notes() })
   }
 
   reports
@@ -59,11 +64,59 @@ fn Station.take_samples(edit self) {
   for fault in @script.faults_starting_at(@now) { @sensors.begin_fault(fault) }
   readings = @sensors.sample(@script.weather_at(@now))
   @now += sample_interval
-  @anemometer.add(Raw { reading: readings.wind })
-  @barometer.add(Raw { reading: readings.pressure })
-  @ceilometer.add(Raw { reading: readings.echo })
-  @gauge.add(Raw { reading: readings.tips })
+  @anemometer.add(@raw(:wind, readings.wind))
+  @barometer.add(@raw(:pressure, readings.pressure))
+  @ceilometer.add(@raw(:cloud, readings.echo))
+  @gauge.add(@raw(:rain, readings.tips))
+
+  @note_sample(:wind, readings.wind is none, latest_flaw(@anemometer.samples))
+  @note_sample(:pressure, readings.pressure is none, latest_flaw(@barometer.samples))
+  @note_sample(:cloud, readings.echo is none, latest_flaw(@ceilometer.samples))
+  @note_sample(:rain, readings.tips is none, latest_flaw(@gauge.samples))
 }
+
+fn Station.raw<T>(self, instrument: Instrument, take reading: T?) -> Raw<T> {
+  Raw { reading, is_in_maintenance: @is_in_maintenance(instrument) }
+}
+
+fn latest_flaw<T>(samples: [Sample<T>]) -> Flaw? {
+  if samples.last() is some(:rejected(flaw)) { flaw } else { none }
+}
+
+// A verdict comes a few samples late, so it's only used for what the station can't know at once.
+fn Station.note_sample(edit self, instrument: Instrument, is_silent: Bool, flaw: Flaw?) {
+  if @is_in_maintenance(instrument) { @logbook.note(instrument, :maintenance, @now) }
+  if @sensors.is_heated(instrument) { @logbook.note(instrument, :heater, @now) }
+  if is_silent { @logbook.note(instrument, :silent, @now) }
+  if flaw == :stuck { @logbook.note(instrument, :stuck, @now) }
+  if flaw == :spike { @logbook.note(instrument, :spike, @now) }
+}
+
+pub fn Station.is_in_maintenance(self, instrument: Instrument) -> Bool {
+  @in_maintenance[Int(instrument)]
+}
+
+pub fn Station.set_maintenance(edit self, instrument: Instrument, is_on: Bool) {
+  @in_maintenance[Int(instrument)] = is_on
+  if is_on { @note_switch(instrument, :maintenance) }
+}
+
+pub fn Station.set_heater(edit self, instrument: Instrument, is_on: Bool) {
+  @sensors.set_heater(instrument, is_on)
+  if is_on { @note_switch(instrument, :heater) }
+}
+
+// A switch may be off again before the next sample, so it's noted as it's thrown. It counts as part
+// of that sample, since any report for the present time has already been issued.
+fn Station.note_switch(edit self, instrument: Instrument, remark: Remark) {
+  @logbook.note(instrument, remark, @now + sample_interval)
+}
+
+pub fn Station.ice(edit self, instrument: Instrument, minutes: Minutes) {
+  @sensors.begin_fault(Fault { kind: :ice, instrument, minutes })
+}
+
+pub fn Station.notes(self) -> List<Note> { @logbook.recent(@now) }
 
 pub fn Station.observe(self) -> Observation {
   // A value is missing exactly when too few of its own instrument's samples are good.

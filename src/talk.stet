@@ -4,7 +4,8 @@ import shared_state
 import tasks
 import server/listener
 import ./protocol { Command }
-import ./state { Shared }
+import ./report
+import ./state { Shared, State }
 import ./station_time { samples_per_minute }
 
 const max_line_size = 256
@@ -35,7 +36,9 @@ pub fn handle_connection(edit connection: listener.Connection) {
 
 fn reply_to(command: Command) -> Text {
   match command {
-    :now => shared_state.read(Shared, state => "OK {state.station.observe().text()}")
+    :now => shared_state.read(Shared, state => {
+      "OK {state.station.observe().text()} {report.notes_field(state.station.notes())}"
+    })
     :routine => shared_state.read(Shared, state => latest(state.archive.latest_routine))
     :special => shared_state.read(Shared, state => latest(state.archive.latest_special))
     :reports(first) => listing(
@@ -46,11 +49,20 @@ fn reply_to(command: Command) -> Text {
         :not_issued(next) => "ERR not_issued next={next}"
       }
     }
-    :advance(minutes) => shared_state.change(Shared, (state, _) => {
-      state.run(minutes * samples_per_minute)
-      "OK {station_time.text(state.station.now)}"
-    })
+    :heater(instrument, is_on) => change(state => state.station.set_heater(instrument, is_on))
+    :maintenance(instrument, is_on) =>
+      change(state => state.station.set_maintenance(instrument, is_on))
+    :ice(instrument, minutes) => change(state => state.station.ice(instrument, minutes))
+    :advance(minutes) => change(state => state.run(minutes * samples_per_minute))
   }
+}
+
+// Makes a change, and replies with the station's time once it's made.
+fn change(action: pure fn(edit State)) -> Text {
+  shared_state.change(Shared, (state, _) => {
+    action(edit state)
+    "OK {station_time.text(state.station.now)}"
+  })
 }
 
 fn latest(report: Str?) -> Text {
