@@ -233,3 +233,28 @@ test "a control needs a real instrument and setting" with scenarios {
     }
   })
 }
+
+test "STATUS shows the switches, the ice and the conditions in force" with scenarios {
+  with_station("00:01 rain 30", () => {
+    expect ask("STATUS")
+      == "OK day=1 time=00:00:00 heaters=none maintenance=none iced=none conditions=none"
+    for line in ["HEATER cloud on", "HEATER rain on", "MAINTENANCE pressure on", "ICE wind"] {
+      _ = ask(line)
+    }
+
+    _ = ask("ADVANCE 59")
+    expect ask("STATUS")
+      == "OK day=1 time=00:59:00 heaters=rain,cloud maintenance=pressure "
+        + "iced=wind conditions=heavy_rain"
+    _ = ask("ADVANCE 1")
+    expect field(ask("STATUS"), "iced") == "none"
+  })
+}
+
+test "HELP lists the commands, and QUIT closes the connection" with scenarios {
+  with_station(() => {
+    expect ask("HELP").starts_with("OK 11\nNOW\n") and ask("HELP").count("\n") == 11
+    reply = write_bytes("desk", "QUIT\nNOW\n", 1s)
+    expect reply.bytes() == "OK bye\n" and reply.is_closed()
+  })
+}

@@ -15,6 +15,9 @@ pub type Command =
   | maintenance(Instrument, is_on: Bool)
   | ice(Instrument, Minutes)
   | advance(Minutes)
+  | status
+  | help
+  | quit
 
 pub type BadLine = unknown_command | bad_arguments(usage: Text)
 
@@ -27,7 +30,12 @@ table Verb    | usage: Str {
   maintenance | "MAINTENANCE wind|pressure|rain|cloud on|off"
   ice         | "ICE wind|pressure|rain|cloud [minutes]"
   advance     | "ADVANCE minutes"
+  status      | "STATUS"
+  help        | "HELP"
+  quit        | "QUIT"
 }
+
+pub fn usages() -> List<Text> { Verb.all.map(verb => "{verb.usage}") }
 
 pub fn parse(line: [u8]) -> Command fails BadLine {
   text = line.utf8()?.lower_ascii() else fail BadLine.unknown_command
@@ -49,6 +57,9 @@ fn parse_arguments(verb: Verb, arguments: [Str]) -> Command? {
     (:ice, [name]) => :ice(try Instrument.from_name(name), default_ice_minutes)
     (:ice, [name, minutes]) => :ice(try Instrument.from_name(name), try parse_minutes(minutes))
     (:advance, [minutes]) => :advance(try parse_minutes(minutes))
+    (:status, []) => :status
+    (:help, []) => :help
+    (:quit, []) => :quit
     else => none
   }
 }

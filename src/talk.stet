@@ -6,7 +6,9 @@ import server/listener
 import ./protocol { Command }
 import ./report
 import ./state { Shared, State }
+import ./station { Station }
 import ./station_time { samples_per_minute }
+import ./units { Instrument }
 
 const max_line_size = 256
 
@@ -31,6 +33,7 @@ pub fn handle_connection(edit connection: listener.Connection) {
     }
 
     connection.send("{reply_to(command)}\n")
+    if command is :quit { return }
   }
 }
 
@@ -54,7 +57,25 @@ fn reply_to(command: Command) -> Text {
       change(state => state.station.set_maintenance(instrument, is_on))
     :ice(instrument, minutes) => change(state => state.station.ice(instrument, minutes))
     :advance(minutes) => change(state => state.run(minutes * samples_per_minute))
+    :status => shared_state.read(Shared, state => status(state.station))
+    :help => listing(protocol.usages())
+    :quit => "OK bye"
   }
+}
+
+fn status(station: Station) -> Text {
+  fields = [
+    station_time.text(station.now),
+    instruments_field("heaters", instrument => station.sensors.is_heated(instrument)),
+    instruments_field("maintenance", instrument => station.is_in_maintenance(instrument)),
+    instruments_field("iced", instrument => station.sensors.is_iced(instrument)),
+    report.list_field("conditions", station.watch.raised().map(condition => "{condition}")),
+  ]
+  "OK {fields.join(" ")}"
+}
+
+fn instruments_field(name: Str, test: fn(Instrument) -> Bool) -> Text {
+  report.list_field(name, Instrument.all.filter(test).map(instrument => "{instrument}"))
 }
 
 // Makes a change, and replies with the station's time once it's made.
