@@ -95,6 +95,14 @@ pub fn Sample.reading<T: Copy>(self) -> T? {
   if self is :good(reading) { reading } else { none }
 }
 
+// What the latest samples show to be wrong with their sensor. A sound one gives a short run of
+// identical readings by chance about once a day, so it takes a longer run to call it stuck.
+pub fn finding<T>(samples: [Sample<T>]) -> Flaw? {
+  :rejected(flaw) = try samples.last() else return none
+  stuck_count = samples.last_items(2 * stuck_run).count(sample => sample is :rejected(:stuck))
+  if flaw is :stuck and stuck_count < 2 * stuck_run { none } else { flaw }
+}
+
 // How many of the latest `window` samples are good.
 pub spec fn good_count<T>(samples: [Sample<T>], window: Int) -> Int {
   samples[max(samples.size - max(window, 0), 0)..].count(sample => sample is :good(_))

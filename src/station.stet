@@ -2,7 +2,7 @@
 import ./logbook { Logbook, Note, Remark }
 import ./observation { Observation }
 import ./pressure { PressureReading }
-import ./quality { Channel, Flaw, Raw, Sample, good_count, new_channel }
+import ./quality { Channel, Flaw, Raw, finding, good_count, new_channel }
 import ./rain { Gauge }
 import ./report { Report }
 import ./script { Fault, Script }
@@ -69,18 +69,14 @@ fn Station.take_samples(edit self) {
   @ceilometer.add(@raw(:cloud, readings.echo))
   @gauge.add(@raw(:rain, readings.tips))
 
-  @note_sample(:wind, readings.wind is none, latest_flaw(@anemometer.samples))
-  @note_sample(:pressure, readings.pressure is none, latest_flaw(@barometer.samples))
-  @note_sample(:cloud, readings.echo is none, latest_flaw(@ceilometer.samples))
-  @note_sample(:rain, readings.tips is none, latest_flaw(@gauge.samples))
+  @note_sample(:wind, readings.wind is none, finding(@anemometer.samples))
+  @note_sample(:pressure, readings.pressure is none, finding(@barometer.samples))
+  @note_sample(:cloud, readings.echo is none, finding(@ceilometer.samples))
+  @note_sample(:rain, readings.tips is none, finding(@gauge.samples))
 }
 
 fn Station.raw<T>(self, instrument: Instrument, take reading: T?) -> Raw<T> {
   Raw { reading, is_in_maintenance: @is_in_maintenance(instrument) }
-}
-
-fn latest_flaw<T>(samples: [Sample<T>]) -> Flaw? {
-  if samples.last() is some(:rejected(flaw)) { flaw } else { none }
 }
 
 // A verdict comes a few samples late, so it's only used for what the station can't know at once.

@@ -40,3 +40,15 @@ test "no faulty reading is taken for a good one, however two faults overlap" {
   expect is_untainted(broken.barometer.samples, sound.barometer.samples)
   expect is_untainted(broken.ceilometer.samples, sound.ceilometer.samples)
 }
+
+test "sound sensors get no notes, though now and then a few readings match by chance" {
+  var station = steady_station("00:01 wind 270 0\n23:59 wind 270 0"), chance_runs = 0
+  while station.now < 72 * hour {
+    for report in station.tick() { expect report.notes.is_empty() }
+    if station.barometer.samples.last() == Sample<PressureReading>.rejected(:stuck) {
+      chance_runs += 1
+    }
+  }
+
+  expect chance_runs > 0
+}
