@@ -6,7 +6,7 @@ const steady_day = """
   00:00 wind 360 20
   00:00 pressure 1000
   00:00 rain 1.2
-  00:00 cloud 3050/8
+  00:00 cloud 3000/8
   """
 
 const flags: [Str] = ["--listen", "127.0.0.1:8090", "--speed", "0", "--script", "day.txt"]

@@ -21,7 +21,7 @@ pub Echo is Reading {
   fn agrees_with(self, other: Echo) -> Bool { @is_in_range() and other.is_in_range() }
 }
 
-// `base` is rounded down to a hundred feet. `cover` includes the layers below, which hide part of
+// `base` is to the nearest hundred feet. `cover` includes the layers below, which hide part of
 // this one from the ground.
 pub data Layer { base: Feet, cover: Oktas }
 
@@ -53,7 +53,7 @@ fn cluster(heights: [Feet], echo_count: Size) -> List<Layer> {
     is_top = end == heights.size or is_wide_gap(height, heights[end])
     if not is_top or end - start < min_hits { continue }
     median = heights[(start + end) / 2]
-    found.push(Layer { base: median / 100 * 100, cover: cover(end, echo_count) })
+    found.push(Layer { base: (median + 50) / 100 * 100, cover: cover(end, echo_count) })
     start = end
   }
 

@@ -21,6 +21,11 @@ test "decks that are close for their height are one layer" {
     == [Layer { base: 500, cover: 4 }, Layer { base: 1000, cover: 8 }]
 }
 
+test "a base is rounded to the nearest hundred feet" {
+  expect layers(deck(280, 120)) == [Layer { base: 300, cover: 8 }]
+  expect layers(deck(220, 120)) == [Layer { base: 200, cover: 8 }]
+}
+
 test "birds neither make a layer nor lower one" {
   expect layers(deck(200, 4) + gaps(116)) == []
   expect layers(deck(200, 4) + deck(3000, 116)) == [Layer { base: 3000, cover: 8 }]

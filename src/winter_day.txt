@@ -17,9 +17,9 @@
 05:40 ice cloud 30
 06:00 pressure 1006.0
 07:00 wind 160 8
-07:00 cloud 950/7
-07:30 cloud 1050/7
-08:00 cloud 950/7
+07:00 cloud 900/7
+07:30 cloud 1100/7
+08:00 cloud 900/7
 08:30 cloud 1500/2 4000/4 12000/8
 
 # The low comes in, and for two hours the wind hovers around 25 knots.
