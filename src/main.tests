@@ -258,3 +258,17 @@ test "HELP lists the commands, and QUIT closes the connection" with scenarios {
     expect reply.bytes() == "OK bye\n" and reply.is_closed()
   })
 }
+
+test "the built-in day has each kind of special, and the next day has them again" with scenarios {
+  scenarios.run(main, settings: ["--listen", "127.0.0.1:8090", "--speed", "0"], () => {
+    _ = ask("ADVANCE 1440")
+    _ = ask("ADVANCE 1440")
+    one_day = """
+      low_ceiling:began low_ceiling:ended high_wind:began low_pressure:began strong_gusts:began
+      heavy_rain:began low_ceiling:began heavy_rain:ended low_ceiling:ended low_pressure:ended
+      high_wind:ended strong_gusts:ended
+      """.words()
+      .map(word => "{word}")
+    expect special_reasons() == one_day + one_day
+  })
+}

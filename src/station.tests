@@ -52,3 +52,87 @@ test "sound sensors get no notes, though now and then a few readings match by ch
 
   expect chance_runs > 0
 }
+
+type Pause = Int where 0 <= it <= 400  // in samples
+type FaultMinutes = Int where 1 <= it <= 30
+
+type Action =
+  | fault(FaultKind, Instrument, FaultMinutes)
+  | heat(Instrument, Bool)
+  | service(Instrument, Bool)
+
+// What a data desk would keep for itself, to check the station's reports against.
+type Desk {
+  station: Station,
+  last_tip: Int = 0,
+  in_maintenance: Set<Instrument> = Set(),
+  serviced_this_hour: Set<Instrument> = Set(),
+}
+
+fn Desk.act(edit self, action: Action) {
+  match action {
+    :fault(kind, instrument, minutes) =>
+      @station.sensors.begin_fault(Fault { kind, instrument, minutes })
+    :heat(instrument, is_on) => @station.set_heater(instrument, is_on)
+    :service(instrument, is_on) => {
+      @station.set_maintenance(instrument, is_on)
+      if is_on {
+        @in_maintenance.add(instrument)
+        @serviced_this_hour.add(instrument)
+      } else {
+        @in_maintenance.swap_remove(instrument)
+      }
+    }
+  }
+}
+
+fn Desk.tick(edit self) {
+  @serviced_this_hour.add_all(@in_maintenance)
+  for report in @station.tick() { @check(report) }
+
+  // Whatever goes wrong, a value is either missing or close to the scripted weather.
+  if @station.now % minute != 0 { return }
+  seen = @station.observe()
+  expect seen.wind is not some(mean) or 19 <= mean.knots <= 23
+  expect seen.wind is not some(mean) or (mean.direction is :from(degrees) and 258 <= degrees <= 282)
+  expect seen.peak_knots is not some(peak) or 20 <= peak <= 32
+  expect seen.pressure is not some(mean) or 999.9 <= mean <= 1000.1
+  expect seen.sky is not some(layers) or layers.map(layer => layer.base) == [3000]
+  expect seen.rain_per_hour is not some(rate) or 6 <= rate <= 13.2
+}
+
+fn Desk.check(edit self, report: Report) {
+  noted =
+    Set.of(report.notes.filter(note => note.remark is :maintenance).map(note => note.instrument))
+  expect noted.has_all(@serviced_this_hour)
+  :routine(period) = report.kind else return
+
+  expect noted == @serviced_this_hour and period.tips.tips_before == @last_tip
+  expect period.total is not some(total) or 10.8 <= total <= 12.2
+  @last_tip = period.tips.last_tip
+  @serviced_this_hour = Set()
+}
+
+test "reports stay true to the weather, whatever callers and faults do" (
+  steps: [(Action, Pause); 12],
+) {
+  var desk = Desk { station: steady_station() }
+  for (action, pause) in steps {
+    desk.act(action)
+    for _ in 0..pause { desk.tick() }
+  }
+
+  // The last hour lets every outage end, so that the gauge gives up the tips that it held.
+  end = desk.station.now.round_up(hour) + hour
+  while desk.station.now < end { desk.tick() }
+
+  // At 12 mm an hour the bucket tips once a minute. Only ice loses rain, and only spikes add tips.
+  actions = steps.map(((action, _)) => action)
+  if not actions.any(action => action is :fault(:ice, :rain, _)) {
+    expect desk.last_tip >= end / minute
+  }
+
+  if not actions.any(action => action is :fault(:spikes, :rain, _)) {
+    expect desk.last_tip <= end / minute
+  }
+}
