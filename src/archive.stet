@@ -2,7 +2,7 @@
 import shared_state { Queue, Visitor }
 import ./report { Report }
 
-// Over a year of routine reports.
+// About nine months of the built-in day.
 const max_reports = 10_000
 const page_size = 100
 

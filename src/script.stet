@@ -35,7 +35,7 @@ pub table Problem | advice: Literal {
   bad_wind        | "expected `wind DEGREES KNOTS [gusts KNOTS]`, with 0 <= KNOTS <= gusts <= 200"
   bad_pressure    | "expected `pressure HPA`, from 300 to 1100"
   bad_rain        | "expected `rain MM_PER_HOUR`, from 0 to 500"
-  bad_cloud       | "expected `cloud clear` or `cloud FEET/OKTAS ...`, with 100 to 25000 and 1 to 8"
+  bad_cloud       | "expected `clear` or up to 20 of FEET/OKTAS, with 100 to 25000 and 1 to 8"
   bad_fault       | "expected an instrument, and then from 1 to 1440 minutes"
   out_of_order    | "an instrument's lines have to begin at 00:00, and each be later than the last"
 }
@@ -125,8 +125,11 @@ fn parse_rain(values: [Str]) -> Millimeters? {
   if 0 <= rate <= 500 { rate } else { none }
 }
 
+// Every sample copies the decks, so a line with thousands would hold up all callers.
+const max_decks = 20
+
 fn parse_cloud(values: [Str]) -> List<Deck>? {
-  if values.is_empty() { return none }
+  if not 1 <= values.size <= max_decks { return none }
   var decks = List<Deck>()
   if values is ["clear"] { return decks }
   for word in values {

@@ -58,6 +58,8 @@ test "a bad line is refused with its number" {
   for (line, problem) in cases {
     expect quiet_with(line) fails e and e == :at_line(6, problem)
   }
+
+  expect quiet_with("01:00 cloud{" 800/1".repeat(21)}") fails :at_line(6, :bad_cloud)
 }
 
 test "every instrument needs weather from midnight" {

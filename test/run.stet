@@ -1,26 +1,93 @@
-// Checks the built server on real sockets, with many callers and the largest requests.
+// Checks the built server on real sockets, with the largest script, many callers, a full archive
+// and the top speed.
 import exec
+import io
 import net
 import settings
+import tasks
+import server/listener
+
+// A script of nearly 1 MiB, with a line for each instrument in every minute.
+fn largest_script() -> Text {
+  var text = ""
+  for minute in 0..1440 {
+    at = "{(minute / 60).zero_pad(2)}:{(minute % 60).zero_pad(2)}"
+    decks = List.filled_by(20, i => "{1000 + i * 1200}/1").join(" ")
+    text.add("{at} wind {minute % 360} 150 gusts 200\n{at} pressure 1100\n{at} rain 500\n")
+    text.add("{at} cloud {decks}\n")
+    text.add("{at} spikes pressure 1440\n".repeat(18))
+  }
+
+  text
+}
+
+fn ask(edit caller: listener.Connection, line: Str) -> Text {
+  caller.send("{line}\n")
+  next_line(edit caller)
+}
+
+fn next_line(edit caller: listener.Connection) -> Text { caller.read_line(4096).utf8_lossy() }
+
+fn check(is_right: Bool, reply: Str) {
+  if not is_right { panic("unexpected reply: {reply}") }
+}
+
+// Thirty callers take the longest step at once, often enough to overfill the archive.
+fn advance_together(port: net.Port) {
+  replies = tasks.map_index(30, _ => {
+    socket = net.connect("127.0.0.1", port)
+    var caller = listener.wrap_outgoing(socket.id(), 120s), times = List<Text>()
+    for _ in 0..15 { times.push(ask(edit caller, "ADVANCE 1440")) }
+    times
+  })
+
+  if Set.of(replies.flat_map(times => times)).size != 450 { panic("two steps overlapped") }
+}
+
+// At 500 mm an hour, each report has to own the next 2,500 tips.
+fn read_archive(port: net.Port) {
+  socket = net.connect("127.0.0.1", port)
+  var caller = listener.wrap_outgoing(socket.id(), 120s)
+  refusal = ask(edit caller, "REPORTS 1")
+  oldest = refusal.strip_prefix("ERR expired oldest=")?.to_int() else panic("got {refusal}")
+
+  // The station is still running, so this keeps well ahead of the reports that expire.
+  first = oldest + 100
+  var last_tip: Int? = none
+  for page in 0..99 {
+    count = ask(edit caller, "REPORTS {first + page * 100}")
+    check(count == "OK 100", count)
+    for index in 0..100 {
+      line = next_line(edit caller)
+      check(line.starts_with("{first + page * 100 + index} ROUTINE "), line)
+      before = last_tip else first_tip(line) - 1
+      check(line.contains(" rain_mm=500.0 tips={before + 1}-{before + 2500} "), line)
+      last_tip = before + 2500
+    }
+  }
+}
+
+fn first_tip(line: Str) -> Int {
+  line.cut_text(" tips=").1?.cut('-').0.to_int() else panic("no tips in {line}")
+}
 
 fn main() {
   program = Env.get("PROGRAM") else panic("PROGRAM isn't set")
   port = settings.port("PORT") else panic("PORT isn't set")
-  command = exec.any_program(program, ["--listen", "127.0.0.1:{port}", "--speed", "0"])
+  io.save("day.txt", largest_script())
+  command = exec.any_program(program, [
+    "--listen",
+    "127.0.0.1:{port}",
+    "--speed",
+    "3600",
+    "--script",
+    "day.txt",
+  ])
   :started(server) = exec.start(command, exec.Start { output: :pipe, error: :inherit })
     else panic("the server didn't start")
   if Exec.stream(server, :output)?.next() is none { panic("the server didn't start") }
 
-  var callers = List<net.Conn>(), replies = Set<Text>()
-  for _ in 0..100 { callers.push(net.connect("127.0.0.1", port)) }
-  for caller in callers { caller.add("ADVANCE 1440\n".bytes) }
-  for caller in callers {
-    replies.add((caller.next() else panic("no reply")).utf8_lossy())
-  }
-
-  for day in 2..=101 {
-    if not replies.has("OK day={day} time=00:00:00\n") { panic("nobody reached day {day}") }
-  }
-
+  advance_together(port)
+  read_archive(port)
   if exec.stop(server, :term, 10s) is not :exited(0) { panic("the server didn't stop cleanly") }
 }
