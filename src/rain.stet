@@ -60,8 +60,13 @@ pub fn Gauge.add(edit self, raw: Raw<Tips>) {
   claim @tips.last_tip == old @tips.last_tip + (raw.reading else 0)
   claim @tips.tips_before == old @tips.tips_before and @closed == old @closed
 
-  // Silence, chatter and maintenance add neither rain nor a good sample.
-  claim if raw.is_in_maintenance or raw.reading is none or (raw.reading else 0) > 5 {
+  // Silence, the tips that it held up, chatter and maintenance add neither rain nor a good sample.
+  claim @was_silent == (raw.reading is none)
+  claim if not raw.is_in_maintenance
+      and raw.reading is some(tips)
+      and tips <= (if old @was_silent { 0 } else { 5 }) {
+    @good_tips == old @good_tips + tips and @good_samples == old @good_samples + 1
+  } else {
     @good_tips == old @good_tips and @good_samples == old @good_samples
   }
 
