@@ -14,8 +14,28 @@ SPEC.md is a short brief, so these were decided here.
 1. A value with too few good samples says `missing`. I never get a zero, a calm or a clear sky in
    its place.
 2. Every tip of the rain bucket belongs to exactly one routine report's hour.
-3. A value that hovers at a threshold gets me one special report, and a real crossing always does.
+3. A value that hovers at a threshold gets me one special report, and no crossing that the station
+   can see goes unreported.
 4. A stuck or spiking sensor's samples, and those taken in maintenance, never get into a value.
 5. Winds on either side of north average to north, never to south.
 6. If an instrument was in maintenance during the hour before a report, the report says so.
 7. If I poll by report number, I get each report once and in order, or I'm told that it has expired.
+
+## Other rules that a user would notice
+- Wind, pressure and cloud samples are judged 15 seconds late, once the three after them are known.
+- Four identical readings running are stuck, apart from a clear sky and the rain gauge. The `stuck`
+  note takes eight.
+- A reading next to 15 seconds of silence is rejected, since it may be part of a stuck run.
+- A reading is a spike unless three of its six neighbors are within 40 knots or 1 hPa of it. So a
+  scripted gust more than 40 knots above the mean is rejected too.
+- A cloud hit above 30,000 feet is a spike, and so are more than five tips in one sample.
+- A layer needs five hits. Fewer are counted with the layer above, or ignored if there's none.
+- The wind is `calm` if its mean rounds to 0 knots, and `variable` if its directions mostly cancel.
+- A sample that's taken on the hour belongs to the hour that ends there.
+- Rain that falls on an iced gauge is lost. In an outage the bucket still tips, and those tips are
+  rejected when the gauge next answers.
+- A missing value neither begins nor ends a condition, and starts the ten clear minutes again.
+- A special that falls on the hour comes just before that hour's routine report.
+- Maintenance doesn't blank a value at once: it goes missing as its earlier good samples age.
+- Heaters and maintenance stay as they are when the caller hangs up. Maintenance doesn't clear ice.
+- A heater doesn't stop ice from forming. Icing an instrument again restarts the heater's five minutes.

@@ -1,3 +1,109 @@
 # Automatic weather station
 
-A polled weather station that callers reach over TCP. SPEC.md is the brief.
+A polled weather station that ices up on request. It samples a scripted day of wind, pressure, rain
+and cloud every five seconds, checks the samples, and issues a routine report each hour and a special
+one when the weather crosses a threshold. Callers reach it over TCP.
+
+## Running it
+
+    stet build
+    tmp/main --listen 127.0.0.1:9000 --speed 0
+
+| Flag | Meaning |
+|-|-|
+| `--listen HOST:PORT` | Where callers connect. There's no sign-in, so anyone who can connect can work the controls |
+| `--speed N` | Station seconds in a real second, up to 3600. The default is 60. At 0, only `ADVANCE` moves the time |
+| `--script FILE` | The day to play, over and over. The default is [a winter day](src/winter_day.txt) |
+| `--seed N` | Picks the sensors' noise. The same script, seed and commands at the same station times give the same reports |
+
+Nothing is saved, so each start begins at midnight on day 1. Here is a session, as with
+`nc 127.0.0.1 9000`, in which `>` marks what the caller types:
+
+    > ADVANCE 50
+    OK day=1 time=00:50:00
+    > ICE wind
+    OK day=1 time=00:50:00
+    > ADVANCE 10
+    OK day=1 time=01:00:00
+    > ROUTINE
+    OK 1 ROUTINE day=1 time=01:00:00 wind_dir=missing wind_kt=missing gust_kt=missing peak_kt=missing pressure_hpa=1007.7 sky=clear rain_mm_h=0.0 rain_mm=0.0 tips=none rejected_tips=0 notes=wind:stuck
+    > HEATER wind on
+    OK day=1 time=01:00:00
+    > ADVANCE 15
+    OK day=1 time=01:15:00
+    > NOW
+    OK day=1 time=01:15:00 wind_dir=360 wind_kt=5 gust_kt=none peak_kt=6 pressure_hpa=1007.6 sky=clear rain_mm_h=0.0 notes=wind:heater,wind:stuck
+
+## Commands
+A command is one line, in either case. An instrument is `wind`, `pressure`, `rain` or `cloud`.
+
+| Command | What it does |
+|-|-|
+| `NOW` | Gives the present observation |
+| `ROUTINE`, `SPECIAL` | Gives the latest report of that kind, or `ERR none_yet` |
+| `REPORTS [first_number]` | Gives `OK n` and then n reports, up to 100, from that number or from the oldest. The latest 10,000 are kept. Other numbers get `ERR expired oldest=N` or `ERR not_issued next=N`, but the next one gets `OK 0` |
+| `ICE instrument [minutes]` | Ices it up for 1 to 1440 minutes, or 60 by default |
+| `HEATER instrument on\|off` | Switches its heater, which clears ice in five minutes |
+| `MAINTENANCE instrument on\|off` | Rejects its samples until maintenance is switched off |
+| `ADVANCE minutes` | Samples the next 1 to 1440 minutes at once |
+| `STATUS` | Lists the heaters that are on, what's in maintenance, what's iced, and the conditions in force |
+| `HELP`, `QUIT` | Lists the commands, or hangs up |
+
+Bad arguments get `ERR usage …`. The station hangs up after `ERR unknown_command`, `ERR too_long`
+(over 256 bytes) and `ERR full` (too many callers), and after a minute's silence.
+
+## Reports
+A value says `missing` if under 75% of its samples are good, or under 95% for rain.
+
+| Field | Meaning |
+|-|-|
+| `wind_dir`, `wind_kt` | The two-minute mean. The direction is `001` to `360`, `variable` or `calm` |
+| `peak_kt`, `gust_kt` | The fastest sample in ten minutes. It's a gust if it's 10 knots or more above the mean, and otherwise the gust is `none` |
+| `pressure_hpa` | The two-minute mean |
+| `sky` | `clear`, or ten minutes' layers, as in `FEW008,BKN120`. Each has its cover, counting the layers below, and its base in hundreds of feet |
+| `rain_mm_h` | The rate over ten minutes |
+| `rain_mm`, `tips`, `rejected_tips` | In a routine report: the hour's total, the serial numbers of the bucket's 0.2 mm tips that belong to that hour, and how many of those are left out of the total. The total is also `missing` if there were tips and all were rejected |
+| `reasons` | In a special report: each condition that `began` or `ended` |
+| `notes` | Each instrument's `maintenance`, `heater`, `stuck`, `spike` or `silent` in the past hour |
+
+Conditions are checked each minute. One begins at once, and ends when it has been clear for ten
+minutes running.
+
+| Condition | Begins at | Is clear at |
+|-|-|-|
+| `high_wind` | a mean of 25 knots or more | under 20 |
+| `strong_gusts` | a peak of 35 knots or more | under 30 |
+| `low_ceiling` | a `BKN` or `OVC` layer under 1000 feet | no more than `FEW` under 1200 feet |
+| `heavy_rain` | 8 mm an hour or more | under 4 |
+| `low_pressure` | 990 hPa or less | over 991 |
+
+## Scripts
+Each instrument needs a line at 00:00, and its later lines in order. Wind and pressure glide from
+one line to the next, while rain and cloud hold until the next. A script may be up to 1 MiB.
+
+    00:00 wind 350 6            # degrees and knots
+    09:00 wind 20 18 gusts 30
+    00:00 pressure 1008.5       # hPa
+    00:00 rain 0                # mm an hour
+    00:00 cloud clear
+    06:00 cloud 800/3 4000/8    # feet/eighths of the sky, for each deck
+    05:10 ice wind 80           # A fault names an instrument, and lasts for some minutes.
+    07:00 spikes pressure 2     # Every third sample is wild.
+    11:50 outage rain 20        # There are no readings.
+
+Ice stops the wind's cups and vane, seals the barometer, plugs the rain gauge and blinds the
+ceilometer. The checks aren't told of it, and have to find it in the readings.
+
+## What's proved
+- Each value in an observation is missing exactly when too few of its instrument's samples were
+  judged good. An hour's rain total follows the rule above, and is never zero if that hour has tips.
+- Every tip that the station has read belongs to exactly one period. A period ends on each hour and
+  at no other time, and goes into one routine report.
+- A condition begins in the first minute that it's beyond its threshold, and ends only in its tenth
+  clear minute running. So one that's never clear is reported at most once, however it hovers.
+- A wind, pressure or cloud sample is never judged good if it's marked as taken in maintenance. Nor
+  is one of four identical readings running, for a kind of reading that should flicker.
+
+The rest is only tested. That includes finding spikes, the averages and the layers' heights, where
+each threshold lies, passing each sensor's readings to the right check and each change of condition
+to a report, the notes, polling by number, and writing all of it as text.
