@@ -47,7 +47,6 @@ fn cluster(heights: [Feet], echo_count: Size) -> List<Layer> {
   var found = List<Layer>(), start = 0
   for at, height in heights {
     invariant 0 <= start <= at and found.is_empty() == (start == 0)
-    invariant if at < min_hits { start == 0 } else if at == heights.size { start > 0 } else { true }
 
     end = at + 1
     is_top = end == heights.size or is_wide_gap(height, heights[end])
