@@ -67,6 +67,8 @@ type Desk {
   last_tip: Int = 0,
   in_maintenance: Set<Instrument> = Set(),
   serviced_this_hour: Set<Instrument> = Set(),
+  rain_gap: Int = 0,      // how many of the gauge's samples running were rejected
+  tips_at_risk: Int = 0,  // the most real tips that this hour's gaps can have held
 }
 
 fn Desk.act(edit self, action: Action) {
@@ -88,7 +90,12 @@ fn Desk.act(edit self, action: Action) {
 
 fn Desk.tick(edit self) {
   @serviced_this_hour.add_all(@in_maintenance)
-  for report in @station.tick() { @check(report) }
+  reports = @station.tick()
+
+  // The bucket tips once in twelve samples, and a tip is rejected along with its sample.
+  @rain_gap = if @station.gauge.samples.last() is some(:good(_)) { 0 } else { @rain_gap + 1 }
+  if @rain_gap % 12 == 1 { @tips_at_risk += 1 }
+  for report in reports { @check(report) }
 
   // Whatever goes wrong, a value is either missing or close to the scripted weather.
   if @station.now % minute != 0 { return }
@@ -108,9 +115,21 @@ fn Desk.check(edit self, report: Report) {
   :routine(period) = report.kind else return
 
   expect noted == @serviced_this_hour and period.tips.tips_before == @last_tip
-  expect period.total is not some(total) or 10.8 <= total <= 12.2
+  expect period.total is not some(total) or 12 - rain.tip_size * @tips_at_risk <= total <= 12
   @last_tip = period.tips.last_tip
   @serviced_this_hour = Set()
+  @rain_gap = 0
+  @tips_at_risk = 0
+}
+
+test "a real tip that falls in a chattering sample is left out of the total with it" {
+  var desk = Desk { station: steady_station() }
+  for _ in 0..2 { desk.tick() }
+  desk.act(:fault(:spikes, :rain, 8))
+  while desk.station.now < hour - sample_interval { desk.tick() }
+  expect desk.station.tick().last()?.kind is some(:routine(period))
+    and period.total == 10.4
+    and period.rejected_tips == 32 * 20 + 8
 }
 
 test "reports stay true to the weather, whatever callers and faults do" (
