@@ -14,6 +14,9 @@ pub data Readings { wind: WindReading?, pressure: PressureReading?, tips: Tips?,
 // A heater clears any ice once it has run for this many samples.
 const heating_to_thaw = 5 * samples_per_minute
 
+// A spiking instrument gives one wild sample in this many.
+const spike_interval = 3
+
 // What is wrong with one instrument. Each count is of the samples that are left.
 type Health {
   ice: Size = 0,
@@ -27,7 +30,7 @@ type Behavior = working | iced | wild | dead
 
 // Returns how the instrument behaves for one sample, and lets that sample's time pass.
 fn Health.next(edit self) -> Behavior {
-  is_wild = @spikes > 0 and @spikes % 3 == 0
+  is_wild = @spikes > 0 and @spikes % spike_interval == 0
   behavior: Behavior = if @outage > 0 {
     :dead
   } else if @ice > 0 {
@@ -72,7 +75,8 @@ pub fn Sensors.begin_fault(edit self, fault: Fault) {
       health.ice = max(health.ice, samples)
       health.heating_needed = heating_to_thaw
     }
-    :spikes => health.spikes = max(health.spikes, samples)
+    // This keeps the beat of spikes that are under way, or wild samples could come together.
+    :spikes => health.spikes = max(health.spikes, samples + health.spikes % spike_interval)
     :outage => health.outage = max(health.outage, samples)
   }
 }

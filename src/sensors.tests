@@ -40,6 +40,14 @@ test "ice stops the cups until it melts, which a heater does in five minutes" {
   expect not sensors.is_iced(:wind)
 }
 
+test "only every third sample is wild, even if the spikes are begun again at each one" {
+  var sensors = Sensors(1)
+  for at in 0..12 {
+    sensors.begin_fault(Fault { kind: :spikes, instrument: :wind, minutes: 1 })
+    expect sensors.sample(wet).wind is some(wind) and (wind.speed > 35) == (at % 3 == 0)
+  }
+}
+
 test "the bucket tips through an outage, but not under ice" {
   var dead = faulty(:outage, :rain), iced = faulty(:ice, :rain)
   expect dead.run(10).all(readings => readings.tips is none) and dead.sample(wet).tips == 10
