@@ -5,6 +5,10 @@ SPEC.md is a short brief, so these were decided here.
 
 - **Which thresholds matter, and how few samples are too few?** The numbers are modeled on airport
   stations. The data desk should check them against its own.
+- **How should a violent gust be told from a spike?** The check only compares a reading with its
+  neighbors. It throws away a lone gust more than 40 knots above the wind around it, and would pass
+  a false reading within 40 knots of a real gust beside it. So a scripted spike adds 300 knots,
+  which is beyond any scripted gust. A real anemometer might need a better check.
 - **Which period owns a tip that isn't rain, or that the station heard of late?** The hour in which
   the station read it from the gauge. It's listed there as rejected, and left out of the total.
 - **Who may ice the station, or put it into maintenance?** Anyone who can connect.

@@ -107,6 +107,10 @@ fn Sensors.behavior_of(edit self, instrument: Instrument) -> Behavior {
 // Returns a number from -size to size.
 fn Sensors.jitter(edit self, size: Int) -> Int { @noise.between(-size, size) }
 
+// This takes a wild sample well beyond any wind that a script can ask for. A smaller jump can land
+// among the real gusts, and then the readings alone can't tell it from one of them.
+const wind_spike: Knots = 300
+
 // Ice stops the cups and freezes the vane, which looks much like a calm.
 fn Sensors.sample_wind(edit self, breeze: Breeze) -> WindReading? {
   from = bearing(breeze.from + @jitter(12))
@@ -119,7 +123,7 @@ fn Sensors.sample_wind(edit self, breeze: Breeze) -> WindReading? {
   match behavior {
     :working => WindReading { from, speed }
     :iced => WindReading { from: @vane, speed: 0 }
-    :wild => WindReading { from, speed: speed + 90 }
+    :wild => WindReading { from, speed: speed + wind_spike }
     :dead => none
   }
 }

@@ -155,3 +155,17 @@ test "reports stay true to the weather, whatever callers and faults do" (
     expect desk.last_tip <= end / minute
   }
 }
+
+test "a spike isn't taken for a gust, however strong the real gusts beside it are" {
+  (mean, peak) = each((0, 0), (0, 90), (20, 75), (20, 110), (100, 200), (200, 200))
+  wind = "wind 270 {mean} gusts {peak}"
+  var station = steady_station("00:01 {wind}\n00:01 spikes wind 59\n23:59 {wind}")
+  while station.now < hour {
+    _ = station.tick()
+
+    // The sensor's noise adds up to a tenth to the mean, and it's a gust of 32 knots at first.
+    if station.anemometer.samples.last() is some(:good(reading)) {
+      expect reading.speed.to_int(:down) <= max(max(peak, 32), mean + mean / 10)
+    }
+  }
+}
