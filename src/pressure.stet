@@ -7,9 +7,16 @@ pub data PressureReading { pressure: Hectopascals }
 const spike_size: Hectopascals = 1
 
 pub PressureReading is Reading {
-  fn should_flicker(self) -> Bool { true }
+  fn should_flicker(self) -> Bool {
+    claim result
+
+    true
+  }
 
   fn agrees_with(self, other: PressureReading) -> Bool {
+    // The limit is 1 hPa either way, and a pressure's units are hundredths.
+    claim result == (-100 <= @pressure.units - other.pressure.units <= 100)
+
     (@pressure - other.pressure).abs() <= spike_size
   }
 }

@@ -1,3 +1,8 @@
+import ./pressure { PressureReading }
+import ./sky { Echo }
+import ./wind { WindReading }
+import ./units
+
 data Level { value: Int }
 
 Level is Reading {
@@ -7,8 +12,8 @@ Level is Reading {
 }
 
 // Returns a letter for each judged sample: `.` if it's good, and otherwise its flaw's.
-fn verdicts(raws: [Raw<Level>]) -> Text {
-  var channel = new_channel<Level>(), letters = ""
+fn verdicts<T: Reading + Equal + Copy + Owned>(raws: [Raw<T>]) -> Text {
+  var channel = new_channel<T>(), letters = ""
   for raw in raws { channel.add(raw) }
   for sample in channel.samples[neighbors..] {
     letters.add(match sample {
@@ -53,6 +58,32 @@ test "silence and maintenance are rejected, and so is a reading with nothing to 
 
 test "a stuck run that a silence cuts short isn't taken for good" {
   expect check("1 2 3 4 0 0 - - - - -") == "_...____"
+}
+
+// The verdict on one reading, which has three of `steady` on each side.
+fn verdict_among<T: Reading + Equal + Copy + Owned>(steady: T, odd: T) -> Text {
+  readings = List.filled_by(7, at => if at == 3 { copy odd } else { copy steady })
+  verdicts(readings.map(reading => Raw { reading })).last_bytes(1)
+}
+
+test "a wind sample is a spike once it's over 40 knots from its neighbors" {
+  speeds: List<units.Knots> = [9.9, 10, 90, 90.1]
+  steady = WindReading { from: 90, speed: 50 }
+  expect speeds.map(speed => verdict_among(steady, WindReading { from: 270, speed })).join("")
+    == "^..^"
+}
+
+test "a pressure sample is a spike once it's over 1 hPa from its neighbors" {
+  pressures: List<units.Hectopascals> = [998.99, 999, 1001, 1001.01]
+  steady = PressureReading { pressure: 1000 }
+  expect pressures.map(pressure => verdict_among(steady, PressureReading { pressure })).join("")
+    == "^..^"
+}
+
+test "a cloud hit is a spike once it's over 30,000 feet up" {
+  steady = each(Echo.nothing, Echo.hit(500))
+  expect [0, 30_000, 30_001].map(height => verdict_among(steady, Echo.hit(height))).join("")
+    == "..^"
 }
 
 test "three quarters of a window have to be good" {

@@ -15,10 +15,18 @@ fn Echo.is_in_range(self) -> Bool { self is not :hit(height) or height <= max_ra
 
 pub Echo is Reading {
   // A clear sky gives nothing for hours, but no cloud's base stays at the very same foot.
-  fn should_flicker(self) -> Bool { self is :hit(_) }
+  fn should_flicker(self) -> Bool {
+    claim result == (self != :nothing)
+
+    self is :hit(_)
+  }
 
   // Gaps let the beam jump between layers, so only an impossible height is a spike.
-  fn agrees_with(self, other: Echo) -> Bool { @is_in_range() and other.is_in_range() }
+  fn agrees_with(self, other: Echo) -> Bool {
+    claim result == every echo in [self, other] { echo is not :hit(height) or height <= 30_000 }
+
+    @is_in_range() and other.is_in_range()
+  }
 }
 
 // `base` is to the nearest hundred feet. `cover` includes the layers below, which hide part of

@@ -169,3 +169,13 @@ test "a spike isn't taken for a gust, however strong the real gusts beside it ar
     }
   }
 }
+
+test "the highest deck and a gust 35 knots above the mean are reported, and aren't spikes" {
+  wind = "wind 270 20 gusts 55"
+  var station = steady_station("00:01 cloud 25000/8\n00:01 {wind}\n23:59 {wind}")
+  while station.now < hour { _ = station.tick() }
+  seen = station.observe()
+  expect seen.sky is some([layer]) and 24_800 <= layer.base <= 25_200 and layer.cover == 8
+  expect seen.peak_knots is some(peak) and 50 <= peak <= 55
+  expect station.notes().is_empty()
+}

@@ -9,9 +9,18 @@ const spike_size: Knots = 40
 
 pub WindReading is Reading {
   // Even in a calm the vane wanders, which is what tells a calm from frozen cups.
-  fn should_flicker(self) -> Bool { true }
+  fn should_flicker(self) -> Bool {
+    claim result
 
-  fn agrees_with(self, other: WindReading) -> Bool { (@speed - other.speed).abs() <= spike_size }
+    true
+  }
+
+  fn agrees_with(self, other: WindReading) -> Bool {
+    // The limit is 40 knots either way, and a speed's units are tenths.
+    claim result == (-400 <= @speed.units - other.speed.units <= 400)
+
+    (@speed - other.speed).abs() <= spike_size
+  }
 }
 
 // North is 360, as is the custom, so that a direction is never zero.
