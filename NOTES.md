@@ -34,7 +34,8 @@ SPEC.md is a short brief, so these were decided here.
   scripted gust more than 40 knots above the mean is rejected too.
 - A cloud hit above 30,000 feet is a spike, and so are more than five tips in one sample.
 - A layer needs five hits. Fewer are counted with the layer above, or ignored if there's none.
-- The wind is `calm` if its mean rounds to 0 knots, and `variable` if its directions mostly cancel.
+- The wind is `calm` if its mean rounds to 0 knots, and `variable` if its directions mostly cancel:
+  the mean of their unit vectors is under 0.5 long, as for two winds over 120 degrees apart.
 - A sample that's taken on the hour belongs to the hour that ends there.
 - Rain that falls on an iced gauge is lost. In an outage the bucket still tips, and those tips are
   rejected when the gauge next answers.

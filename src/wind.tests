@@ -30,6 +30,33 @@ test "a mean direction lies within the arc that holds its samples" (
   expect (offsets.min() else 0) <= bearing(degrees - start) <= (offsets.max() else 0)
 }
 
+test "two winds are variable once they're over 120 degrees apart, all round the compass" {
+  for middle in 1..=360 {
+    for spread in 61..=90 {
+      expect mean_direction([bearing(middle - spread), bearing(middle + spread)]) == :variable
+    }
+  }
+}
+
+test "a wind that reverses is variable unless about three quarters of it is one way" {
+  expect mean_wind(blowing(90, 8, 17) + blowing(270, 8, 5))?.direction == :from(90)
+  expect mean_wind(blowing(90, 8, 17) + blowing(270, 8, 6))?.direction == :variable
+}
+
+type FromNorth = Int where -90 <= it <= 90
+type Speed = Int where 1 <= it <= 200
+
+test "winds from the northern half never average to the southern half" (
+  winds: [(FromNorth, Speed); 24],
+) {
+  samples = winds.map(((turn, speed)) => Sample.good(WindReading {
+    from: bearing(turn),
+    speed: Knots.units(speed * 10),
+  }))
+
+  expect mean_wind(samples) is some(mean) and mean.direction is not :from(91..=269) | :calm
+}
+
 test "opposite winds are variable, and still air is calm" {
   expect mean_wind(blowing(90, 8, 12) + blowing(270, 8, 12))
     == MeanWind { direction: :variable, knots: 8 }
