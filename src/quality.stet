@@ -35,9 +35,34 @@ fn is_in_run<T>(context: [Raw<T>], test: fn(Raw<T>) -> Bool) -> Bool {
   false
 }
 
+// The rule in NOTES.md for a good sample, of the middle one of seven. It wasn't taken in
+// maintenance, it isn't one of four running that are alike or silent, and three of its six
+// neighbors agree with it.
+pub spec fn is_sound<T: Reading + Equal + Copy>(seven: [Raw<T>]) -> Bool {
+  if seven.size != 7 or seven[3].is_in_maintenance { return false }
+  reading = seven[3].reading else return false
+  has_moved = every start in 0..=3 {
+    any at in start..start + 4 { seven[at].reading is some(other) and other != reading }
+  }
+
+  (has_moved or not reading.should_flicker())
+    and seven.count(raw => raw.reading is some(other) and reading.agrees_with(other)) >= 4
+}
+
+// Whether `sample` is the right verdict on the middle one of seven.
+pub spec fn is_verdict<T: Reading + Equal + Copy>(sample: Sample<T>, seven: [Raw<T>]) -> Bool {
+  if sample is :good(reading) {
+    is_sound(seven) and seven[3].reading == reading
+  } else {
+    not is_sound(seven)
+  }
+}
+
 // Judges the middle one of `context`.
 fn judge<T: Reading + Equal + Copy>(context: [Raw<T>]) -> Sample<T> {
   require context.size == context_size
+
+  claim is_verdict(result, context)
 
   // A good sample is just what the sensor read, and wasn't taken in maintenance.
   claim if result is :good(reading) {
@@ -72,16 +97,32 @@ fn judge<T: Reading + Equal + Copy>(context: [Raw<T>]) -> Sample<T> {
 pub const long_window = 10 * samples_per_minute
 pub const short_window = 2 * samples_per_minute
 
-// One sensor's latest samples, oldest first.
-pub type Channel<T> { context: List<Raw<T>>, pub readonly samples: List<Sample<T>> = [] }
-  where context.size == context_size
+// One sensor's latest samples, oldest first. `taken` is all that it has given, after the silence
+// that a channel begins with.
+pub type Channel<T: Reading + Equal + Copy> {
+  context: List<Raw<T>>,
+  pub readonly samples: List<Sample<T>> = [],
+  pub readonly taken: ProofOnly<List<Raw<T>>>,
+} where context.size == context_size
+  claim @taken.size >= 7 and @context == @taken[@taken.size - 7..]
 
-pub fn new_channel<T: Copy>() -> Channel<T> {
-  Channel { context: List.filled(context_size, Raw<T> { reading: none }) }
+  // The samples are the verdicts on the latest ten minutes, up to the third from last.
+  claim @samples.size == min(@taken.size - 7, 120)
+  claim every at, sample in @samples {
+    start = @taken.size - @samples.size + at - 6
+    is_verdict(sample, @taken[start..start + 7])
+  }
+
+pub fn new_channel<T: Reading + Equal + Copy>() -> Channel<T> {
+  silence = List.filled(context_size, Raw<T> { reading: none })
+  Channel { context: silence, taken: proof_only(silence) }
 }
 
 // Adds a sample, and judges the earlier one that now has all of its neighbors.
 pub fn Channel.add<T: Reading + Equal + Copy + Owned>(edit self, take raw: Raw<T>) {
+  claim @taken == old @taken + [raw]
+
+  @taken = proof_only(@taken + [raw])
   @context = @context[1..] + [raw]
   push_to_window(edit @samples, judge(@context))
 }
