@@ -1,5 +1,5 @@
 // Turns barometer samples into a mean pressure.
-import ./quality { Reading, Sample, good_count, good_readings, short_window }
+import ./quality { Reading, Sample, good_count, good_ones, good_readings, is_nearest, short_window }
 import ./units { Hectopascals }
 
 pub data PressureReading { pressure: Hectopascals }
@@ -27,6 +27,12 @@ pub type ReportedPressure = Decimal(1)
 // The mean of the last two minutes.
 pub fn mean_pressure(samples: [Sample<PressureReading>]) -> ReportedPressure? {
   claim (result is none) == (good_count(samples, 24) < 18)
+
+  // It's made from the good readings, and from all of them.
+  spec good = good_ones(samples, 24)
+  claim if result is some(mean) {
+    is_nearest(mean.units, good.sum(reading => reading.pressure.units), 10 * good.size)
+  }
 
   readings = try good_readings(samples, short_window)
   mean = readings.sum(reading => reading.pressure).div(readings.size, :down)

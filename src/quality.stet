@@ -149,6 +149,19 @@ pub spec fn good_count<T>(samples: [Sample<T>], window: Int) -> Int {
   samples[max(samples.size - max(window, 0), 0)..].count(sample => sample is :good(_))
 }
 
+// The readings of those good samples, in order.
+pub spec fn good_ones<T: Copy>(samples: [Sample<T>], window: Int) -> [T] {
+  samples[max(samples.size - max(window, 0), 0)..].filter_map(sample => match sample {
+    :good(reading) => some(reading)
+    :rejected(_) => none
+  })
+}
+
+// Whether `rounded` is a nearest whole number to `total / count`.
+pub spec fn is_nearest(rounded: Int, total: Int, count: Int) -> Bool {
+  -count <= 2 * (rounded * count - total) <= count
+}
+
 // The good readings among the latest `window` samples, or none if they're under `percent` of it.
 // Samples that haven't been taken yet count as bad.
 pub fn good_readings<T: Equal + Copy>(
@@ -158,6 +171,7 @@ pub fn good_readings<T: Equal + Copy>(
 ) -> List<T>? {
   claim (result is none) == (good_count(samples, window) * 100 < window * percent)
   claim if result is some(readings) { readings.size == good_count(samples, window) }
+  claim if result is some(readings) { readings == good_ones(samples, window) }
 
   readings = samples.last_items(window).filter_map(sample => sample.reading())
   if readings.size * 100 < window * percent { none } else { readings }

@@ -1,6 +1,8 @@
 // Accounts for the rain bucket's tips. They're numbered from 1 as the station reads them, and each
 // period owns a run of those numbers.
-import ./quality { Raw, Sample, good_count, good_readings, long_window, push_to_window }
+import ./quality {
+  Raw, Sample, good_count, good_ones, good_readings, is_nearest, long_window, push_to_window,
+}
 import ./station_time { hour, sample_interval }
 import ./units { Millimeters }
 
@@ -117,6 +119,10 @@ pub fn Gauge.close_period(edit self) -> Period {
 // How hard it has rained in the last ten minutes.
 pub fn rate_per_hour(samples: [Sample<Tips>]) -> Millimeters? {
   claim (result is none) == (good_count(samples, 120) < 114)
+
+  // It's the good samples' mean, at two tenths of a millimeter a tip and 720 samples an hour.
+  spec good = good_ones(samples, 120)
+  claim if result is some(rate) { is_nearest(rate.units, 2 * 720 * good.sum(), good.size) }
 
   tips = try good_readings(samples, long_window, min_good_percent)
   (tip_size * tips.sum() * samples_per_period).div(tips.size, :half_up)

@@ -1,5 +1,5 @@
 // Clusters the ceilometer's hits into cloud layers.
-import ./quality { Reading, Sample, good_count, good_readings, long_window }
+import ./quality { Reading, Sample, good_count, good_ones, good_readings, long_window }
 import ./units { Feet, Oktas }
 
 // What came back from one pulse, straight up.
@@ -40,6 +40,17 @@ const min_hits = 5
 pub fn layers(samples: [Sample<Echo>]) -> List<Layer>? {
   claim (result is none) == (good_count(samples, 120) < 90)
 
+  // The sky is clear only if under five good samples are hits, and each layer is at a good hit.
+  spec good = good_ones(samples, 120)
+  claim if result is some(sky) { sky.is_empty() == (good.count(echo => echo is :hit(_)) < 5) }
+  claim if result is some(sky) {
+    every layer in sky {
+      any echo in good {
+        echo is :hit(height) and layer.base == (height + 50) / 100 * 100
+      }
+    }
+  }
+
   echoes = try good_readings(samples, long_window)
   cluster(echoes.filter_map(echo => echo.height()).sorted(), echoes.size)
 }
@@ -51,10 +62,16 @@ fn cluster(heights: [Feet], echo_count: Size) -> List<Layer> {
 
   // However scattered the hits are, the sky is only clear if there are hardly any.
   claim result.is_empty() == (heights.size < 5)
+  claim every layer in result {
+    any height in heights { layer.base == (height + 50) / 100 * 100 }
+  }
 
   var found = List<Layer>(), start = 0
   for at, height in heights {
     invariant 0 <= start <= at and found.is_empty() == (start == 0)
+    invariant every layer in found {
+      any hit in heights { layer.base == (hit + 50) / 100 * 100 }
+    }
 
     end = at + 1
     is_top = end == heights.size or is_wide_gap(height, heights[end])

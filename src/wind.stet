@@ -1,5 +1,7 @@
 // Turns wind samples into a mean, a direction and a gust.
-import ./quality { Reading, Sample, good_count, good_readings, long_window, short_window }
+import ./quality {
+  Reading, Sample, good_count, good_ones, good_readings, is_nearest, long_window, short_window,
+}
 import ./units { Bearing, Knots, bearing }
 
 pub data WindReading { from: Bearing, speed: Knots }
@@ -38,10 +40,29 @@ const min_steadiness = 0.5
 pub fn mean_wind(samples: [Sample<WindReading>]) -> MeanWind? {
   claim (result is none) == (good_count(samples, 24) < 18)
 
+  // It's made from the good readings, and from all of them.
+  spec good = good_ones(samples, 24)
+  claim if result is some(mean) {
+    is_nearest(mean.knots, good.sum(reading => reading.speed.units), 10 * good.size)
+  }
+
+  claim if result is some(mean) {
+    mean.direction
+      == if mean.knots == 0 { :calm } else { mean_direction(good.map(reading => reading.from)) }
+  }
+
   readings = try good_readings(samples, short_window)
-  knots = whole_knots(readings.sum(reading => reading.speed).div(readings.size, :down))
+  knots = mean_knots(readings.sum(reading => reading.speed), readings.size)
   direction = if knots == 0 { :calm } else { mean_direction(readings.map(reading => reading.from)) }
   MeanWind { direction, knots }
+}
+
+fn mean_knots(total: Knots, count: Size) -> Int {
+  require count > 0
+
+  claim is_nearest(result, total.units, 10 * count)
+
+  whole_knots(total.div(count, :down))
 }
 
 fn mean_direction(bearings: [Bearing]) -> Direction {
@@ -59,6 +80,15 @@ fn mean_direction(bearings: [Bearing]) -> Direction {
 // The fastest sample of the last ten minutes.
 pub fn peak_knots(samples: [Sample<WindReading>]) -> Int? {
   claim (result is none) == (good_count(samples, 120) < 90)
+
+  // It's the speed of a good reading, and no good reading is faster.
+  spec good = good_ones(samples, 120)
+  claim if result is some(peak) {
+    any fastest in good {
+      is_nearest(peak, fastest.speed.units, 10)
+        and every other in good { other.speed <= fastest.speed }
+    }
+  }
 
   readings = try good_readings(samples, long_window)
   whole_knots(readings.map(reading => reading.speed).max() else panic("there are enough readings"))
