@@ -38,6 +38,7 @@ pub type Gauge {
   pub readonly good_samples: Int = 0,
   pub readonly closed: ProofOnly<List<TipRange>> = proof_only([]),
 }
+  claim @samples.size <= 120
   claim 0 <= @tips.tips_before and 0 <= @good_tips <= @tips.last_tip - @tips.tips_before
 
   // Every tip so far belongs to exactly one period, and no period owns one that hasn't happened.
@@ -62,14 +63,21 @@ pub fn Gauge.add(edit self, raw: Raw<Tips>) {
   claim @tips.last_tip == old @tips.last_tip + (raw.reading else 0)
   claim @tips.tips_before == old @tips.tips_before and @closed == old @closed
 
+  // The window moves on by one sample.
+  claim @samples.size > 0 and @samples[..@samples.size - 1] == (old @samples).last_items(119)
+
   // Silence, the tips that it held up, chatter and maintenance add neither rain nor a good sample.
   claim @was_silent == (raw.reading is none)
   claim if not raw.is_in_maintenance
       and raw.reading is some(tips)
       and tips <= (if old @was_silent { 0 } else { 5 }) {
-    @good_tips == old @good_tips + tips and @good_samples == old @good_samples + 1
+    @good_tips == old @good_tips + tips
+      and @good_samples == old @good_samples + 1
+      and @samples.last() == :good(tips)
   } else {
-    @good_tips == old @good_tips and @good_samples == old @good_samples
+    @good_tips == old @good_tips
+      and @good_samples == old @good_samples
+      and @samples.last() is some(:rejected(_))
   }
 
   sample = judge(raw, @was_silent)

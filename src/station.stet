@@ -30,10 +30,32 @@ pub fn Station.new(take day: Script, seed: Int) -> Station {
   Station { script: Frozen.of(day), sensors: Sensors(seed) }
 }
 
+spec fn adds_one<T>(after: [Raw<T>], before: [Raw<T>], is_in_maintenance: Bool) -> Bool {
+  after.size == before.size + 1
+    and identical(after[..before.size], before)
+    and after[before.size].is_in_maintenance == is_in_maintenance
+}
+
 // Lets one sampling interval pass, and returns the reports that are then due. A sample that's taken
 // on the hour covers the seconds before it, so it belongs to the period that ends there.
 pub fn Station.tick(edit self) -> List<Report> {
   claim @now == old @now + sample_interval
+
+  // Each instrument's checks get one sample, which is marked if it was taken in maintenance.
+  claim adds_one(@anemometer.taken, old @anemometer.taken, @is_in_maintenance(:wind))
+  claim adds_one(@barometer.taken, old @barometer.taken, @is_in_maintenance(:pressure))
+  claim adds_one(@ceilometer.taken, old @ceilometer.taken, @is_in_maintenance(:cloud))
+  claim if @is_in_maintenance(:rain) {
+    @gauge.samples.last() is some(:rejected(_)) and @gauge.good_tips <= old @gauge.good_tips
+  }
+
+  claim @in_maintenance == old @in_maintenance
+
+  // The gauge is given every tip that's read.
+  claim Sensors.sample.calls.size == 1
+  claim any Sensors.sample(_, _) returned readings {
+    @gauge.tips.last_tip == old @gauge.tips.last_tip + (readings.tips else 0)
+  }
 
   // A rain period ends on each hour and at no other time, and goes into one routine report.
   claim result.count(report => report.kind is :routine(_)) == if @now % 3600 == 0 { 1 } else { 0 }
@@ -121,6 +143,14 @@ pub fn Station.observe(self) -> Observation {
   claim (result.pressure is none) == (good_count(@barometer.samples, 24) < 18)
   claim (result.sky is none) == (good_count(@ceilometer.samples, 120) < 90)
   claim (result.rain_per_hour is none) == (good_count(@gauge.samples, 120) < 114)
+
+  // Each is just what those samples give.
+  claim result.at == @now
+  claim result.wind == wind.mean_wind(@anemometer.samples)
+  claim result.peak_knots == wind.peak_knots(@anemometer.samples)
+  claim result.pressure == pressure.mean_pressure(@barometer.samples)
+  claim result.sky == sky.layers(@ceilometer.samples)
+  claim result.rain_per_hour == rain.rate_per_hour(@gauge.samples)
 
   Observation {
     at: @now,
