@@ -16,9 +16,9 @@ pub fn zone_of<T: Ordered>(value: T?, begins_at: T, clear_below: T) -> Zone {
 
 pub type Alarm {
   pub readonly is_raised: Bool = false,
-  clear_minutes: Int = 0,
-  zones: ProofOnly<List<Zone>> = proof_only([]),
-  changes: ProofOnly<List<Change>> = proof_only([]),
+  pub readonly clear_minutes: Int = 0,
+  pub readonly zones: ProofOnly<List<Zone>> = proof_only([]),
+  pub readonly changes: ProofOnly<List<Change>> = proof_only([]),
 }
   claim 0 <= @clear_minutes < minutes_to_end and (@is_raised or @clear_minutes == 0)
   claim @changes.size % 2 == if @is_raised { 1 } else { 0 }

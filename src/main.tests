@@ -158,6 +158,38 @@ test "a wind that hovers at the threshold for hours gets one special, and one wh
   })
 }
 
+// The number, kind and time of every report so far.
+fn headings() -> List<Text> {
+  ask("REPORTS").lines()[1..].map(line => {
+    [number, kind, ..] = line.words().list() else panic("no heading in {line}")
+    "{number} {kind} {field(line, "time")}"
+  })
+}
+
+test "a special is issued in its first minute, and on the hour it comes before the routine report"
+    with scenarios {
+  (downpour_at, expected) = each(
+    ("00:57", "1 SPECIAL 00:58:00, 2 ROUTINE 01:00:00"),
+    ("00:58", "1 SPECIAL 00:59:00, 2 ROUTINE 01:00:00"),
+    ("00:59", "1 SPECIAL 01:00:00, 2 ROUTINE 01:00:00"),
+    ("01:00", "1 ROUTINE 01:00:00, 2 SPECIAL 01:01:00"),
+  )
+  with_station("{downpour_at} rain 100", () => {
+    _ = ask("ADVANCE 90")
+    expect headings().join(", ") == expected and special_reasons() == ["heavy_rain:began"]
+    expect [ask("SPECIAL"), ask("ROUTINE")].sorted()
+      == ask("REPORTS").lines()[1..].map(line => "OK {line}")
+  })
+}
+
+test "a condition that ends on the hour gets its special too" with scenarios {
+  with_station("00:30 rain 100\n00:41 rain 0", () => {
+    _ = ask("ADVANCE 90")
+    expect headings() == ["1 SPECIAL 00:31:00", "2 SPECIAL 01:00:00", "3 ROUTINE 01:00:00"]
+    expect special_reasons() == ["heavy_rain:began", "heavy_rain:ended"]
+  })
+}
+
 test "faults raise no special, and don't end one" with scenarios {
   var lines = "00:05 cloud 500/8\n"
   for instrument in ["wind", "pressure", "rain", "cloud"] {

@@ -1,12 +1,22 @@
 // The reports that the station issues, and how they're written.
+import ./alarm { Change }
 import ./logbook { Note }
 import ./observation { Observation, field }
 import ./rain { Period }
-import ./specials { Reason }
+import ./specials { Condition, Reason, changes_in }
 
 pub type Kind = routine(rain: Period) | special(reasons: List<Reason>)
 
 pub data Report { kind: Kind, observation: Observation, notes: List<Note> }
+
+// Each change of one condition that these reports tell of, in order.
+pub spec fn told_changes(reports: [Report], condition: Condition) -> [Change] {
+  reports.flat_map(report => if report.kind is :special(reasons) {
+    changes_in(reasons, condition)
+  } else {
+    []
+  })
+}
 
 pub fn Report.text(self) -> Text {
   body = match @kind {

@@ -4,11 +4,11 @@ import ./observation { Observation }
 import ./pressure { PressureReading }
 import ./quality { Channel, Flaw, Raw, finding, good_count, new_channel }
 import ./rain { Gauge }
-import ./report { Report }
+import ./report { Report, told_changes }
 import ./script { Fault, Script }
 import ./sensors { Sensors }
 import ./sky { Echo }
-import ./specials { Watch }
+import ./specials { Condition, Watch, is_checked }
 import ./station_time { Minutes, Time, hour, minute, sample_interval }
 import ./units { Instrument }
 import ./wind { WindReading }
@@ -62,6 +62,26 @@ pub fn Station.tick(edit self) -> List<Report> {
   claim if @now % 3600 != 0 { @gauge.closed == old @gauge.closed }
   claim every report in result {
     if report.kind is :routine(period) { @gauge.closed == old @gauge.closed + [period.tips] }
+  }
+
+  // Every report has the observation of this moment. Each condition is checked against it on every
+  // minute, the hour included, and a special report tells just what changed.
+  claim every report in result { report.observation == @observe() }
+  claim if @now % 60 != 0 { result.is_empty() and identical(@watch, old @watch) }
+  claim every condition: Condition {
+    if @now % 60 == 0 {
+      is_checked(
+        (old @watch).alarm(condition),
+        condition.zone(@observe()),
+        told_changes(result, condition),
+        @watch.alarm(condition),
+      )
+    }
+  }
+
+  // There's one special at most, which has a reason and comes before any routine report.
+  claim every at, report in result {
+    if report.kind is :special(reasons) { at == 0 and not reasons.is_empty() }
   }
 
   @take_samples()
