@@ -8,7 +8,6 @@ import server/listener
 import ./pace { Speed }
 import ./script { Script }
 import ./state { Shared }
-import ./station { Station }
 import ./talk
 
 data Options is cli.Cli {
@@ -31,7 +30,7 @@ fn load_script(file: cli.File?) -> Script {
 // The exit code is 2 for a bad option or script, and 1 for any other failure.
 fn main() {
   options = cli.read<Options>("station")
-  with Shared = state.new(Station(load_script(options.script), options.seed)) {
+  with Shared = state.new(load_script(options.script), options.seed) {
     has_listened = listener.serve(
       options.listen.host,
       options.listen.port,

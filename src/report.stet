@@ -2,7 +2,7 @@
 import ./alarm { Change }
 import ./logbook { Note }
 import ./observation { Observation, field }
-import ./rain { Period }
+import ./rain { Period, TipRange }
 import ./specials { Condition, Reason, changes_in }
 
 pub type Kind = routine(rain: Period) | special(reasons: List<Reason>)
@@ -16,6 +16,11 @@ pub spec fn told_changes(reports: [Report], condition: Condition) -> [Change] {
   } else {
     []
   })
+}
+
+// The tips that each of the routine reports lists, in order.
+pub spec fn told_tips(reports: [Report]) -> [TipRange] {
+  reports.flat_map(report => if report.kind is :routine(period) { [period.tips] } else { [] })
 }
 
 pub fn Report.text(self) -> Text {

@@ -2,20 +2,73 @@
 // state stays as it was and the other connections carry on.
 import shared_state { SharedState, Visitor }
 import ./archive { Archive }
+import ./report { told_changes, told_tips }
+import ./script { Script }
+import ./specials { Condition }
 import ./station { Station }
+import ./station_time { Minutes }
+import ./units { Instrument }
 
 pub shared port Shared = SharedState<State>
 
-pub type State { pub station: Station, pub readonly archive: Archive = Archive() }
+// Only this module can change the station, so no other can tick it and drop the reports.
+pub type State { pub readonly station: Station, pub readonly archive: Archive }
+  claim @archive.capacity == 10_000
+
+  // Each condition has been checked once for every minute so far.
+  claim @station.now % 5 == 0
+  claim every condition: Condition {
+    @station.watch.alarm(condition).zones.size == @station.now / 60
+  }
+
+  // Each of its changes is in exactly one numbered report, in order, and no report makes one up.
+  claim every condition: Condition {
+    told_changes(@archive.reports, condition) == @station.watch.alarm(condition).changes
+  }
+
+  // So is each period of the rain gauge, of which there's one for every hour so far.
+  claim told_tips(@archive.reports) == @station.gauge.closed
+  claim @station.gauge.closed.size == @station.now / 3600
 
 fn State.visit_tables(edit self, edit visitor: Visitor) { @archive.visit_tables(edit visitor) }
 
-pub fn new(take station: Station) -> SharedState<State> {
-  shared_state.new(State { station }, State.visit_tables)
+pub fn new(take day: Script, seed: Int) -> SharedState<State> {
+  shared_state.new(State { station: Station(day, seed), archive: Archive() }, State.visit_tables)
 }
 
-pub fn State.run(edit self, samples: Int) {
-  for _ in 0..samples {
-    for report in @station.tick() { @archive.add(report) }
+pub fn State.run(edit self, samples: Size) {
+  claim @station.now == old @station.now + 5 * samples
+  claim (old @archive.reports).is_prefix_of(@archive.reports)
+
+  for done in 0..samples {
+    invariant @station.now == old @station.now + 5 * done
+    invariant (old @archive.reports).is_prefix_of(@archive.reports)
+
+    @tick()
   }
+}
+
+fn State.tick(edit self) {
+  claim @station.now == old @station.now + 5
+  claim (old @archive.reports).is_prefix_of(@archive.reports)
+
+  reports = @station.tick()
+  for at, report in reports {
+    invariant @archive.reports == old @archive.reports + reports[..at]
+    invariant @archive.capacity == 10_000
+
+    @archive.add(report)
+  }
+}
+
+pub fn State.set_heater(edit self, instrument: Instrument, is_on: Bool) {
+  @station.set_heater(instrument, is_on)
+}
+
+pub fn State.set_maintenance(edit self, instrument: Instrument, is_on: Bool) {
+  @station.set_maintenance(instrument, is_on)
+}
+
+pub fn State.ice(edit self, instrument: Instrument, minutes: Minutes) {
+  @station.ice(instrument, minutes)
 }

@@ -21,7 +21,7 @@ pub type Station {
   anemometer: Channel<WindReading> = new_channel(),
   barometer: Channel<PressureReading> = new_channel(),
   ceilometer: Channel<Echo> = new_channel(),
-  gauge: Gauge = Gauge(),
+  pub readonly gauge: Gauge = Gauge(),
   pub readonly watch: Watch = Watch(),
   logbook: Logbook = Logbook(),
 }

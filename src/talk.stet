@@ -52,10 +52,9 @@ fn reply_to(command: Command) -> Text {
         :not_issued(next) => "ERR not_issued next={next}"
       }
     }
-    :heater(instrument, is_on) => change(state => state.station.set_heater(instrument, is_on))
-    :maintenance(instrument, is_on) =>
-      change(state => state.station.set_maintenance(instrument, is_on))
-    :ice(instrument, minutes) => change(state => state.station.ice(instrument, minutes))
+    :heater(instrument, is_on) => change(state => state.set_heater(instrument, is_on))
+    :maintenance(instrument, is_on) => change(state => state.set_maintenance(instrument, is_on))
+    :ice(instrument, minutes) => change(state => state.ice(instrument, minutes))
     :advance(minutes) => change(state => state.run(minutes * samples_per_minute))
     :status => shared_state.read(Shared, state => status(state.station))
     :help => listing(protocol.usages())
