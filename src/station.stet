@@ -25,6 +25,16 @@ pub type Station {
   pub readonly watch: Watch = Watch(),
   logbook: Logbook = Logbook(),
 }
+  // Only its switch begins or ends maintenance, and nothing is ever struck from the logbook.
+  claim every method except [set_maintenance] { @in_maintenance == old @in_maintenance }
+  claim every method { (old @logbook.entries).is_prefix_of(@logbook.entries) }
+
+// The times of the samples for which the logbook has this instrument in maintenance.
+spec fn Station.service_times(self, instrument: Instrument) -> [Time] {
+  @logbook.entries
+    .filter(entry => entry.note.instrument == instrument and entry.note.remark is :maintenance)
+    .map(entry => entry.at)
+}
 
 pub fn Station.new(take day: Script, seed: Int) -> Station {
   Station { script: Frozen.of(day), sensors: Sensors(seed) }
@@ -49,7 +59,19 @@ pub fn Station.tick(edit self) -> List<Report> {
     @gauge.samples.last() is some(:rejected(_)) and @gauge.good_tips <= old @gauge.good_tips
   }
 
-  claim @in_maintenance == old @in_maintenance
+  // Maintenance is logged at each sample that it lasts for, and at no other. A report notes it
+  // exactly if it was logged in the hour before.
+  claim every instrument: Instrument {
+    @service_times(instrument)
+      == (old self).service_times(instrument)
+        + if @is_in_maintenance(instrument) { [@now] } else { [] }
+  }
+
+  claim every report in result {
+    every note: Note {
+      report.notes.has(note) == @logbook.has_entry_after(note, @now - 3600)
+    }
+  }
 
   // The gauge is given every tip that's read.
   claim Sensors.sample.calls.size == 1
@@ -123,6 +145,13 @@ fn Station.raw<T>(self, instrument: Instrument, take reading: T?) -> Raw<T> {
 
 // A verdict comes a few samples late, so it's only used for what the station can't know at once.
 fn Station.note_sample(edit self, instrument: Instrument, is_silent: Bool, flaw: Flaw?) {
+  claim identical(self, Station { ..old self, logbook: @logbook })
+  claim every other: Instrument {
+    @service_times(other)
+      == (old self).service_times(other)
+        + if other == instrument and @is_in_maintenance(other) { [@now] } else { [] }
+  }
+
   if @is_in_maintenance(instrument) { @logbook.note(instrument, :maintenance, @now) }
   if @sensors.is_heated(instrument) { @logbook.note(instrument, :heater, @now) }
   if is_silent { @logbook.note(instrument, :silent, @now) }
@@ -135,6 +164,16 @@ pub fn Station.is_in_maintenance(self, instrument: Instrument) -> Bool {
 }
 
 pub fn Station.set_maintenance(edit self, instrument: Instrument, is_on: Bool) {
+  claim every other: Instrument {
+    @is_in_maintenance(other)
+      == if other == instrument { is_on } else { (old self).is_in_maintenance(other) }
+  }
+
+  // Maintenance is logged even if it ends before the next sample.
+  claim if is_on {
+    @service_times(instrument).last() is some(at) and at == @now + 5
+  }
+
   @in_maintenance[Int(instrument)] = is_on
   if is_on { @note_switch(instrument, :maintenance) }
 }
