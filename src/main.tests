@@ -304,3 +304,114 @@ test "the built-in day has each kind of special, and the next day has them again
     expect special_reasons() == one_day + one_day
   })
 }
+
+// What README.md's table of conditions makes of a reply. A missing value is neither.
+data Standing { condition: Text, is_beyond: Bool, is_clear: Bool }
+
+fn standings(reply: Str) -> List<Standing> {
+  sky = field(reply, "sky")
+  layers = sky.split(',').filter_map(layer => (layer[..3], 100 * try layer[3..].to_int()))
+  [
+    standing("high_wind", field(reply, "wind_kt"), knots => (knots >= 25.0, knots < 20.0)),
+    standing("strong_gusts", field(reply, "peak_kt"), knots => (knots >= 35.0, knots < 30.0)),
+    Standing {
+      condition: "low_ceiling",
+      is_beyond: layers.any(((code, feet)) => code is "BKN" | "OVC" and feet < 1000),
+      is_clear: sky != "missing" and layers.all(((code, feet)) => code == "FEW" or feet >= 1200),
+    },
+    standing("heavy_rain", field(reply, "rain_mm_h"), rate => (rate >= 8.0, rate < 4.0)),
+    standing("low_pressure", field(reply, "pressure_hpa"), hpa => (hpa <= 990.0, hpa > 991.0)),
+  ]
+}
+
+fn standing(condition: Str, value: Str, test: fn(F64) -> (Bool, Bool)) -> Standing {
+  (is_beyond, is_clear) = value.to_float().map(number => test(number)) else (false, false)
+  Standing { condition, is_beyond, is_clear }
+}
+
+// A plain model of the specials. It has the minute that each condition in force was last not clear.
+type Forecaster { in_force: Map<Text, Int> = Map() }
+
+fn Forecaster.reasons(edit self, minute: Int, reply: Str) -> List<Text> {
+  var reasons = List<Text>()
+  for Standing { condition, is_beyond, is_clear } in standings(reply) {
+    if @in_force.get(condition) is some(last_not_clear) {
+      if not is_clear {
+        @in_force[condition] = minute
+      } else if minute == last_not_clear + 10 {
+        @in_force.swap_remove(condition)
+        reasons.push("{condition}:ended")
+      }
+    } else if is_beyond {
+      @in_force[condition] = minute
+      reasons.push("{condition}:began")
+    }
+  }
+
+  reasons
+}
+
+// Reads NOW each minute, and expects a poll to give just the reports that it calls for.
+fn watch_each_minute(minutes: Int, before_minute: fn(Int)) {
+  var forecaster = Forecaster {}, next = 1
+  for minute in 1..=minutes {
+    before_minute(minute)
+    _ = ask("ADVANCE 1")
+    now = ask("NOW")
+    (values, _) = now.trim_prefix("OK ").cut_text(" notes=")
+    notes = "notes={field(now, "notes")}"
+    reasons = forecaster.reasons(minute, now)
+    page = ask("REPORTS {next}")
+    lines = page.lines()[1..]
+
+    var count = 0
+    if not reasons.is_empty() {
+      expect lines.first() == "{next} SPECIAL {values} reasons={reasons.join(",")} {notes}"
+      count += 1
+    }
+
+    if minute % 60 == 0 {
+      expect lines.last() is some(line)
+        and line.starts_with("{next + count} ROUTINE {values} rain_mm=")
+        and line.ends_with(" {notes}")
+      count += 1
+    }
+
+    expect page.lines()[0] == "OK {count}" and lines.size == count
+    next += count
+  }
+}
+
+test "the built-in day's reports are those that each minute's observation calls for"
+    with scenarios {
+  scenarios.run(main, settings: ["--listen", "127.0.0.1:8090", "--speed", "0"], () => {
+    watch_each_minute(1440, _ => {})
+  })
+}
+
+test "so are those of weather that swings about every threshold, while callers interfere"
+    with scenarios {
+  var lines = ""
+  for turn in 1..=24 {
+    at = "0{turn * 13 / 60}:{(turn * 13 % 60).zero_pad(2)}"
+    lines.add("{at} wind 360 {["26 gusts 37", "22 gusts 32", "12", "10", "25"][turn % 5]}\n")
+    lines.add("{at} pressure {["989.9", "990.6", "989.5", "993", "992"][turn % 5]}\n")
+    lines.add("{at} rain {["9", "6", "9", "0", "2", "30"][turn % 6]}\n")
+    lines.add("{at} cloud {["900/5", "1100/8", "500/1 800/7", "1300/8", "clear"][turn % 5]}\n")
+  }
+
+  with_station(lines, () => {
+    watch_each_minute(330, minute => {
+      instrument = ["wind", "pressure", "rain", "cloud"][minute / 37 % 4]
+      match minute % 37 {
+        1 => _ = ask("ICE {instrument} 4")
+        20 => _ = ask("MAINTENANCE {instrument} on")
+        23 => _ = ask("MAINTENANCE {instrument} off")
+        else => {}
+      }
+    })
+
+    reasons = special_reasons().join(",")
+    expect standings(ask("NOW")).all(each => reasons.count("{each.condition}:ended") >= 2)
+  })
+}
