@@ -415,3 +415,63 @@ test "so are those of weather that swings about every threshold, while callers i
     expect standings(ask("NOW")).all(each => reasons.count("{each.condition}:ended") >= 2)
   })
 }
+
+// Polls from the next number several times, and returns every report that it was given.
+fn poll_as(caller: Str, times: Int) -> List<Text> {
+  var reports = List<Text>()
+  for _ in 0..times {
+    page = ask_as(caller, "REPORTS {reports.size + 1}")
+    expect page.lines()[0] == "OK {page.lines().size - 1}"
+    for line in page.lines()[1..] { reports.push(line) }
+  }
+
+  reports
+}
+
+test "pollers get each report once and in order while other callers advance" with scenarios {
+  with_station("00:59 rain 100\n01:41 rain 0", () => {
+    polled = simulate(only: [], () => tasks.map_index(4, i => {
+      if i < 2 { return poll_as("poller-{i}", 5) }
+      for _ in 0..3 { _ = ask_as("driver-{i}", "ADVANCE 30") }
+      List<Text>()
+    }))
+
+    expect headings().join(", ")
+      == "1 SPECIAL 01:00:00, 2 ROUTINE 01:00:00, 3 SPECIAL 02:00:00, 4 ROUTINE 02:00:00, "
+        + "5 ROUTINE 03:00:00"
+
+    all = poll_as("desk", 1)
+    for reports in polled[..2] { expect reports == all[..reports.size] }
+  })
+}
+
+// The first twenty reports of the built-in day, at this speed.
+fn first_reports(speed: Int, let_time_pass: fn()) -> List<Text> {
+  var reports = List<Text>()
+  scenarios.run(main, settings: ["--listen", "127.0.0.1:8090", "--speed", "{speed}"], () => {
+    let_time_pass()
+    reports = copy poll_as("desk", 1)[..20]
+  })
+
+  reports
+}
+
+test "a running clock gives the same reports as ADVANCE does" with scenarios {
+  expect first_reports(3599, () => wait(18s)) == first_reports(0, () => _ = ask("ADVANCE 1080"))
+}
+
+test "maintenance that ends before the next sample is noted for an hour, in specials too"
+    with scenarios {
+  instrument = each("wind", "pressure", "rain", "cloud")
+  with_station("01:58 rain 100", () => {
+    for line in ["ADVANCE 60", "MAINTENANCE {instrument} on", "MAINTENANCE {instrument} off"] {
+      _ = ask(line)
+    }
+
+    _ = ask("ADVANCE 60")
+    notes = poll_as("desk", 1).map(report => field(report, "notes"))
+    expect notes == ["none", "{instrument}:maintenance", "{instrument}:maintenance"]
+    _ = ask("ADVANCE 1")
+    expect field(ask("NOW"), "notes") == "none"
+  })
+}
