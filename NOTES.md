@@ -33,6 +33,7 @@ SPEC.md is a short brief, so these were decided here.
 - A reading is a spike unless three of its six neighbors are within 40 knots or 1 hPa of it. So a
   scripted gust more than 40 knots above the mean is rejected too.
 - A cloud hit above 30,000 feet is a spike, and so are more than five tips in one sample.
+- Cloud hits split into layers at a gap of over 100 feet and over a tenth of the height below it.
 - A layer needs five hits. Fewer are counted with the layer above, or ignored if there's none.
 - The wind is `calm` if its mean rounds to 0 knots, and `variable` if its directions mostly cancel:
   the mean of their unit vectors is under 0.5 long, as for two winds over 120 degrees apart.

@@ -258,6 +258,26 @@ test "callers that work on different instruments at once are all noted" with sce
   })
 }
 
+test "each fault is noted against its own instrument, for an hour" with scenarios {
+  instrument = each("wind", "pressure", "rain", "cloud")
+  iced = if instrument == "rain" { "silent" } else { "stuck" }
+  (fault, remark) = each(("spikes", "spike"), ("outage", "silent"), ("ice", iced))
+  with_station("00:20 {fault} {instrument} 5", () => {
+    _ = ask("ADVANCE 84")
+    expect field(ask("ROUTINE"), "notes") == "{instrument}:{remark}"
+    expect field(ask("NOW"), "notes") == "{instrument}:{remark}"
+    _ = ask("ADVANCE 2")
+    expect field(ask("NOW"), "notes") == "none"
+  })
+}
+
+test "a heater that's off again before the next sample is still noted" with scenarios {
+  with_station(() => {
+    for line in ["HEATER cloud on", "HEATER cloud off", "ADVANCE 60"] { _ = ask(line) }
+    expect field(ask("ROUTINE"), "notes") == "cloud:heater"
+  })
+}
+
 test "a control needs a real instrument and setting" with scenarios {
   with_station(() => {
     for line in ["HEATER roof on", "HEATER wind", "MAINTENANCE wind maybe", "ICE", "ICE wind 0"] {
@@ -445,19 +465,25 @@ test "pollers get each report once and in order while other callers advance" wit
   })
 }
 
-// The first twenty reports of the built-in day, at this speed.
-fn first_reports(speed: Int, let_time_pass: fn()) -> List<Text> {
+// The first twenty reports of the built-in day, at this speed and with this seed.
+fn first_reports(speed: Int, seed: Int, let_time_pass: fn()) -> List<Text> {
   var reports = List<Text>()
-  scenarios.run(main, settings: ["--listen", "127.0.0.1:8090", "--speed", "{speed}"], () => {
-    let_time_pass()
-    reports = copy poll_as("desk", 1)[..20]
-  })
+  scenarios.run(
+    main,
+    settings: ["--listen", "127.0.0.1:8090", "--speed", "{speed}", "--seed", "{seed}"],
+    () => {
+      let_time_pass()
+      reports = copy poll_as("desk", 1)[..20]
+    },
+  )
 
   reports
 }
 
-test "a running clock gives the same reports as ADVANCE does" with scenarios {
-  expect first_reports(3599, () => wait(18s)) == first_reports(0, () => _ = ask("ADVANCE 1080"))
+test "a running clock gives the same reports as ADVANCE does, for the same seed" with scenarios {
+  running = first_reports(3599, 7, () => wait(18s))
+  expect running == first_reports(0, 7, () => _ = ask("ADVANCE 1080"))
+  expect running != first_reports(0, 8, () => _ = ask("ADVANCE 1080"))
 }
 
 test "maintenance that ends before the next sample is noted for an hour, in specials too"

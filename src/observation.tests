@@ -33,3 +33,15 @@ test "a gust needs both the mean and the peak" {
   expect Observation { ..stormy, peak_knots: none }.text().contains("wind_kt=22 gust_kt=missing")
   expect Observation { ..stormy, peak_knots: 31 }.text().contains("gust_kt=none peak_kt=31")
 }
+
+test "a calm and a variable wind are each written as that" {
+  calm = Observation { ..stormy, wind: MeanWind { direction: :calm, knots: 0 } }
+  expect calm.text().contains(" wind_dir=calm wind_kt=0 ")
+  variable = Observation { ..stormy, wind: MeanWind { direction: :variable, knots: 8 } }
+  expect variable.text().contains(" wind_dir=variable wind_kt=8 ")
+}
+
+test "each eighth of cover has its code" {
+  expect List.filled_by(8, i => "{cover_code(i + 1)}").join(" ")
+    == "FEW FEW SCT SCT BKN BKN BKN OVC"
+}

@@ -86,6 +86,12 @@ test "a cloud hit is a spike once it's over 30,000 feet up" {
     == "..^"
 }
 
+test "it takes eight stuck samples running to call a sensor stuck" {
+  stuck = List.filled(8, Sample<Int>.rejected(:stuck))
+  expect finding(stuck) == :stuck
+  expect finding(stuck + [Sample.good(7)] + stuck[1..]) is none
+}
+
 test "three quarters of a window have to be good" {
   good: Sample<Int> = :good(7)
   bad: Sample<Int> = :rejected(:stuck)

@@ -40,6 +40,16 @@ test "ice stops the cups until it melts, which a heater does in five minutes" {
   expect not sensors.is_iced(:wind)
 }
 
+test "icing again restarts the heater's five minutes, and never shortens the ice" {
+  is_heated = each(false, true)
+  var sensors = faulty(:ice, :wind)
+  sensors.set_heater(:wind, is_heated)
+  _ = sensors.run(3)
+  sensors.begin_fault(Fault { kind: :ice, instrument: :wind, minutes: 1 })
+  stopped = sensors.run(20).count(readings => readings.wind?.speed == 0)
+  expect stopped == if is_heated { 60 } else { 84 }
+}
+
 test "only every third sample is wild, even if the spikes are begun again at each one" {
   var sensors = Sensors(1)
   for at in 0..12 {

@@ -21,6 +21,12 @@ test "decks that are close for their height are one layer" {
     == [Layer { base: 500, cover: 4 }, Layer { base: 1000, cover: 8 }]
 }
 
+test "a gap splits two layers once it's over 100 feet and over a tenth of the lower's height" {
+  (lower, gap) = each((500, 100), (5000, 500))
+  expect cluster(List.filled(5, lower) + List.filled(5, lower + gap), 120).size == 1
+  expect cluster(List.filled(5, lower) + List.filled(5, lower + gap + 1), 120).size == 2
+}
+
 test "a base is rounded to the nearest hundred feet" {
   expect layers(deck(280, 120)) == [Layer { base: 300, cover: 8 }]
   expect layers(deck(220, 120)) == [Layer { base: 200, cover: 8 }]

@@ -48,8 +48,14 @@ fn advance_together(port: net.Port) {
 fn read_archive(port: net.Port) {
   socket = net.connect("127.0.0.1", port)
   var caller = listener.wrap_outgoing(socket.id(), 120s)
+  next_before = next_number(edit caller)
   refusal = ask(edit caller, "REPORTS 1")
   oldest = refusal.strip_prefix("ERR expired oldest=")?.to_int() else panic("got {refusal}")
+  unnumbered = first_on_default_page(edit caller)
+
+  // Both name the oldest of 10,000, though the station may issue a report between two replies.
+  next_after = next_number(edit caller)
+  check(next_before - 10_000 <= oldest <= unnumbered <= next_after - 10_000, refusal)
 
   // The station is still running, so this keeps well ahead of the reports that expire.
   first = oldest + 100
@@ -65,6 +71,20 @@ fn read_archive(port: net.Port) {
       last_tip = before + 2500
     }
   }
+}
+
+fn next_number(edit caller: listener.Connection) -> Int {
+  refusal = ask(edit caller, "REPORTS 1000000")
+  refusal.strip_prefix("ERR not_issued next=")?.to_int() else panic("got {refusal}")
+}
+
+// The number of the first report that a plain REPORTS gives.
+fn first_on_default_page(edit caller: listener.Connection) -> Int {
+  count = ask(edit caller, "REPORTS")
+  check(count == "OK 100", count)
+  line = next_line(edit caller)
+  for _ in 1..100 { _ = next_line(edit caller) }
+  line.cut(' ').0.to_int() else panic("no number in {line}")
 }
 
 fn first_tip(line: Str) -> Int {
