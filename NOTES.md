@@ -41,6 +41,8 @@ SPEC.md is a short brief, so these were decided here.
 - Rain that falls on an iced gauge is lost. In an outage the bucket still tips, and those tips are
   rejected when the gauge next answers.
 - A missing value neither begins nor ends a condition, and starts the ten clear minutes again.
+- Conditions are only checked on the minute, so a crossing that `NOW` shows between two minutes gets
+  no special unless it's still there at the next.
 - A special that falls on the hour comes just before that hour's routine report.
 - Maintenance doesn't blank a value at once: it goes missing as its earlier good samples age.
 - Heaters and maintenance stay as they are when the caller hangs up. Maintenance doesn't clear ice.

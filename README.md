@@ -95,15 +95,37 @@ Ice stops the wind's cups and vane, seals the barometer, plugs the rain gauge an
 ceilometer. The checks aren't told of it, and have to find it in the readings.
 
 ## What's proved
-- Each value in an observation is missing exactly when too few of its instrument's samples were
-  judged good. An hour's rain total follows the rule above, and is never zero if that hour has tips.
-- Every tip that the station has read belongs to exactly one period. A period ends on each hour and
-  at no other time, and goes into one routine report.
-- A condition begins in the first minute that it's beyond its threshold, and ends only in its tenth
-  clear minute running. So one that's never clear is reported at most once, however it hovers.
-- A wind, pressure or cloud sample is never judged good if it's marked as taken in maintenance. Nor
-  is one of four identical readings running, for a kind of reading that should flicker.
+The numbers are those of the rules in [NOTES.md](NOTES.md). The proofs cover the calls that return,
+so they don't rule out a panic, which would undo the change that it's in.
 
-The rest is only tested. That includes finding spikes, the averages and the layers' heights, where
-each threshold lies, passing each sensor's readings to the right check and each change of condition
-to a report, the notes, polling by number, and writing all of it as text.
+1. **Missing values.** Each value in an observation is missing exactly when too few of its
+   instrument's samples were judged good. An hour's rain total follows the rule above, and is never
+   zero if that hour has tips. Writing it as `missing`, and `gust_kt`, are only tested.
+2. **Tips.** Every tip that the station has read belongs to exactly one period. A period ends on each
+   hour and at no other time, and is in exactly one numbered routine report. That the simulated
+   gauge hands over all of its bucket's tips is only tested.
+3. **Specials.** Every condition is checked on every minute, against the observation that any report
+   of that minute carries. It begins in the first minute that it's beyond its threshold, and ends
+   only in its tenth clear minute running. So one that's never clear is reported at most once,
+   however it hovers. Each beginning and end is in exactly one numbered special, in order, and no
+   special tells of any other. Where each threshold lies is only tested.
+4. **Bad samples.** A wind, pressure or cloud sample is good exactly when it wasn't taken in
+   maintenance, isn't one of four running that are alike or silent (apart from a clear sky), and
+   three of its six neighbors agree with it. To agree is to be within 40 knots or 1 hPa, or for
+   neither to be a hit above 30,000 feet. A rain sample is good unless it's silent, is taken in
+   maintenance, has over five tips, or has tips held over from a silence. The mean speed, the peak,
+   the pressure and the rain rate are those of just the good samples, rounded, and the direction is
+   worked out from them too. Each layer's base is a good hit's height, rounded. That these checks
+   catch the simulated ice and spikes is only tested, as is how hits are grouped into layers, and
+   their cover.
+5. **North.** Averaging directions, and when they're `variable`, are only tested.
+6. **Maintenance.** It's logged when it's switched on, and at each sample while it lasts. A report
+   has a note exactly if that note was logged in the hour before. Logging the other kinds of note is
+   only tested.
+7. **Polling.** Reports are numbered from 1 as they're issued, and keep their numbers. Asking for
+   any of the latest 10,000 gives that report and those after it, up to 100, with none skipped or
+   repeated. An older number is refused as expired, with the oldest that's kept.
+
+Reading commands and scripts, passing each command to the station, keeping pace with the real clock,
+and the text of reports and replies are only tested. One test reads `NOW` on every minute of the
+built-in day, works out the specials from the table above, and expects polling to give just those.
