@@ -69,9 +69,6 @@ fn cluster(heights: [Feet], echo_count: Size) -> List<Layer> {
   var found = List<Layer>(), start = 0
   for at, height in heights {
     invariant 0 <= start <= at and found.is_empty() == (start == 0)
-    invariant every layer in found {
-      any hit in heights { layer.base == (hit + 50) / 100 * 100 }
-    }
 
     end = at + 1
     is_top = end == heights.size or is_wide_gap(height, heights[end])

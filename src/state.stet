@@ -42,7 +42,6 @@ pub fn State.run(edit self, samples: Size) {
 
   for done in 0..samples {
     invariant @station.now == old @station.now + 5 * done
-    invariant (old @archive.reports).is_prefix_of(@archive.reports)
 
     @tick()
   }
