@@ -96,7 +96,7 @@ ceilometer. The checks aren't told of it, and have to find it in the readings.
 
 ## What's proved
 The numbers are those of the rules in [NOTES.md](NOTES.md). The proofs cover the calls that return,
-so they don't rule out a panic, which would undo the change that it's in.
+so they don't rule out a panic.
 
 1. **Missing values.** Each value in an observation is missing exactly when too few of its
    instrument's samples were judged good. An hour's rain total follows the rule above, and is never

@@ -30,7 +30,7 @@ pub data Period { tips: TipRange, rejected_tips: Int, total: Millimeters? }
 
 pub type Gauge {
   pub readonly samples: List<Sample<Tips>> = [],
-  was_silent: Bool = false,
+  pub readonly was_silent: Bool = false,
 
   // The open period.
   pub readonly tips: TipRange = TipRange { tips_before: 0, last_tip: 0 },

@@ -15,6 +15,9 @@ pub shared port Shared = SharedState<State>
 pub type State { pub readonly station: Station, pub readonly archive: Archive }
   claim @archive.capacity == 10_000
 
+  // A report keeps its number for good.
+  claim every method { (old @archive.reports).is_prefix_of(@archive.reports) }
+
   // Each condition has been checked once for every minute so far.
   claim @station.now % 5 == 0
   claim every condition: Condition {
@@ -38,7 +41,6 @@ pub fn new(take day: Script, seed: Int) -> SharedState<State> {
 
 pub fn State.run(edit self, samples: Size) {
   claim @station.now == old @station.now + 5 * samples
-  claim (old @archive.reports).is_prefix_of(@archive.reports)
 
   for done in 0..samples {
     invariant @station.now == old @station.now + 5 * done
@@ -49,7 +51,6 @@ pub fn State.run(edit self, samples: Size) {
 
 fn State.tick(edit self) {
   claim @station.now == old @station.now + 5
-  claim (old @archive.reports).is_prefix_of(@archive.reports)
 
   reports = @station.tick()
   for at, report in reports {

@@ -40,10 +40,13 @@ pub fn Station.new(take day: Script, seed: Int) -> Station {
   Station { script: Frozen.of(day), sensors: Sensors(seed) }
 }
 
-spec fn adds_one<T>(after: [Raw<T>], before: [Raw<T>], is_in_maintenance: Bool) -> Bool {
-  after.size == before.size + 1
-    and identical(after[..before.size], before)
-    and after[before.size].is_in_maintenance == is_in_maintenance
+spec fn adds_one<T: Equal>(
+  after: [Raw<T>],
+  before: [Raw<T>],
+  reading: T?,
+  is_in_maintenance: Bool,
+) -> Bool {
+  after == before + [Raw { reading, is_in_maintenance }]
 }
 
 // Lets one sampling interval pass, and returns the reports that are then due. A sample that's taken
@@ -51,10 +54,32 @@ spec fn adds_one<T>(after: [Raw<T>], before: [Raw<T>], is_in_maintenance: Bool) 
 pub fn Station.tick(edit self) -> List<Report> {
   claim @now == old @now + sample_interval
 
-  // Each instrument's checks get one sample, which is marked if it was taken in maintenance.
-  claim adds_one(@anemometer.taken, old @anemometer.taken, @is_in_maintenance(:wind))
-  claim adds_one(@barometer.taken, old @barometer.taken, @is_in_maintenance(:pressure))
-  claim adds_one(@ceilometer.taken, old @ceilometer.taken, @is_in_maintenance(:cloud))
+  // Each instrument's checks get its one reading, which is marked if it was taken in maintenance.
+  claim Sensors.sample.calls.size == 1
+  claim any Sensors.sample(_, _) returned readings {
+    adds_one(@anemometer.taken, old @anemometer.taken, readings.wind, @is_in_maintenance(:wind))
+      and adds_one(
+        @barometer.taken,
+        old @barometer.taken,
+        readings.pressure,
+        @is_in_maintenance(:pressure),
+      )
+      and adds_one(
+        @ceilometer.taken,
+        old @ceilometer.taken,
+        readings.echo,
+        @is_in_maintenance(:cloud),
+      )
+  }
+
+  claim any Sensors.sample(_, _) returned readings {
+    if not @is_in_maintenance(:rain)
+        and readings.tips is some(tips)
+        and tips <= (if old @gauge.was_silent { 0 } else { 5 }) {
+      @gauge.samples.last() == :good(tips)
+    }
+  }
+
   claim if @is_in_maintenance(:rain) {
     @gauge.samples.last() is some(:rejected(_)) and @gauge.good_tips <= old @gauge.good_tips
   }
@@ -74,7 +99,6 @@ pub fn Station.tick(edit self) -> List<Report> {
   }
 
   // The gauge is given every tip that's read.
-  claim Sensors.sample.calls.size == 1
   claim any Sensors.sample(_, _) returned readings {
     @gauge.tips.last_tip == old @gauge.tips.last_tip + (readings.tips else 0)
   }

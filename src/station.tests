@@ -157,7 +157,8 @@ test "reports stay true to the weather, whatever callers and faults do" (
 }
 
 test "a spike isn't taken for a gust, however strong the real gusts beside it are" {
-  (mean, peak) = each((0, 0), (0, 90), (0, 200), (20, 75), (20, 110), (100, 200), (200, 200))
+  (mean, peak) =
+    each((0, 0), (0, 90), (0, 200), (20, 75), (20, 110), (20, 200), (100, 200), (200, 200))
   wind = "wind 270 {mean} gusts {peak}"
   var station = steady_station("00:01 {wind}\n00:01 spikes wind 59\n23:59 {wind}")
   while station.now < hour {
