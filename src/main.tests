@@ -132,6 +132,18 @@ test "tips made in an outage across the hour are listed once, and not as rain" w
   })
 }
 
+test "an hour isn't called dry if the gauge is still holding its shower when it ends"
+    with scenarios {
+  with_station("00:01 rain 0\n00:57 rain 100\n00:57 outage rain 3\n01:00 rain 0", () => {
+    _ = ask("ADVANCE 60")
+    expect ask("ROUTINE").contains(" rain_mm=missing tips=none rejected_tips=0 ")
+    _ = ask("ADVANCE 60")
+    expect ask("ROUTINE").contains(" rain_mm=missing tips=1-25 rejected_tips=25 ")
+    _ = ask("ADVANCE 60")
+    expect ask("ROUTINE").contains(" rain_mm=0.0 tips=none rejected_tips=0 ")
+  })
+}
+
 // The reasons of every special report so far.
 fn special_reasons() -> List<Text> {
   ask("REPORTS")
