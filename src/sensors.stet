@@ -61,7 +61,7 @@ pub type Sensors {
 
   // The sum of the hourly rates at each sample, which keeps the water exact.
   bucket: Millimeters = 0,
-  unread_tips: Tips = 0,
+  pub readonly unread_tips: Tips = 0,
 }
 
 pub fn Sensors.new(seed: Int) -> Sensors { Sensors { noise: random.new(seed) } }
@@ -92,6 +92,9 @@ pub fn Sensors.is_heated(self, instrument: Instrument) -> Bool {
 pub fn Sensors.is_iced(self, instrument: Instrument) -> Bool { @health[Int(instrument)].ice > 0 }
 
 pub fn Sensors.sample(edit self, weather: Weather) -> Readings {
+  // A gauge that answers holds no tip back.
+  claim if result.tips is not none { @unread_tips == 0 }
+
   Readings {
     wind: @sample_wind(weather.wind),
     pressure: @sample_pressure(weather.pressure),

@@ -110,6 +110,13 @@ pub fn Station.tick(edit self) -> List<Report> {
     if report.kind is :routine(period) { @gauge.closed == old @gauge.closed + [period.tips] }
   }
 
+  // An hour is only called dry if it has no tips, and none is still waiting in the gauge.
+  claim every report in result {
+    if report.kind is :routine(period) and period.total is some(total) and total == 0 {
+      period.tips.last_tip == period.tips.tips_before and @sensors.unread_tips == 0
+    }
+  }
+
   // Every report has the observation of this moment. Each condition is checked against it on every
   // minute, the hour included, and a special report tells just what changed.
   claim every report in result { report.observation == @observe() }
