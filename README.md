@@ -62,7 +62,7 @@ A value says `missing` if under 75% of its samples are good, or under 95% for ra
 | `pressure_hpa` | The two-minute mean |
 | `sky` | `clear`, or ten minutes' layers, as in `FEW008,BKN120`. Each has its cover, counting the layers below, and its base in hundreds of feet |
 | `rain_mm_h` | The rate over ten minutes |
-| `rain_mm`, `tips`, `rejected_tips` | In a routine report: the hour's total, the serial numbers of the bucket's 0.2 mm tips that belong to that hour, and how many of those are left out of the total. The total is also `missing` if there were tips and all were rejected |
+| `rain_mm`, `tips`, `rejected_tips` | In a routine report: the hour's total, the serial numbers of the bucket's 0.2 mm tips that belong to that hour, and how many of those are left out of the total. In place of zero, the total is also `missing` if any tip was rejected, or if the gauge is silent as the hour ends |
 | `reasons` | In a special report: each condition that `began` or `ended` |
 | `notes` | Each instrument's `maintenance`, `heater`, `stuck`, `spike` or `silent` in the past hour |
 
@@ -100,7 +100,8 @@ so they don't rule out a panic.
 
 1. **Missing values.** Each value in an observation is missing exactly when too few of its
    instrument's samples were judged good. An hour's rain total follows the rule above, and is never
-   zero if that hour has tips. Writing it as `missing`, and `gust_kt`, are only tested.
+   zero if that hour has tips, or if any are still waiting in the gauge. Writing it as `missing`,
+   and `gust_kt`, are only tested.
 2. **Tips.** Every tip that the station has read belongs to exactly one period. A period ends on each
    hour and at no other time, and is in exactly one numbered routine report. That the simulated
    gauge hands over all of its bucket's tips is only tested.

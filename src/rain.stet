@@ -97,16 +97,18 @@ pub fn Gauge.close_period(edit self) -> Period {
   claim @tips == TipRange { tips_before: result.tips.last_tip, last_tip: result.tips.last_tip }
   claim @good_tips == 0 and @good_samples == 0
 
-  // There's a total if 95% of the hour's 720 samples are good, unless all its tips were rejected.
+  // There's a total if 95% of the hour's 720 samples are good. But a total of zero also needs the
+  // gauge to be answering at the end of the hour, and to have had no tip rejected.
   claim (result.total is not none)
-    == (old @good_samples >= 684 and (old @good_tips > 0 or result.rejected_tips == 0))
+    == (old @good_samples >= 684
+      and (old @good_tips > 0 or (result.rejected_tips == 0 and not old @was_silent)))
 
   // Each of its tips is either 0.2 mm of the total or counted as rejected.
   claim if result.total is some(total) {
     total.units == 2 * (result.tips.last_tip - result.tips.tips_before - result.rejected_tips)
   }
 
-  // An hour in which the bucket tipped is never called dry.
+  // An hour that owns a tip is never called dry.
   claim if result.total is some(total) and total == 0 {
     result.tips.last_tip == result.tips.tips_before
   }
@@ -114,7 +116,9 @@ pub fn Gauge.close_period(edit self) -> Period {
   tips = @tips
   rejected_tips = tips.last_tip - tips.tips_before - @good_tips
   has_enough_samples = @good_samples * 100 >= samples_per_period * min_good_percent
-  is_doubtfully_dry = @good_tips == 0 and rejected_tips > 0
+
+  // A gauge that's silent may be holding tips of this hour.
+  is_doubtfully_dry = @good_tips == 0 and (rejected_tips > 0 or @was_silent)
   total = if has_enough_samples and not is_doubtfully_dry { tip_size * @good_tips } else { none }
 
   @closed = proof_only(@closed + [tips])

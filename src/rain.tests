@@ -23,9 +23,20 @@ test "a period with too few good samples has no total, but keeps its tips" {
   gauge.repeat(1, 683)
   gauge.repeat(none, 37)
   expect gauge.close_period() == period(0, 683, 0, none)
-  gauge.repeat(0, 684)
   gauge.repeat(none, 36)
+  gauge.repeat(0, 684)
   expect gauge.close_period() == period(683, 683, 0, 0.0)
+}
+
+test "an hour that ends in a silence has a total only if it has had rain" {
+  var gauge = Gauge()
+  gauge.repeat(0, 719)
+  gauge.repeat(none, 1)
+  expect gauge.close_period() == period(0, 0, 0, none)
+  gauge.repeat(0, 683)
+  gauge.repeat(1, 1)
+  gauge.repeat(none, 36)
+  expect gauge.close_period() == period(0, 1, 0, 0.2)
 }
 
 test "chatter, test tips and tips from a silence are rejected, and still have a period" {
