@@ -170,6 +170,15 @@ test "a wind that hovers at the threshold for hours gets one special, and one wh
   })
 }
 
+test "a low deck that hovers at half of the sky gets one special, whatever is just above it"
+    with scenarios {
+  with_station("00:01 cloud 900/4 1050/1 1250/8", () => {
+    _ = ask("ADVANCE 1440")
+    _ = ask("ADVANCE 1440")
+    expect special_reasons() == ["low_ceiling:began"]
+  })
+}
+
 // The number, kind and time of every report so far.
 fn headings() -> List<Text> {
   ask("REPORTS").lines()[1..].map(line => {

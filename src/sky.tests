@@ -27,6 +27,14 @@ test "a gap splits two layers once it's over 100 feet and over a tenth of the lo
   expect cluster(List.filled(5, lower) + List.filled(5, lower + gap + 1), 120).size == 2
 }
 
+test "a few hits between two decks don't hide one in the other" {
+  between = deck(1000, 2) + deck(1100, 2)
+  expect layers(deck(900, 54) + between + deck(1200, 62))
+    == [Layer { base: 900, cover: 4 }, Layer { base: 1200, cover: 8 }]
+  expect layers(deck(900, 62) + between + deck(1200, 54))
+    == [Layer { base: 900, cover: 4 }, Layer { base: 1200, cover: 8 }]
+}
+
 test "a base is rounded to the nearest hundred feet" {
   expect layers(deck(280, 120)) == [Layer { base: 300, cover: 8 }]
   expect layers(deck(220, 120)) == [Layer { base: 200, cover: 8 }]
