@@ -62,3 +62,39 @@ test "going up, bases rise and cover never shrinks" (heights: [Height; 60]) {
 
   expect sky.last()?.cover == 4
 }
+
+// Some hits at one height, which is `rise` feet above the hits before them.
+type Rise = Int where 0 <= it <= 150
+type HitCount = Int where 1 <= it <= 30
+data Patch { rise: Rise, hits: HitCount }
+
+// How far a hit may be from its layer's base, which is rounded by up to 50 feet.
+fn leeway(height: Feet) -> Feet { max(100, (height + 50) / 10) + 50 }
+
+test "at every height, the layers tell how much of the sky is covered below it" (
+  patches: [Patch; 12],
+) {
+  (lowest, stretch) = each((100, 1), (800, 1), (800, 2), (5000, 5))
+  var heights = List<Feet>(), top = lowest
+  for patch in patches {
+    top += patch.rise * stretch
+    heights += List.filled(patch.hits, top)
+  }
+
+  heights.truncate(120)
+  hits = heights.map(height => Sample.good(Echo.hit(height)))
+  sky = layers(hits + gaps(120 - hits.size)) else panic("every sample is good")
+
+  // An eighth is 15 hits. Rounding may add or drop seven, and four strays may be misplaced.
+  for height in heights {
+    told = sky.last_where(layer => layer.base <= height + leeway(height))?.cover else 0
+    expect 15 * told >= heights.count(other => other <= height) - 7 - 4
+  }
+
+  for layer in sky {
+    below = heights.count(height => height <= layer.base + leeway(layer.base))
+    expect layer.cover == 1 or 15 * layer.cover <= below + 7 + 4
+  }
+
+  for at in 1..sky.size { expect sky[at - 1].base < sky[at].base }
+}
