@@ -34,7 +34,9 @@ SPEC.md is a short brief, so these were decided here.
   scripted gust more than 40 knots above the mean is rejected too.
 - A cloud hit above 30,000 feet is a spike, and so are more than five tips in one sample.
 - Cloud hits split into layers at a gap of over 100 feet and over a tenth of the height below it.
-- A layer needs five hits. Fewer are counted with the layer above, or ignored if there's none.
+  If a group's lowest or highest hit is that far from its median, it splits again at its widest gap.
+- A layer needs five hits. Fewer are counted with the hits above them, or ignored if even that
+  doesn't make five. Layers whose bases round alike are reported as one.
 - The wind is `calm` if its mean rounds to 0 knots, and `variable` if its directions mostly cancel:
   the mean of their unit vectors is under 0.5 long, as for two winds over 120 degrees apart.
 - A sample that's taken on the hour belongs to the hour that ends there.

@@ -55,8 +55,8 @@ pub fn layers(samples: [Sample<Echo>]) -> List<Layer>? {
   cluster(echoes.filter_map(echo => echo.height()).sorted(), echoes.size)
 }
 
-// Splits the heights at each wide gap. A few stray hits join the layer above them, where they
-// don't move its base, since that's the median.
+// Makes a layer of each group of heights. A few stray hits are counted with the group above them,
+// and don't move its base unless it's too small to be a layer without them.
 fn cluster(heights: [Feet], echo_count: Size) -> List<Layer> {
   require heights.size <= echo_count
 
@@ -66,19 +66,46 @@ fn cluster(heights: [Feet], echo_count: Size) -> List<Layer> {
     any height in heights { layer.base == (height + 50) / 100 * 100 }
   }
 
-  var found = List<Layer>(), start = 0
-  for at, height in heights {
-    invariant 0 <= start <= at and found.is_empty() == (start == 0)
+  var found = List<Layer>(), counted = 0, end = 0
+  while end < heights.size {
+    invariant 0 <= counted <= end <= heights.size and end - counted < min_hits
+    invariant found.is_empty() == (counted == 0)
 
-    end = at + 1
-    is_top = end == heights.size or is_wide_gap(height, heights[end])
-    if not is_top or end - start < min_hits { continue }
-    median = heights[(start + end) / 2]
-    found.push(Layer { base: (median + 50) / 100 * 100, cover: cover(end, echo_count) })
     start = end
+    end += lowest_group_size(heights[start..])
+    if end - counted < min_hits { continue }
+    first = if end - start >= min_hits { start } else { counted }
+    base = (heights[(first + end) / 2] + 50) / 100 * 100
+
+    // Two groups whose bases round alike are one layer.
+    if found.last()?.base == base { _ = found.pop() }
+    found.push(Layer { base, cover: cover(end, echo_count) })
+    counted = end
   }
 
   found
+}
+
+// A group ends at the first wide gap. But a few hits can link decks that are far apart, and then no
+// one base is true of them all. So a group that's too deep is cut back to its widest gap.
+fn lowest_group_size(heights: [Feet]) -> Size {
+  require not heights.is_empty()
+
+  claim 1 <= result <= heights.size
+
+  var size = 1
+  while size < heights.size and not is_wide_gap(heights[size - 1], heights[size]) { size += 1 }
+  while is_too_deep(heights[..size]) {
+    gaps = List.filled_by(size - 1, at => heights[at + 1] - heights[at])
+    size = 1 + (gaps.find_max_by(gap => gap) else panic("one hit is never too deep"))
+  }
+
+  size
+}
+
+fn is_too_deep(group: [Feet]) -> Bool {
+  median = group[group.size / 2]
+  is_wide_gap(group[0], median) or is_wide_gap(median, group[group.size - 1])
 }
 
 // Higher cloud has a more ragged base.

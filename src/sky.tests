@@ -35,6 +35,11 @@ test "a few hits between two decks don't hide one in the other" {
     == [Layer { base: 900, cover: 4 }, Layer { base: 1200, cover: 8 }]
 }
 
+test "groups whose bases round alike are one layer" {
+  chain = List.filled_by(8, i => if i < 2 { 770 + 40 * i } else { 850 }) + List.filled(30, 910)
+  expect cluster(chain, 120) == [Layer { base: 900, cover: 3 }]
+}
+
 test "a base is rounded to the nearest hundred feet" {
   expect layers(deck(280, 120)) == [Layer { base: 300, cover: 8 }]
   expect layers(deck(220, 120)) == [Layer { base: 200, cover: 8 }]
