@@ -179,6 +179,16 @@ test "a low deck that hovers at half of the sky gets one special, whatever is ju
   })
 }
 
+test "gusts that hover at the spike limit get one special, and one when they drop" with scenarios {
+  with_station("00:01 wind 270 20 gusts 65\n20:00 wind 270 20 gusts 65\n20:01 wind 270 10", () => {
+    _ = ask("ADVANCE 1200")
+    expect special_reasons().join(",").count("strong_gusts:") == 1
+    expect field(ask("STATUS"), "conditions").contains("strong_gusts")
+    _ = ask("ADVANCE 21")
+    expect special_reasons().last() == "strong_gusts:ended"
+  })
+}
+
 // The number, kind and time of every report so far.
 fn headings() -> List<Text> {
   ask("REPORTS").lines()[1..].map(line => {
