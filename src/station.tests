@@ -180,3 +180,31 @@ test "the highest deck and a gust 35 knots above the mean are reported, and aren
   expect seen.peak_knots is some(peak) and 50 <= peak <= 55
   expect station.notes().is_empty()
 }
+
+type MeanKnots = Int where 0 <= it <= 30
+type GustKnots = Int where 0 <= it <= 20
+
+test "strong gusts are never said to have ended while the anemometer is still reading them" (
+  spells: [(MeanKnots, GustKnots); 6],
+) {
+  least_gust = each(0, 20, 40)  // Gusts are rejected from about 40 knots above the mean.
+  var lines = ""
+  for at, (mean, gust) in spells {
+    wind = "wind 270 {mean} gusts {mean + least_gust + gust}"
+    lines.add("0{at}:01 {wind}\n0{at}:59 {wind}\n")
+  }
+
+  // The twin has the same seed, so it gives the station's own readings, before any check.
+  var station = steady_station(lines), twin = Sensors(1), speeds = List<units.Knots>()
+  while station.now < 6 * hour {
+    reading = twin.sample(station.script.weather_at(station.now)).wind else panic("it's sound")
+    speeds.push(reading.speed)
+    for report in station.tick() {
+      :special(reasons) = report.kind else continue
+      if not reasons.has(specials.Reason { condition: :strong_gusts, change: :ended }) { continue }
+
+      // The last three haven't been judged yet.
+      expect speeds[..speeds.size - 3].last_items(120).all(speed => speed < 30)
+    }
+  }
+}
