@@ -72,7 +72,7 @@ minutes running.
 | Condition | Begins at | Is clear at |
 |-|-|-|
 | `high_wind` | a mean of 25 knots or more | under 20 |
-| `strong_gusts` | a peak of 35 knots or more | under 30 |
+| `strong_gusts` | a peak of 35 knots or more | under 30, with no wind spike in the peak's ten minutes |
 | `low_ceiling` | a `BKN` or `OVC` layer under 1000 feet | no more than `FEW` under 1200 feet |
 | `heavy_rain` | 8 mm an hour or more | under 4 |
 | `low_pressure` | 990 hPa or less | over 991 |

@@ -356,7 +356,9 @@ test "the built-in day has each kind of special, and the next day has them again
   })
 }
 
-// What README.md's table of conditions makes of a reply. A missing value is neither.
+// What README.md's table of conditions makes of a reply. A missing value is neither. A reply
+// doesn't say when a wind spike came, so this only suits days that have none just as the gusts
+// drop.
 data Standing { condition: Text, is_beyond: Bool, is_clear: Bool }
 
 fn standings(reply: Str) -> List<Standing> {

@@ -10,6 +10,8 @@ pub data Observation {
   at: Time,
   wind: MeanWind?,
   peak_knots: Int?,
+  // whether the peak leaves out a sample that was rejected as a spike
+  has_wind_spike: Bool = false,
   pressure: ReportedPressure?,
   sky: List<Layer>?,
   rain_per_hour: Millimeters?,

@@ -246,6 +246,7 @@ pub fn Station.observe(self) -> Observation {
     at: @now,
     wind: wind.mean_wind(@anemometer.samples),
     peak_knots: wind.peak_knots(@anemometer.samples),
+    has_wind_spike: wind.has_spike(@anemometer.samples),
     pressure: pressure.mean_pressure(@barometer.samples),
     sky: sky.layers(@ceilometer.samples),
     rain_per_hour: rain.rate_per_hour(@gauge.samples),

@@ -94,6 +94,11 @@ pub fn peak_knots(samples: [Sample<WindReading>]) -> Int? {
   whole_knots(readings.map(reading => reading.speed).max() else panic("there are enough readings"))
 }
 
+// Whether a sample of the last ten minutes was rejected as a spike.
+pub fn has_spike(samples: [Sample<WindReading>]) -> Bool {
+  samples.last_items(long_window).any(sample => sample is :rejected(:spike))
+}
+
 pub fn is_gust(peak: Int, mean: MeanWind) -> Bool { peak >= mean.knots + gust_margin }
 
 fn whole_knots(speed: Knots) -> Int { speed.to_int(:half_up) }
