@@ -10,8 +10,7 @@ pub data Observation {
   at: Time,
   wind: MeanWind?,
   peak_knots: Int?,
-  // whether the peak leaves out a sample that was rejected as a spike
-  has_wind_spike: Bool = false,
+  has_wind_spike: Bool = false,  // whether a spike was left out of the peak
   pressure: ReportedPressure?,
   sky: List<Layer>?,
   rain_per_hour: Millimeters?,

@@ -52,6 +52,9 @@ pub fn State.run(edit self, samples: Size) {
 fn State.tick(edit self) {
   claim @station.now == old @station.now + 5
 
+  // The reports are numbered just as the station issued them.
+  claim any Station.tick(_) returned issued { @archive.reports == old @archive.reports + issued }
+
   reports = @station.tick()
   for at, report in reports {
     invariant @archive.reports == old @archive.reports + reports[..at]

@@ -72,13 +72,18 @@ pub fn Station.tick(edit self) -> List<Report> {
       )
   }
 
+  // A rain sample is good exactly when the gauge's own reading meets the rule.
   claim any Sensors.sample(_, _) returned readings {
     if not @is_in_maintenance(:rain)
         and readings.tips is some(tips)
         and tips <= (if old @gauge.was_silent { 0 } else { 5 }) {
       @gauge.samples.last() == :good(tips)
+    } else {
+      @gauge.samples.last() is some(:rejected(_))
     }
   }
+
+  claim any Sensors.sample(_, _) returned readings { @gauge.was_silent == (readings.tips is none) }
 
   claim if @is_in_maintenance(:rain) {
     @gauge.samples.last() is some(:rejected(_)) and @gauge.good_tips <= old @gauge.good_tips
@@ -110,6 +115,13 @@ pub fn Station.tick(edit self) -> List<Report> {
     if report.kind is :routine(period) { @gauge.closed == old @gauge.closed + [period.tips] }
   }
 
+  // That report has the period just as the gauge closed it, total and all.
+  claim every report in result {
+    if report.kind is :routine(period) {
+      any Gauge.close_period(_) returned closed { period == closed }
+    }
+  }
+
   // An hour is only called dry if it has no tips, and none is still waiting in the gauge.
   claim every report in result {
     if report.kind is :routine(period) and period.total is some(total) and total == 0 {
@@ -138,6 +150,9 @@ pub fn Station.tick(edit self) -> List<Report> {
   }
 
   @take_samples()
+
+  // The claim about a dry hour rests on this, and is slow to prove without it.
+  prove @gauge.was_silent or @sensors.unread_tips == 0
   var reports = List<Report>()
   if @now % minute != 0 { return reports }
 
@@ -238,6 +253,7 @@ pub fn Station.observe(self) -> Observation {
   claim result.at == @now
   claim result.wind == wind.mean_wind(@anemometer.samples)
   claim result.peak_knots == wind.peak_knots(@anemometer.samples)
+  claim result.has_wind_spike == wind.has_spike(@anemometer.samples)
   claim result.pressure == pressure.mean_pressure(@barometer.samples)
   claim result.sky == sky.layers(@ceilometer.samples)
   claim result.rain_per_hour == rain.rate_per_hour(@gauge.samples)
