@@ -51,6 +51,15 @@ test "bad arguments keep the connection, and anything else closes it" with scena
   })
 }
 
+test "the station hangs up after a minute's silence, and not before" with scenarios {
+  with_station(() => {
+    _ = ask("STATUS")
+    wait(55s)
+    expect not write_bytes("desk", "", 1s).is_closed()
+    expect write_bytes("desk", "", 10s).is_closed()
+  })
+}
+
 test "callers that advance at once each move the time" with scenarios {
   with_station(() => {
     replies = simulate(only: [], () => tasks.map_index(3, i => ask_as("caller-{i}", "ADVANCE 1")))

@@ -68,6 +68,18 @@ test "every instrument needs weather from midnight" {
   expect parse("01:00 rain 1") fails :at_line(1, :out_of_order)
 }
 
+const winter_day: Str = embed "winter_day.txt"
+
+test "the built-in day reads, with either kind of line ending" {
+  script = parse(winter_day.replace("\n", each("\n", "\r\n")))
+  expect script.weather_at(15 * hour) == Weather {
+    wind: Breeze { from: 225, mean: 34, peak: 52 },
+    pressure: 986.5,
+    rain_per_hour: 22,
+    decks: [Deck { base: 700, cover: 7 }, Deck { base: 2000, cover: 8 }],
+  }
+}
+
 test "any line is either refused or gives weather all day" (
   subject: Instrument,
   values: Text,
