@@ -4,15 +4,28 @@
 SPEC.md is a short brief, so these were decided here.
 
 - **Which thresholds matter, and how few samples are too few?** The numbers are modeled on airport
-  stations. The data desk should check them against its own.
+  stations. The data desk should check them against its own. For instance, in `wind 270 19 gusts 55`
+  the gusts carry the mean right across `high_wind`'s margin, which gives some three specials a day.
 - **How should a violent gust be told from a spike?** The check only compares a reading with its
   neighbors. It throws away a lone gust more than 40 knots above the wind around it, and would pass
   a false reading within 40 knots of a real gust beside it. So a scripted spike adds 300 knots,
-  which is beyond any scripted gust. A real anemometer might need a better check.
+  which is beyond any scripted gust. But `wind 270 20 gusts 75` then reads `gust_kt=none peak_kt=22`
+  with a `wind:spike` note, and may raise no special for days. Rejecting only speeds that no wind
+  reaches would report those gusts, and would pass any smaller spike from a real anemometer.
 - **Which period owns a tip that isn't rain, or that the station heard of late?** The hour in which
   the station read it from the gauge. It's listed there as rejected, and left out of the total.
+  So a shower of 5 mm with a two-minute outage in it can be reported as 1.6 mm. Tips from a silence
+  that lay within one hour could be added to that hour's total instead.
+- **May an hour with a short gap be called dry?** It is, if the gap is three minutes or less and the
+  gauge then has no tips. So a shower that falls only on an iced gauge gives `rain_mm=0.0`, with a
+  `rain:silent` note. The alternative is `missing` for every dry hour with a gap.
+- **Which kinds of stuck sensor matter?** Only whole readings that repeat are found, which is all
+  that a script can cause. A frozen vane over turning cups, a bucket that's jammed but answers, or a
+  ceilometer that's stuck on a clear sky would pass.
 - **Who may ice the station, or put it into maintenance?** Anyone who can connect.
 - **Should reports outlast a restart?** They don't. A restart begins day 1 again, with report 1.
+  So rule 7 holds within one run. A poller only hears of a restart while its number is ahead of the
+  station's, and after that silently misses the earlier reports. Replies could name the run.
 
 ## Rules that must always hold
 1. A value with too few good samples says `missing`. I never get a zero, a calm or a clear sky in
@@ -42,6 +55,7 @@ SPEC.md is a short brief, so these were decided here.
 - A sample that's taken on the hour belongs to the hour that ends there.
 - Rain that falls on an iced gauge is lost. In an outage the bucket still tips, and those tips are
   rejected when the gauge next answers.
+- A wind spike can't begin `strong_gusts`, but a false one can put off its end by up to 20 minutes.
 - A missing value neither begins nor ends a condition, and starts the ten clear minutes again.
 - Conditions are only checked on the minute, so a crossing that `NOW` shows between two minutes gets
   no special unless it's still there at the next.

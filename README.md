@@ -109,7 +109,8 @@ so they don't rule out a panic.
    of that minute carries. It begins in the first minute that it's beyond its threshold, and ends
    only in its tenth clear minute running. So one that's never clear is reported at most once,
    however it hovers. Each beginning and end is in exactly one numbered special, in order, and no
-   special tells of any other. Where each threshold lies is only tested.
+   special tells of any other. Which values count as beyond or clear is only tested, and so is that
+   steady cloud or violent gusts don't swing between the two.
 4. **Bad samples.** A wind, pressure or cloud sample is good exactly when it wasn't taken in
    maintenance, isn't one of four running that are alike or silent (apart from a clear sky), and
    three of its six neighbors agree with it. To agree is to be within 40 knots or 1 hPa, or for
