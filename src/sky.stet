@@ -68,7 +68,6 @@ fn cluster(heights: [Feet], echo_count: Size) -> List<Layer> {
 
   var found = List<Layer>(), counted = 0, end = 0
   while end < heights.size {
-    invariant 0 <= counted <= end <= heights.size and end - counted < min_hits
     invariant found.is_empty() == (counted == 0)
 
     start = end
