@@ -12,9 +12,15 @@ const steady_day = """
 const flags: [Str] = ["--listen", "127.0.0.1:8090", "--speed", "0", "--script", "day.txt"]
 
 // Starts a station whose time only moves on ADVANCE. `lines` are added to its steady day.
-fn with_station(lines: Str = "", scenario: fn()) {
-  day = "{steady_day}\n{lines}"
+fn with_station(lines: Str = "", scenario: fn()) { with_day("{steady_day}\n{lines}", scenario) }
+
+fn with_day(day: Str, scenario: fn()) {
   scenarios.run(main, settings: flags, files: [("day.txt", day.bytes)], scenario)
+}
+
+// A clear day that begins with this wind and rain.
+fn plain_day(wind: Str = "270 10", rain: Str = "0", lines: Str = "") -> Text {
+  "00:00 wind {wind}\n00:00 pressure 1000\n00:00 rain {rain}\n00:00 cloud clear\n{lines}"
 }
 
 // Sends a line on the named connection, which stays open, and returns the reply.
@@ -195,6 +201,41 @@ test "gusts that hover at the spike limit get one special, and one when they dro
     expect field(ask("STATUS"), "conditions").contains("strong_gusts")
     _ = ask("ADVANCE 21")
     expect special_reasons().last() == "strong_gusts:ended"
+  })
+}
+
+// The time and reasons of every special among the first 200 reports.
+fn timed_specials() -> List<Text> {
+  poll_as("desk", 2)
+    .filter(line => line.contains(" SPECIAL "))
+    .map(line => "day {field(line, "day")} {field(line, "time")} {field(line, "reasons")}")
+}
+
+test "a violent gust is reported, and raises its specials" with scenarios {
+  with_day(plain_day(wind: "270 20 gusts 75"), () => {
+    _ = ask("ADVANCE 60")
+    expect ask("ROUTINE").contains(" wind_kt=22 gust_kt=73 peak_kt=73 ")
+    expect field(ask("ROUTINE"), "notes") == "none"
+    expect timed_specials()
+      == ["day 1 00:08:00 strong_gusts:began", "day 1 00:23:00 high_wind:began"]
+  })
+}
+
+test "a wind spike is noted, and isn't reported as a gust" with scenarios {
+  with_day(plain_day(lines: "00:55 spikes wind 1"), () => {
+    _ = ask("ADVANCE 60")
+    expect ask("ROUTINE").contains(" wind_kt=10 gust_kt=none peak_kt=11 ")
+    expect field(ask("ROUTINE"), "notes") == "wind:spike" and ask("SPECIAL") == "ERR none_yet"
+  })
+}
+
+test "a wind spike doesn't put off the end of strong gusts" with scenarios {
+  lines = "02:00 wind 270 12 gusts 45\n02:01 wind 270 12\n23:00 wind 270 12\n"
+  spikes = each("", "02:09 spikes wind 1")
+  with_day(plain_day(wind: "270 12 gusts 45", lines: "{lines}{spikes}"), () => {
+    _ = ask("ADVANCE 180")
+    expect timed_specials()
+      == ["day 1 00:08:00 strong_gusts:began", "day 1 02:19:00 strong_gusts:ended"]
   })
 }
 
