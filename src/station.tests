@@ -171,6 +171,38 @@ test "a spike isn't taken for a gust, however strong the real gusts beside it ar
   }
 }
 
+type ScriptedTenths = Int where 0 <= it <= 2000  // of a knot
+
+test "whatever the wind and the faults, no real reading is a spike, and no false one is good" (
+  speeds: [ScriptedTenths; 2],
+  faults: [FaultKind?; 12],
+  seed: Int,
+) {
+  mean = units.Knots.units(min(speeds[0], speeds[1]))
+  peak = units.Knots.units(max(speeds[0], speeds[1]))
+  wind = "wind 270 {mean} gusts {peak}"
+  var lines = "00:01 {wind}\n23:59 {wind}\n"
+  for at, fault in faults {
+    if fault is some(kind) { lines.add("00:{10 + at} {kind} wind 1\n") }
+  }
+
+  // The twins have the station's seed. One has its faults too, and the other reads the real wind.
+  var station = steady_station(lines), faulty = Sensors(seed), sound = Sensors(seed)
+  var readings = List<(WindReading?, WindReading?)>()
+  station.sensors = Sensors(seed)
+  while station.now < hour {
+    for fault in station.script.faults_starting_at(station.now) { faulty.begin_fault(fault) }
+    weather = station.script.weather_at(station.now)
+    readings.push((faulty.sample(weather).wind, sound.sample(weather).wind))
+    _ = station.tick()
+
+    (given, real) = readings.get(readings.size - 1 - quality.neighbors) else continue
+    verdict = station.anemometer.samples.last() else panic("it has just judged one")
+    if verdict is :good(reading) { expect reading == real }
+    if verdict is :rejected(:spike) { expect given != real }
+  }
+}
+
 test "the highest deck and a gust 35 knots above the mean are reported, and aren't spikes" {
   wind = "wind 270 20 gusts 55"
   var station = steady_station("00:01 cloud 25000/8\n00:01 {wind}\n23:59 {wind}")

@@ -1,6 +1,6 @@
 // Turns wind samples into a mean, a direction and a gust.
 import ./quality {
-  Reading, Sample, good_count, good_ones, good_readings, is_nearest, long_window, short_window,
+  Raw, Reading, Sample, good_count, good_ones, good_readings, is_nearest, is_sound, long_window, short_window,
 }
 import ./units { Bearing, Knots, bearing }
 
@@ -22,6 +22,19 @@ pub WindReading is Reading {
     claim result == (-400 <= @speed.units - other.speed.units <= 400)
 
     (@speed - other.speed).abs() <= spike_size
+  }
+}
+
+// No speed over 250 knots gets into a value. Any other does, whatever the speeds around it, if the
+// anemometer is in service and its reading changes just before and after.
+pub proof fn gusts_pass_and_spikes_do_not(seven: [Raw<WindReading>], reading: WindReading) {
+  require seven.size == 7, seven[3].reading == reading
+
+  claim if reading.speed > 250 { not is_sound(seven) }
+  claim if reading.speed <= 250
+      and not seven[3].is_in_maintenance
+      and every at in [2, 4] { seven[at].reading is some(other) and other != reading } {
+    is_sound(seven)
   }
 }
 
