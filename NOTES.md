@@ -6,12 +6,9 @@ SPEC.md is a short brief, so these were decided here.
 - **Which thresholds matter, and how few samples are too few?** The numbers are modeled on airport
   stations. The data desk should check them against its own. For instance, in `wind 270 19 gusts 55`
   the gusts carry the mean right across `high_wind`'s margin, which gives some three specials a day.
-- **How should a violent gust be told from a spike?** The check only compares a reading with its
-  neighbors. It throws away a lone gust more than 40 knots above the wind around it, and would pass
-  a false reading within 40 knots of a real gust beside it. So a scripted spike adds 300 knots,
-  which is beyond any scripted gust. But `wind 270 20 gusts 75` then reads `gust_kt=none peak_kt=22`
-  with a `wind:spike` note, and may raise no special for days. Rejecting only speeds that no wind
-  reaches would report those gusts, and would pass any smaller spike from a real anemometer.
+- **Should a wind reading still need three neighbors that agree with it?** It doesn't. If it did, a
+  real gust would be thrown away as a spike when spikes follow an outage, against rule 8. So its own
+  speed decides. Pressure and cloud readings still need them.
 - **Which period owns a tip that isn't rain, or that the station heard of late?** The hour in which
   the station read it from the gauge. It's listed there as rejected, and left out of the total.
   So a shower of 5 mm with a two-minute outage in it can be reported as 1.6 mm. Tips from a silence
@@ -37,14 +34,15 @@ SPEC.md is a short brief, so these were decided here.
 5. Winds on either side of north average to north, never to south.
 6. If an instrument was in maintenance during the hour before a report, the report says so.
 7. If I poll by report number, I get each report once and in order, or I'm told that it has expired.
+8. No gust that a script can ask for is thrown away as a spike, and no scripted spike gets into a
+   value.
 
 ## Other rules that a user would notice
 - Wind, pressure and cloud samples are judged 15 seconds late, once the three after them are known.
 - Four identical readings running are stuck, apart from a clear sky and the rain gauge. The `stuck`
   note takes eight.
 - A reading next to 15 seconds of silence is rejected, since it may be part of a stuck run.
-- A reading is a spike unless three of its six neighbors are within 40 knots or 1 hPa of it. So a
-  scripted gust more than 40 knots above the mean is rejected too.
+- A pressure reading is a spike unless three of its six neighbors are within 1 hPa of it.
 - A cloud hit above 30,000 feet is a spike, and so are more than five tips in one sample.
 - Cloud hits split into layers at a gap of over 100 feet and over a tenth of the height below it.
   If a group's lowest or highest hit is that far from its median, it splits again at its widest gap.
@@ -55,7 +53,8 @@ SPEC.md is a short brief, so these were decided here.
 - A sample that's taken on the hour belongs to the hour that ends there.
 - Rain that falls on an iced gauge is lost. In an outage the bucket still tips, and those tips are
   rejected when the gauge next answers.
-- A wind spike can't begin `strong_gusts`, but a false one can put off its end by up to 20 minutes.
+- A wind spike neither begins `strong_gusts` nor puts off its end, unless so many are rejected that
+  the peak is missing.
 - A missing value neither begins nor ends a condition, and starts the ten clear minutes again.
 - Conditions are only checked on the minute, so a crossing that `NOW` shows between two minutes gets
   no special unless it's still there at the next.

@@ -66,13 +66,16 @@ A value says `missing` if under 75% of its samples are good, or under 95% for ra
 | `reasons` | In a special report: each condition that `began` or `ended` |
 | `notes` | Each instrument's `maintenance`, `heater`, `stuck`, `spike` or `silent` in the past hour |
 
+A wind reading over 250 knots is a spike, and is left out of every value. The readings can't tell a
+lone gust from a smaller spike, so a false reading of 250 knots or less would pass for a gust.
+
 Conditions are checked each minute. One begins at once, and ends when it has been clear for ten
 minutes running.
 
 | Condition | Begins at | Is clear at |
 |-|-|-|
 | `high_wind` | a mean of 25 knots or more | under 20 |
-| `strong_gusts` | a peak of 35 knots or more | under 30, with no wind spike in the peak's ten minutes |
+| `strong_gusts` | a peak of 35 knots or more | under 30 |
 | `low_ceiling` | a `BKN` or `OVC` layer under 1000 feet | no more than `FEW` under 1200 feet |
 | `heavy_rain` | 8 mm an hour or more | under 4 |
 | `low_pressure` | 990 hPa or less | over 991 |
@@ -113,13 +116,14 @@ so they don't rule out a panic.
    steady cloud or violent gusts don't swing between the two.
 4. **Bad samples.** A wind, pressure or cloud sample is good exactly when it wasn't taken in
    maintenance, isn't one of four running that are alike or silent (apart from a clear sky), and
-   three of its six neighbors agree with it. To agree is to be within 40 knots or 1 hPa, or for
-   neither to be a hit above 30,000 feet. A rain sample is good unless it's silent, is taken in
-   maintenance, has over five tips, or has tips held over from a silence. The mean speed, the peak,
-   the pressure and the rain rate are those of just the good samples, rounded, and the direction is
-   worked out from them too. Each layer's base is a good hit's height, rounded. That these checks
-   catch the simulated ice and spikes is only tested, as is how hits are grouped into layers, and
-   their cover.
+   isn't a spike. A wind sample is a spike if it's over 250 knots. The other two are spikes unless
+   three of their six neighbors agree with them. To agree is to be within 1 hPa, or for neither to
+   be a hit above 30,000 feet. A rain sample is good unless it's silent, is taken in maintenance,
+   has over five tips, or has tips held over from a silence. The mean speed, the peak, the pressure
+   and the rain rate are those of just the good samples, rounded, and the direction is worked out
+   from them too. Each layer's base is a good hit's height, rounded. That these checks catch the
+   simulated ice and spikes is only tested, as is that no scripted gust reads over 250 knots, how
+   hits are grouped into layers, and their cover.
 5. **North.** Averaging directions, and when they're `variable`, are only tested.
 6. **Maintenance.** It's logged when it's switched on, and at each sample while it lasts. A report
    has a note exactly if that note was logged in the hour before. Logging the other kinds of note is

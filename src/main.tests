@@ -194,7 +194,7 @@ test "a low deck that hovers at half of the sky gets one special, whatever is ju
   })
 }
 
-test "gusts that hover at the spike limit get one special, and one when they drop" with scenarios {
+test "steady violent gusts get one special, and one when they drop" with scenarios {
   with_station("00:01 wind 270 20 gusts 65\n20:00 wind 270 20 gusts 65\n20:01 wind 270 10", () => {
     _ = ask("ADVANCE 1200")
     expect special_reasons().join(",").count("strong_gusts:") == 1
@@ -406,9 +406,7 @@ test "the built-in day has each kind of special, and the next day has them again
   })
 }
 
-// What README.md's table of conditions makes of a reply. A missing value is neither. A reply
-// doesn't say when a wind spike came, so this only suits days that have none just as the gusts
-// drop.
+// What README.md's table of conditions makes of a reply. A missing value is neither.
 data Standing { condition: Text, is_beyond: Bool, is_clear: Bool }
 
 fn standings(reply: Str) -> List<Standing> {

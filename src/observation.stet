@@ -10,7 +10,6 @@ pub data Observation {
   at: Time,
   wind: MeanWind?,
   peak_knots: Int?,
-  has_wind_spike: Bool = false,  // whether a spike was left out of the peak
   pressure: ReportedPressure?,
   sky: List<Layer>?,
   rain_per_hour: Millimeters?,

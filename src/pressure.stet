@@ -19,6 +19,12 @@ pub PressureReading is Reading {
 
     (@pressure - other.pressure).abs() <= spike_size
   }
+
+  fn needs_backing(self) -> Bool {
+    claim result
+
+    true
+  }
 }
 
 // Samples are in hundredths of a hectopascal, and reports are in tenths.

@@ -16,6 +16,9 @@ pub trait Reading {
 
   // Whether a working sensor could give both readings within a few seconds.
   agrees_with(self, other: Self) -> Bool
+
+  // Whether this reading also needs half of its neighbors to agree with it.
+  needs_backing(self) -> Bool
 }
 
 // A sample is judged between this many samples on each side. Waiting for the later ones means that
@@ -36,8 +39,8 @@ fn is_in_run<T>(context: [Raw<T>], test: fn(Raw<T>) -> Bool) -> Bool {
 }
 
 // The rule in NOTES.md for a good sample, of the middle one of seven. It wasn't taken in
-// maintenance, it isn't one of four running that are alike or silent, and three of its six
-// neighbors agree with it.
+// maintenance, it isn't one of four running that are alike or silent, it's a possible reading, and
+// three of its six neighbors agree with it if it needs them to.
 pub spec fn is_sound<T: Reading + Equal + Copy>(seven: [Raw<T>]) -> Bool {
   if seven.size != 7 or seven[3].is_in_maintenance { return false }
   reading = seven[3].reading else return false
@@ -46,7 +49,8 @@ pub spec fn is_sound<T: Reading + Equal + Copy>(seven: [Raw<T>]) -> Bool {
   }
 
   (has_moved or not reading.should_flicker())
-    and seven.count(raw => raw.reading is some(other) and reading.agrees_with(other)) >= 4
+    and seven.count(raw => raw.reading is some(other) and reading.agrees_with(other))
+      >= if reading.needs_backing() { 4 } else { 1 }
 }
 
 // Whether `sample` is the right verdict on the middle one of seven.
@@ -88,9 +92,10 @@ fn judge<T: Reading + Equal + Copy>(context: [Raw<T>]) -> Sample<T> {
     }
   }
 
-  // The count includes the reading itself, so half of its neighbors have to agree with it.
+  // The count includes the reading itself, unless it's one that no working sensor gives.
   agreeing = context.count(raw => raw.reading is some(other) and reading.agrees_with(other))
-  if agreeing <= neighbors { :rejected(:spike) } else { :good(reading) }
+  backers_needed = if reading.needs_backing() { neighbors } else { 0 }
+  if agreeing <= backers_needed { :rejected(:spike) } else { :good(reading) }
 }
 
 // No value looks further back than this many samples.

@@ -9,6 +9,8 @@ Level is Reading {
   fn should_flicker(self) -> Bool { true }
 
   fn agrees_with(self, other: Level) -> Bool { (@value - other.value).abs() <= 10 }
+
+  fn needs_backing(self) -> Bool { true }
 }
 
 // Returns a letter for each judged sample: `.` if it's good, and otherwise its flaw's.
@@ -66,11 +68,17 @@ fn verdict_among<T: Reading + Equal + Copy + Owned>(steady: T, odd: T) -> Text {
   verdicts(readings.map(reading => Raw { reading })).last_bytes(1)
 }
 
-test "a wind sample is a spike once it's over 40 knots from its neighbors" {
-  speeds: List<units.Knots> = [9.9, 10, 90, 90.1]
-  steady = WindReading { from: 90, speed: 50 }
+test "a wind sample is a spike once it's over 250 knots, whatever its neighbors' speed" {
+  speeds: List<units.Knots> = [0, 90.1, 250, 250.1]
+  steady = WindReading { from: 90, speed: each(0, 50, 250) }
   expect speeds.map(speed => verdict_among(steady, WindReading { from: 270, speed })).join("")
-    == "^..^"
+    == "...^"
+}
+
+test "a gust among the spikes that follow an outage is good" {
+  speeds: List<units.Knots?> = [none, 320, 75, 21, 319, 20, 22, 321]
+  raws = speeds.map(known => Raw { reading: known.map(speed => WindReading { from: 90, speed }) })
+  expect verdicts(raws) == "__..^"
 }
 
 test "a pressure sample is a spike once it's over 1 hPa from its neighbors" {

@@ -110,8 +110,8 @@ fn Sensors.behavior_of(edit self, instrument: Instrument) -> Behavior {
 // Returns a number from -size to size.
 fn Sensors.jitter(edit self, size: Int) -> Int { @noise.between(-size, size) }
 
-// This takes a wild sample well beyond any wind that a script can ask for. A smaller jump can land
-// among the real gusts, and then the readings alone can't tell it from one of them.
+// This takes a wild sample over the 250 knots that make a spike, even in a calm. The strongest wind
+// that a script can ask for stays under them, at 220 with its noise.
 const wind_spike: Knots = 300
 
 // Ice stops the cups and freezes the vane, which looks much like a calm.

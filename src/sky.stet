@@ -27,6 +27,12 @@ pub Echo is Reading {
 
     @is_in_range() and other.is_in_range()
   }
+
+  fn needs_backing(self) -> Bool {
+    claim result
+
+    true
+  }
 }
 
 // `base` is to the nearest hundred feet. `cover` includes the layers below, which hide part of

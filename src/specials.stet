@@ -11,7 +11,7 @@ pub data Reason { condition: Condition, change: Change }
 pub fn Condition.zone(self, seen: Observation) -> Zone {
   match self {
     :high_wind => zone_of(seen.wind?.knots, begins_at: 25, clear_below: 20)
-    :strong_gusts => gust_zone(seen)
+    :strong_gusts => zone_of(seen.peak_knots, begins_at: 35, clear_below: 30)
     :low_ceiling => ceiling_zone(seen.sky else return :missing)
     :heavy_rain => zone_of<Millimeters>(seen.rain_per_hour, begins_at: 8, clear_below: 4)
     :low_pressure => {
@@ -19,12 +19,6 @@ pub fn Condition.zone(self, seen: Observation) -> Zone {
       if pressure <= 990 { :beyond } else if pressure > 991 { :clear } else { :near }
     }
   }
-}
-
-// A spike may have been a real gust. That's no reason to begin the condition, but it isn't a lull.
-fn gust_zone(seen: Observation) -> Zone {
-  zone = zone_of(seen.peak_knots, begins_at: 35, clear_below: 30)
-  if zone is :clear and seen.has_wind_spike { :near } else { zone }
 }
 
 // A ceiling can hover in its cover as well as in its height, so both have a margin.

@@ -32,12 +32,6 @@ test "each threshold and each margin is where README.md says" {
   expect ceiling_zone([]) == :clear
 }
 
-test "a wind spike keeps the gusts from being clear, and changes nothing else" {
-  peaks: List<Int?> = [29, 34, 35, none]
-  spiked = peaks.map(peak_knots => Observation { ..blind, peak_knots, has_wind_spike: true })
-  expect spiked.map(seen => Condition.strong_gusts.zone(seen)) == [:near, :near, :beyond, :missing]
-}
-
 test "a missing value is neither beyond a threshold nor clear of it" {
   expect each(Condition.all).zone(blind) == :missing
 }

@@ -253,7 +253,6 @@ pub fn Station.observe(self) -> Observation {
   claim result.at == @now
   claim result.wind == wind.mean_wind(@anemometer.samples)
   claim result.peak_knots == wind.peak_knots(@anemometer.samples)
-  claim result.has_wind_spike == wind.has_spike(@anemometer.samples)
   claim result.pressure == pressure.mean_pressure(@barometer.samples)
   claim result.sky == sky.layers(@ceilometer.samples)
   claim result.rain_per_hour == rain.rate_per_hour(@gauge.samples)
@@ -262,7 +261,6 @@ pub fn Station.observe(self) -> Observation {
     at: @now,
     wind: wind.mean_wind(@anemometer.samples),
     peak_knots: wind.peak_knots(@anemometer.samples),
-    has_wind_spike: wind.has_spike(@anemometer.samples),
     pressure: pressure.mean_pressure(@barometer.samples),
     sky: sky.layers(@ceilometer.samples),
     rain_per_hour: rain.rate_per_hour(@gauge.samples),

@@ -219,7 +219,7 @@ type GustKnots = Int where 0 <= it <= 20
 test "strong gusts are never said to have ended while the anemometer is still reading them" (
   spells: [(MeanKnots, GustKnots); 6],
 ) {
-  least_gust = each(0, 20, 40)  // Gusts are rejected from about 40 knots above the mean.
+  least_gust = each(0, 20, 40)
   var lines = ""
   for at, (mean, gust) in spells {
     wind = "wind 270 {mean} gusts {mean + least_gust + gust}"

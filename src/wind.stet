@@ -1,13 +1,14 @@
 // Turns wind samples into a mean, a direction and a gust.
 import ./quality {
-  Raw, Reading, Sample, good_count, good_ones, good_readings, is_nearest, is_sound, long_window, short_window,
+  Raw, Reading, Sample, good_count, good_ones, good_readings, is_nearest, is_sound, long_window,
+  short_window,
 }
 import ./units { Bearing, Knots, bearing }
 
 pub data WindReading { from: Bearing, speed: Knots }
 
-// This is more than a real gust adds to the wind around it.
-const spike_size: Knots = 40
+// The readings can't tell a lone gust from a spike, so only a speed that no wind reaches is one.
+const max_speed: Knots = 250
 
 pub WindReading is Reading {
   // Even in a calm the vane wanders, which is what tells a calm from frozen cups.
@@ -18,11 +19,13 @@ pub WindReading is Reading {
   }
 
   fn agrees_with(self, other: WindReading) -> Bool {
-    // The limit is 40 knots either way, and a speed's units are tenths.
-    claim result == (-400 <= @speed.units - other.speed.units <= 400)
+    claim result == (@speed <= 250 and other.speed <= 250)
 
-    (@speed - other.speed).abs() <= spike_size
+    max(@speed, other.speed) <= max_speed
   }
+
+  // Otherwise a real gust could be outvoted by the spikes and the silence around it.
+  fn needs_backing(self) -> Bool { false }
 }
 
 // No speed over 250 knots gets into a value. Any other does, whatever the speeds around it, if the
@@ -105,11 +108,6 @@ pub fn peak_knots(samples: [Sample<WindReading>]) -> Int? {
 
   readings = try good_readings(samples, long_window)
   whole_knots(readings.map(reading => reading.speed).max() else panic("there are enough readings"))
-}
-
-// Whether a sample of the last ten minutes was rejected as a spike.
-pub fn has_spike(samples: [Sample<WindReading>]) -> Bool {
-  samples.last_items(long_window).any(sample => sample is :rejected(:spike))
 }
 
 pub fn is_gust(peak: Int, mean: MeanWind) -> Bool { peak >= mean.knots + gust_margin }

@@ -69,12 +69,6 @@ test "rejected samples don't drag the mean down, and too many make it missing" {
   expect mean_wind(blowing(90, 20, 100) + stuck(7)) is none
 }
 
-test "a spike is remembered for as long as a peak is" {
-  spike = List.filled(1, Sample<WindReading>.rejected(:spike))
-  expect has_spike(spike + blowing(90, 20, 119))
-  expect not has_spike(spike + blowing(90, 20, 119) + stuck(1))
-}
-
 test "a peak is remembered for ten minutes, and is a gust at ten knots above the mean" {
   expect peak_knots(blowing(90, 29.5, 1) + blowing(90, 20, 119)) == 30
   expect peak_knots(blowing(90, 29.5, 1) + blowing(90, 20, 120)) == 20
