@@ -239,6 +239,33 @@ test "a wind spike doesn't put off the end of strong gusts" with scenarios {
   })
 }
 
+test "five days of unchanging gusty wind get one special about high wind" with scenarios {
+  with_day(plain_day(wind: "270 19 gusts 55"), () => {
+    for _ in 0..5 { _ = ask("ADVANCE 1440") }
+    expect timed_specials()
+      == ["day 1 00:08:00 strong_gusts:began", "day 1 04:15:00 high_wind:began"]
+  })
+}
+
+test "high wind outlasts its mean, and ends when the gusts do" with scenarios {
+  lines = """
+    01:00 wind 270 30 gusts 45
+    01:01 wind 270 12 gusts 45
+    02:00 wind 270 12 gusts 45
+    02:01 wind 270 12
+    23:00 wind 270 12
+    02:09 spikes wind 1
+    """
+  with_day(plain_day(wind: "270 30 gusts 45", lines: lines), () => {
+    _ = ask("ADVANCE 180")
+    expect timed_specials() == [
+      "day 1 00:02:00 high_wind:began",
+      "day 1 00:08:00 strong_gusts:began",
+      "day 1 02:19:00 high_wind:ended,strong_gusts:ended",
+    ]
+  })
+}
+
 // The number, kind and time of every report so far.
 fn headings() -> List<Text> {
   ask("REPORTS").lines()[1..].map(line => {
