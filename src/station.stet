@@ -144,6 +144,11 @@ pub fn Station.tick(edit self) -> List<Report> {
     }
   }
 
+  // High wind is only said to have ended when the peak is known, and is under 35 knots.
+  claim if told_changes(result, :high_wind).has(:ended) {
+    @observe().peak_knots is some(peak) and peak < 35
+  }
+
   // There's one special at most, which has a reason and comes before any routine report.
   claim every at, report in result {
     if report.kind is :special(reasons) { at == 0 and not reasons.is_empty() }

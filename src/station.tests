@@ -216,7 +216,7 @@ test "the highest deck and a gust 35 knots above the mean are reported, and aren
 type MeanKnots = Int where 0 <= it <= 30
 type GustKnots = Int where 0 <= it <= 20
 
-test "strong gusts are never said to have ended while the anemometer is still reading them" (
+test "neither wind condition is said to have ended while the anemometer is still reading gusts" (
   spells: [(MeanKnots, GustKnots); 6],
 ) {
   least_gust = each(0, 20, 40)
@@ -233,10 +233,12 @@ test "strong gusts are never said to have ended while the anemometer is still re
     speeds.push(reading.speed)
     for report in station.tick() {
       :special(reasons) = report.kind else continue
-      if not reasons.has(specials.Reason { condition: :strong_gusts, change: :ended }) { continue }
+      ended = reasons.filter(reason => reason.change is :ended).map(reason => reason.condition)
 
       // The last three haven't been judged yet.
-      expect speeds[..speeds.size - 3].last_items(120).all(speed => speed < 30)
+      recent = speeds[..speeds.size - 3].last_items(120)
+      if ended.has(:strong_gusts) { expect recent.all(speed => speed < 30) }
+      if ended.has(:high_wind) { expect recent.all(speed => speed < 35) }
     }
   }
 }
