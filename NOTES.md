@@ -4,8 +4,7 @@
 SPEC.md is a short brief, so these were decided here.
 
 - **Which thresholds matter, and how few samples are too few?** The numbers are modeled on airport
-  stations. The data desk should check them against its own. For instance, in `wind 270 19 gusts 55`
-  the gusts carry the mean right across `high_wind`'s margin, which gives some three specials a day.
+  stations. The data desk should check them against its own.
 - **Should a wind reading still need three neighbors that agree with it?** It doesn't. If it did, a
   real gust would be thrown away as a spike when spikes follow an outage, against rule 8. So its own
   speed decides. Pressure and cloud readings still need them.
@@ -36,6 +35,7 @@ SPEC.md is a short brief, so these were decided here.
 7. If I poll by report number, I get each report once and in order, or I'm told that it has expired.
 8. No gust that a script can ask for is thrown away as a spike, and no scripted spike gets into a
    value.
+9. High wind is never said to have ended while the peak is 35 knots or more.
 
 ## Other rules that a user would notice
 - Wind, pressure and cloud samples are judged 15 seconds late, once the three after them are known.

@@ -74,7 +74,7 @@ minutes running.
 
 | Condition | Begins at | Is clear at |
 |-|-|-|
-| `high_wind` | a mean of 25 knots or more | under 20 |
+| `high_wind` | a mean of 25 knots or more, whatever the peak | a mean under 20, with a peak that's under 35 and isn't missing |
 | `strong_gusts` | a peak of 35 knots or more | under 30 |
 | `low_ceiling` | a `BKN` or `OVC` layer under 1000 feet | no more than `FEW` under 1200 feet |
 | `heavy_rain` | 8 mm an hour or more | under 4 |
@@ -112,8 +112,9 @@ so they don't rule out a panic.
    of that minute carries. It begins in the first minute that it's beyond its threshold, and ends
    only in its tenth clear minute running. So one that's never clear is reported at most once,
    however it hovers. Each beginning and end is in exactly one numbered special, in order, and no
-   special tells of any other. Which values count as beyond or clear is only tested, and so is that
-   steady cloud or violent gusts don't swing between the two.
+   special tells of any other. High wind is never said to have ended while the peak is 35 knots or
+   more, or is missing. Otherwise, which values count as beyond or clear is only tested, and so is
+   that steady cloud or gusts don't swing between the two.
 4. **Bad samples.** A wind, pressure or cloud sample is good exactly when it wasn't taken in
    maintenance, isn't one of four running that are alike or silent (apart from a clear sky), and
    isn't a spike. A wind sample is a spike if it's over 250 knots. The other two are spikes unless

@@ -200,7 +200,7 @@ test "steady violent gusts get one special, and one when they drop" with scenari
     expect special_reasons().join(",").count("strong_gusts:") == 1
     expect field(ask("STATUS"), "conditions").contains("strong_gusts")
     _ = ask("ADVANCE 21")
-    expect special_reasons().last() == "strong_gusts:ended"
+    expect special_reasons().last() == "high_wind:ended,strong_gusts:ended"
   })
 }
 
@@ -439,8 +439,11 @@ data Standing { condition: Text, is_beyond: Bool, is_clear: Bool }
 fn standings(reply: Str) -> List<Standing> {
   sky = field(reply, "sky")
   layers = sky.split(',').filter_map(layer => (layer[..3], 100 * try layer[3..].to_int()))
+  has_low_peak = field(reply, "peak_kt").to_int() is some(peak) and peak < 35
   [
-    standing("high_wind", field(reply, "wind_kt"), knots => (knots >= 25.0, knots < 20.0)),
+    standing("high_wind", field(reply, "wind_kt"), knots => {
+      (knots >= 25.0, knots < 20.0 and has_low_peak)
+    }),
     standing("strong_gusts", field(reply, "peak_kt"), knots => (knots >= 35.0, knots < 30.0)),
     Standing {
       condition: "low_ceiling",

@@ -14,7 +14,8 @@ const edges: List<Zone> = [:clear, :near, :near, :beyond]
 
 test "each threshold and each margin is where README.md says" {
   winds = [19, 20, 24, 25].map(knots => MeanWind { direction: :variable, knots })
-  expect winds.map(wind => Condition.high_wind.zone(Observation { ..blind, wind })) == edges
+  breezes = winds.map(wind => Observation { ..blind, wind, peak_knots: 34 })
+  expect breezes.map(seen => Condition.high_wind.zone(seen)) == edges
 
   peaks = [29, 30, 34, 35].map(peak_knots => Observation { ..blind, peak_knots })
   expect peaks.map(seen => Condition.strong_gusts.zone(seen)) == edges
@@ -30,6 +31,16 @@ test "each threshold and each margin is where README.md says" {
   expect [1200, 1100, 1000, 900].map(base => ceiling_zone([Layer { base, cover: 8 }])) == edges
   expect [2, 3, 4, 5].map(cover => ceiling_zone([Layer { base: 500, cover }])) == edges
   expect ceiling_zone([]) == :clear
+}
+
+test "high wind begins whatever the peak is, but is only clear with a peak under 35 knots" {
+  peaks: List<Int?> = [34, 35, none]
+  (knots, expected): (Int, List<Zone>) =
+    each((19, [:clear, :near, :missing]), (25, [:beyond, :beyond, :beyond]))
+  wind = MeanWind { direction: :variable, knots }
+  gusty = peaks.map(peak_knots => Observation { ..blind, wind, peak_knots })
+  expect gusty.map(seen => Condition.high_wind.zone(seen)) == expected
+  expect Condition.high_wind.zone(Observation { ..blind, peak_knots: 10 }) == :missing
 }
 
 test "a missing value is neither beyond a threshold nor clear of it" {
