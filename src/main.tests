@@ -159,6 +159,40 @@ test "an hour isn't called dry if the gauge is still holding its shower when it 
   })
 }
 
+test "an hour with a shower in a short outage has no total, though a good tip follows"
+    with scenarios {
+  lines = "00:20 rain 150\n00:20 outage rain 2\n00:22 rain 0\n00:40 rain 12\n00:41 rain 0"
+  with_day(plain_day(lines: lines), () => {
+    _ = ask("ADVANCE 60")
+    expect ask("ROUTINE").contains(" rain_mm=missing tips=1-26 rejected_tips=25 ")
+    _ = ask("ADVANCE 60")
+    expect ask("ROUTINE").contains(" rain_mm=0.0 tips=none rejected_tips=0 ")
+  })
+}
+
+test "an hour whose only shower fell on an iced gauge isn't called dry" with scenarios {
+  with_day(plain_day(lines: "00:20 rain 150\n00:20 ice rain 2\n00:22 rain 0"), () => {
+    _ = ask("ADVANCE 60")
+    expect ask("ROUTINE").ends_with(" rain_mm=missing tips=none rejected_tips=0 notes=rain:silent")
+  })
+}
+
+test "maintenance costs the hour its rain total, unless no sample is taken in it" with scenarios {
+  with_day(plain_day(rain: "12"), () => {
+    for line in ["ADVANCE 20", "MAINTENANCE rain on", "ADVANCE 1", "MAINTENANCE rain off"] {
+      _ = ask(line)
+    }
+
+    _ = ask("ADVANCE 39")
+    expect ask("ROUTINE").contains(" rain_mm_h=12.0 rain_mm=missing tips=1-60 rejected_tips=1 ")
+    _ = ask("ADVANCE 60")
+    expect ask("ROUTINE").contains(" rain_mm=12.0 tips=61-120 rejected_tips=0 ")
+    for line in ["MAINTENANCE rain on", "MAINTENANCE rain off", "ADVANCE 60"] { _ = ask(line) }
+    expect ask("ROUTINE")
+      .ends_with(" rain_mm=12.0 tips=121-180 rejected_tips=0 notes=rain:maintenance")
+  })
+}
+
 // The reasons of every special report so far.
 fn special_reasons() -> List<Text> {
   ask("REPORTS")
