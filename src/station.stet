@@ -122,10 +122,11 @@ pub fn Station.tick(edit self) -> List<Report> {
     }
   }
 
-  // An hour is only called dry if it has no tips, and none is still waiting in the gauge.
+  // An hour's total counts every one of its tips, and none is still waiting in the gauge.
   claim every report in result {
-    if report.kind is :routine(period) and period.total is some(total) and total == 0 {
-      period.tips.last_tip == period.tips.tips_before and @sensors.unread_tips == 0
+    if report.kind is :routine(period) and period.total is some(total) {
+      total.units == 2 * (period.tips.last_tip - period.tips.tips_before)
+        and @sensors.unread_tips == 0
     }
   }
 
@@ -156,7 +157,7 @@ pub fn Station.tick(edit self) -> List<Report> {
 
   @take_samples()
 
-  // The claim about a dry hour rests on this, and is slow to prove without it.
+  // The claim about an hour's total rests on this, and is slow to prove without it.
   prove @gauge.was_silent or @sensors.unread_tips == 0
   var reports = List<Report>()
   if @now % minute != 0 { return reports }

@@ -67,8 +67,7 @@ type Desk {
   last_tip: Int = 0,
   in_maintenance: Set<Instrument> = Set(),
   serviced_this_hour: Set<Instrument> = Set(),
-  rain_gap: Int = 0,      // how many of the gauge's samples running were rejected
-  tips_at_risk: Int = 0,  // the most real tips that this hour's gaps can have held
+  gauge_unsound_at: Int = -1,  // the time of its latest sample with a fault or in maintenance
 }
 
 fn Desk.act(edit self, action: Action) {
@@ -90,11 +89,12 @@ fn Desk.act(edit self, action: Action) {
 
 fn Desk.tick(edit self) {
   @serviced_this_hour.add_all(@in_maintenance)
-  reports = @station.tick()
 
-  // The bucket tips once in twelve samples, and a tip is rejected along with its sample.
-  @rain_gap = if @station.gauge.samples.last() is some(:good(_)) { 0 } else { @rain_gap + 1 }
-  if @rain_gap % 12 == 1 { @tips_at_risk += 1 }
+  // The twin gives the gauge's next reading, before any check. A sound one has one tip at most.
+  var twin = copy @station.sensors
+  tips = twin.sample(@station.script.weather_at(@station.now)).tips
+  reports = @station.tick()
+  if @in_maintenance.has(:rain) or tips is not some(0 | 1) { @gauge_unsound_at = @station.now }
   for report in reports { @check(report) }
 
   // Whatever goes wrong, a value is either missing or close to the scripted weather.
@@ -115,20 +115,23 @@ fn Desk.check(edit self, report: Report) {
   :routine(period) = report.kind else return
 
   expect noted == @serviced_this_hour and period.tips.tips_before == @last_tip
-  expect period.total is not some(total) or 12 - rain.tip_size * @tips_at_risk <= total <= 12
+
+  // A silence just before the hour may or may not leave a tip held over, which spoils the total.
+  hour_began_at = @station.now - hour
+  if @gauge_unsound_at > hour_began_at { expect period.total is none }
+  if @gauge_unsound_at < hour_began_at { expect period.total is not none }
+  expect period.total is not some(total) or total == 12
   @last_tip = period.tips.last_tip
   @serviced_this_hour = Set()
-  @rain_gap = 0
-  @tips_at_risk = 0
 }
 
-test "a real tip that falls in a chattering sample is left out of the total with it" {
+test "a real tip that falls in a chattering sample is rejected with it, and there's no total" {
   var desk = Desk { station: steady_station() }
   for _ in 0..2 { desk.tick() }
   desk.act(:fault(:spikes, :rain, 8))
   while desk.station.now < hour - sample_interval { desk.tick() }
   expect desk.station.tick().last()?.kind is some(:routine(period))
-    and period.total == 10.4
+    and period.total is none
     and period.rejected_tips == 32 * 20 + 8
 }
 
