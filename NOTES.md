@@ -8,13 +8,6 @@ SPEC.md is a short brief, so these were decided here.
 - **Should a wind reading still need three neighbors that agree with it?** It doesn't. If it did, a
   real gust would be thrown away as a spike when spikes follow an outage, against rule 8. So its own
   speed decides. Pressure and cloud readings still need them.
-- **Which period owns a tip that isn't rain, or that the station heard of late?** The hour in which
-  the station read it from the gauge. It's listed there as rejected, and left out of the total.
-  So a shower of 5 mm with a two-minute outage in it can be reported as 1.6 mm. Tips from a silence
-  that lay within one hour could be added to that hour's total instead.
-- **May an hour with a short gap be called dry?** It is, if the gap is three minutes or less and the
-  gauge then has no tips. So a shower that falls only on an iced gauge gives `rain_mm=0.0`, with a
-  `rain:silent` note. The alternative is `missing` for every dry hour with a gap.
 - **Which kinds of stuck sensor matter?** Only whole readings that repeat are found, which is all
   that a script can cause. A frozen vane over turning cups, a bucket that's jammed but answers, or a
   ceilometer that's stuck on a clear sky would pass.
@@ -36,6 +29,8 @@ SPEC.md is a short brief, so these were decided here.
 8. No gust that a script can ask for is thrown away as a spike, and no scripted spike gets into a
    value.
 9. High wind is never said to have ended while the peak is 35 knots or more.
+10. If I'm given an hour's rain total, the gauge was sound for all of that hour, and the total counts
+    every one of its tips.
 
 ## Other rules that a user would notice
 - Wind, pressure and cloud samples are judged 15 seconds late, once the three after them are known.
@@ -52,7 +47,8 @@ SPEC.md is a short brief, so these were decided here.
   the mean of their unit vectors is under 0.5 long, as for two winds over 120 degrees apart.
 - A sample that's taken on the hour belongs to the hour that ends there.
 - Rain that falls on an iced gauge is lost. In an outage the bucket still tips, and those tips are
-  rejected when the gauge next answers.
+  rejected when the gauge next answers. If that's in a later hour, it has no total either.
+- Maintenance of the gauge that ends before the next sample is noted, but the hour keeps its total.
 - A wind spike neither begins `strong_gusts` nor puts off its end, unless so many are rejected that
   the peak is missing.
 - A missing value neither begins nor ends a condition, and starts the ten clear minutes again.

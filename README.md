@@ -53,7 +53,8 @@ Bad arguments get `ERR usage …`. The station hangs up after `ERR unknown_comma
 (over 256 bytes) and `ERR full` (too many callers), and after a minute's silence.
 
 ## Reports
-A value says `missing` if under 75% of its samples are good, or under 95% for rain.
+A value says `missing` if under 75% of its samples are good, or under 95% for the rain rate.
+An hour's rain total needs all 720 of its samples to be good.
 
 | Field | Meaning |
 |-|-|
@@ -62,7 +63,7 @@ A value says `missing` if under 75% of its samples are good, or under 95% for ra
 | `pressure_hpa` | The two-minute mean |
 | `sky` | `clear`, or ten minutes' layers, as in `FEW008,BKN120`. Each has its cover, counting the layers below, and its base in hundreds of feet |
 | `rain_mm_h` | The rate over ten minutes |
-| `rain_mm`, `tips`, `rejected_tips` | In a routine report: the hour's total, the serial numbers of the bucket's 0.2 mm tips that belong to that hour, and how many of those are left out of the total. In place of zero, the total is also `missing` if any tip was rejected, or if the gauge is silent as the hour ends |
+| `rain_mm`, `tips`, `rejected_tips` | In a routine report: the hour's total, the serial numbers of the bucket's 0.2 mm tips that belong to that hour, and how many of those came in rejected samples. A tip belongs to the hour in which the station reads it |
 | `reasons` | In a special report: each condition that `began` or `ended` |
 | `notes` | Each instrument's `maintenance`, `heater`, `stuck`, `spike` or `silent` in the past hour |
 
@@ -102,9 +103,9 @@ The numbers are those of the rules in [NOTES.md](NOTES.md). The proofs cover the
 so they don't rule out a panic.
 
 1. **Missing values.** Each value in an observation is missing exactly when too few of its
-   instrument's samples were judged good. An hour's rain total follows the rule above, and is never
-   zero if that hour has tips, or if any are still waiting in the gauge. Writing it as `missing`,
-   and `gust_kt`, are only tested.
+   instrument's samples were judged good. An hour's rain total is missing exactly when one of its
+   samples was rejected. Otherwise it's 0.2 mm for every one of that hour's tips, and none is still
+   waiting in the gauge. Writing a value as `missing`, and `gust_kt`, are only tested.
 2. **Tips.** Every tip that the station has read belongs to exactly one period. A period ends on each
    hour and at no other time, and is in exactly one numbered routine report. That the simulated
    gauge hands over all of its bucket's tips is only tested.

@@ -14,18 +14,18 @@ pub const tip_size: Millimeters = 0.2
 // The bucket can't fill faster than this, so more tips in one sample are its switch chattering.
 const max_tips_per_sample = 5
 
-// A gap makes a total too small, where it leaves an average about right. So rain needs more of its
-// samples than the other instruments do.
+// A short gap can hide much of a shower, so the rate needs more of its samples than the other
+// instruments' values do.
 const min_good_percent = 95
 
-const samples_per_period = hour / sample_interval
+const samples_per_hour = hour / sample_interval
 
 // The tips after number `tips_before`, through number `last_tip`.
 pub data TipRange { tips_before: Int, last_tip: Int }
 
 pub spec fn TipRange.owns(self, tip: Int) -> Bool { @tips_before < tip <= @last_tip }
 
-// `rejected_tips` are in `tips`, but not in `total`.
+// `rejected_tips` are those of `tips` that came in a rejected sample.
 pub data Period { tips: TipRange, rejected_tips: Int, total: Millimeters? }
 
 pub type Gauge {
@@ -35,11 +35,12 @@ pub type Gauge {
   // The open period.
   pub readonly tips: TipRange = TipRange { tips_before: 0, last_tip: 0 },
   pub readonly good_tips: Int = 0,
-  pub readonly good_samples: Int = 0,
+  pub readonly has_gap: Bool = false,  // whether any of its samples was rejected
   pub readonly closed: ProofOnly<List<TipRange>> = proof_only([]),
 }
   claim @samples.size <= 120
   claim 0 <= @tips.tips_before and 0 <= @good_tips <= @tips.last_tip - @tips.tips_before
+  claim @has_gap or @good_tips == @tips.last_tip - @tips.tips_before
 
   // Every tip so far belongs to exactly one period, and no period owns one that hasn't happened.
   claim every tip: Int {
@@ -66,28 +67,22 @@ pub fn Gauge.add(edit self, raw: Raw<Tips>) {
   // The window moves on by one sample.
   claim @samples.size > 0 and @samples[..@samples.size - 1] == (old @samples).last_items(119)
 
-  // Silence, the tips that it held up, chatter and maintenance add neither rain nor a good sample.
+  // Silence, the tips that it held up, chatter and maintenance add no rain, and leave a gap.
   claim @was_silent == (raw.reading is none)
   claim if not raw.is_in_maintenance
       and raw.reading is some(tips)
       and tips <= (if old @was_silent { 0 } else { 5 }) {
     @good_tips == old @good_tips + tips
-      and @good_samples == old @good_samples + 1
+      and @has_gap == old @has_gap
       and @samples.last() == :good(tips)
   } else {
-    @good_tips == old @good_tips
-      and @good_samples == old @good_samples
-      and @samples.last() is some(:rejected(_))
+    @good_tips == old @good_tips and @has_gap and @samples.last() is some(:rejected(_))
   }
 
   sample = judge(raw, @was_silent)
   @was_silent = raw.reading is none
   @tips.last_tip += raw.reading else 0
-  if sample is :good(tips) {
-    @good_tips += tips
-    @good_samples += 1
-  }
-
+  if sample is :good(tips) { @good_tips += tips } else { @has_gap = true }
   push_to_window(edit @samples, sample)
 }
 
@@ -95,36 +90,27 @@ pub fn Gauge.add(edit self, raw: Raw<Tips>) {
 pub fn Gauge.close_period(edit self) -> Period {
   claim result.tips == old @tips and @closed == old @closed + [result.tips]
   claim @tips == TipRange { tips_before: result.tips.last_tip, last_tip: result.tips.last_tip }
-  claim @good_tips == 0 and @good_samples == 0
+  claim @good_tips == 0 and not @has_gap
 
-  // There's a total if 95% of the hour's 720 samples are good. But a total of zero also needs the
-  // gauge to be answering at the end of the hour, and to have had no tip rejected.
-  claim (result.total is not none)
-    == (old @good_samples >= 684
-      and (old @good_tips > 0 or (result.rejected_tips == 0 and not old @was_silent)))
-
-  // Each of its tips is either 0.2 mm of the total or counted as rejected.
+  // There's a total exactly if none of the period's samples was rejected, and it has 0.2 mm for
+  // every tip.
+  claim (result.total is none) == old @has_gap
   claim if result.total is some(total) {
-    total.units == 2 * (result.tips.last_tip - result.tips.tips_before - result.rejected_tips)
+    total.units == 2 * (result.tips.last_tip - result.tips.tips_before)
   }
 
-  // An hour that owns a tip is never called dry.
-  claim if result.total is some(total) and total == 0 {
-    result.tips.last_tip == result.tips.tips_before
-  }
+  claim result.rejected_tips == result.tips.last_tip - result.tips.tips_before - old @good_tips
 
   tips = @tips
   rejected_tips = tips.last_tip - tips.tips_before - @good_tips
-  has_enough_samples = @good_samples * 100 >= samples_per_period * min_good_percent
 
-  // A gauge that's silent may be holding tips of this hour.
-  is_doubtfully_dry = @good_tips == 0 and (rejected_tips > 0 or @was_silent)
-  total = if has_enough_samples and not is_doubtfully_dry { tip_size * @good_tips } else { none }
+  // Any amount of rain may have fallen in a gap.
+  total = if @has_gap { none } else { tip_size * @good_tips }
 
   @closed = proof_only(@closed + [tips])
   @tips.tips_before = tips.last_tip
   @good_tips = 0
-  @good_samples = 0
+  @has_gap = false
   Period { tips, rejected_tips, total }
 }
 
@@ -137,5 +123,5 @@ pub fn rate_per_hour(samples: [Sample<Tips>]) -> Millimeters? {
   claim if result is some(rate) { is_nearest(rate.units, 2 * 720 * good.sum(), good.size) }
 
   tips = try good_readings(samples, long_window, min_good_percent)
-  (tip_size * tips.sum() * samples_per_period).div(tips.size, :half_up)
+  (tip_size * tips.sum() * samples_per_hour).div(tips.size, :half_up)
 }

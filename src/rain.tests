@@ -18,25 +18,17 @@ test "tips on each side of the hour go to their own periods" {
   expect gauge.close_period() == period(3, 3, 0, 0.0)
 }
 
-test "a period with too few good samples has no total, but keeps its tips" {
+test "a silence anywhere leaves a period its tips but no total, and spares the next" {
+  (before, silent) = each((0, 1), (360, 1), (719, 1), (0, 36), (684, 36), (683, 37))
+  tips_per_sample = each(0, 1)
   var gauge = Gauge()
-  gauge.repeat(1, 683)
-  gauge.repeat(none, 37)
-  expect gauge.close_period() == period(0, 683, 0, none)
-  gauge.repeat(none, 36)
-  gauge.repeat(0, 684)
-  expect gauge.close_period() == period(683, 683, 0, 0.0)
-}
-
-test "an hour that ends in a silence has a total only if it has had rain" {
-  var gauge = Gauge()
-  gauge.repeat(0, 719)
-  gauge.repeat(none, 1)
-  expect gauge.close_period() == period(0, 0, 0, none)
-  gauge.repeat(0, 683)
-  gauge.repeat(1, 1)
-  gauge.repeat(none, 36)
-  expect gauge.close_period() == period(0, 1, 0, 0.2)
+  gauge.repeat(tips_per_sample, before)
+  gauge.repeat(none, silent)
+  gauge.repeat(0, 720 - before - silent)
+  tips = tips_per_sample * before
+  expect gauge.close_period() == period(0, tips, 0, none)
+  gauge.repeat(0, 720)
+  expect gauge.close_period() == period(tips, tips, 0, 0.0)
 }
 
 test "chatter, test tips and tips from a silence are rejected, and still have a period" {
@@ -47,7 +39,7 @@ test "chatter, test tips and tips from a silence are rejected, and still have a 
   gauge.repeat(none, 1)
   gauge.repeat(2, 1)
   gauge.repeat(0, 715)
-  expect gauge.close_period() == period(0, 16, 11, 1.0)
+  expect gauge.close_period() == period(0, 16, 11, none)
 }
 
 test "a shower that fell in a short silence isn't reported as a dry hour" {

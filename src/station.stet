@@ -122,6 +122,15 @@ pub fn Station.tick(edit self) -> List<Report> {
     }
   }
 
+  // One rejected sample leaves a gap for the rest of its hour, which then has no total.
+  claim @gauge.has_gap
+    == (@now % 3600 != 0 and (old @gauge.has_gap or @gauge.samples.last() is some(:rejected(_))))
+  claim every report in result {
+    if report.kind is :routine(period) {
+      (period.total is none) == (old @gauge.has_gap or @gauge.samples.last() is some(:rejected(_)))
+    }
+  }
+
   // An hour's total counts every one of its tips, and none is still waiting in the gauge.
   claim every report in result {
     if report.kind is :routine(period) and period.total is some(total) {
