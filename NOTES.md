@@ -1,20 +1,9 @@
 # Notes
 
 ## Open questions about the spec
-SPEC.md is a short brief, so these were decided here.
-
-- **Which thresholds matter, and how few samples are too few?** The numbers are modeled on airport
-  stations. The data desk should check them against its own.
 - **Should a wind reading still need three neighbors that agree with it?** It doesn't. If it did, a
   real gust would be thrown away as a spike when spikes follow an outage, against rule 8. So its own
   speed decides. Pressure and cloud readings still need them.
-- **Which kinds of stuck sensor matter?** Only whole readings that repeat are found, which is all
-  that a script can cause. A frozen vane over turning cups, a bucket that's jammed but answers, or a
-  ceilometer that's stuck on a clear sky would pass.
-- **Who may ice the station, or put it into maintenance?** Anyone who can connect.
-- **Should reports outlast a restart?** They don't. A restart begins day 1 again, with report 1.
-  So rule 7 holds within one run. A poller only hears of a restart while its number is ahead of the
-  station's, and after that silently misses the earlier reports. Replies could name the run.
 
 ## Rules that must always hold
 1. A value with too few good samples says `missing`. I never get a zero, a calm or a clear sky in
@@ -25,17 +14,20 @@ SPEC.md is a short brief, so these were decided here.
 4. A stuck or spiking sensor's samples, and those taken in maintenance, never get into a value.
 5. Winds on either side of north average to north, never to south.
 6. If an instrument was in maintenance during the hour before a report, the report says so.
-7. If I poll by report number, I get each report once and in order, or I'm told that it has expired.
+7. Within one run of the station, if I poll by report number, I get each report once and in order,
+   or I'm told that it has expired.
 8. No gust that a script can ask for is thrown away as a spike, and no scripted spike gets into a
    value.
 9. High wind is never said to have ended while the peak is 35 knots or more.
-10. If I'm given an hour's rain total, the gauge was sound for all of that hour, and the total counts
-    every one of its tips.
+10. If I'm given an hour's rain total, the gauge was sound for all of that hour, and the total
+    counts every one of its tips.
 
 ## Other rules that a user would notice
 - Wind, pressure and cloud samples are judged 15 seconds late, once the three after them are known.
 - Four identical readings running are stuck, apart from a clear sky and the rain gauge. The `stuck`
   note takes eight.
+- Only whole readings that repeat count as stuck. A frozen vane over turning cups, a bucket that's
+  jammed but answers, or a ceilometer that's stuck on a clear sky would pass.
 - A reading next to 15 seconds of silence is rejected, since it may be part of a stuck run.
 - A pressure reading is a spike unless three of its six neighbors are within 1 hPa of it.
 - A cloud hit above 30,000 feet is a spike, and so are more than five tips in one sample.
@@ -51,6 +43,8 @@ SPEC.md is a short brief, so these were decided here.
 - Maintenance of the gauge that ends before the next sample is noted, but the hour keeps its total.
 - A wind spike neither begins `strong_gusts` nor puts off its end, unless so many are rejected that
   the peak is missing.
+- A scripted gust comes by chance, about once in two minutes. So very rarely an unchanging script
+  has a real lull of some 20 minutes, which ends the wind's conditions.
 - A missing value neither begins nor ends a condition, and starts the ten clear minutes again.
 - Conditions are only checked on the minute, so a crossing that `NOW` shows between two minutes gets
   no special unless it's still there at the next.

@@ -16,8 +16,11 @@ one when the weather crosses a threshold. Callers reach it over TCP.
 | `--script FILE` | The day to play, over and over. The default is [a winter day](src/winter_day.txt) |
 | `--seed N` | Picks the sensors' noise. The same script, seed and commands at the same station times give the same reports |
 
-Nothing is saved, so each start begins at midnight on day 1. Here is a session, as with
-`nc 127.0.0.1 9000`, in which `>` marks what the caller types:
+Nothing is saved, so each start begins at midnight on day 1. **If you poll by number, beware that
+the numbers begin again at 1 after a restart.** You get `ERR not_issued` while your number is ahead
+of the station's, but once it catches up, nothing tells you that you've missed the earlier reports.
+
+Here is a session, as with `nc 127.0.0.1 9000`, in which `>` marks what the caller types:
 
     > ADVANCE 50
     OK day=1 time=00:50:00
@@ -103,9 +106,7 @@ The numbers are those of the rules in [NOTES.md](NOTES.md). The proofs cover the
 so they don't rule out a panic.
 
 1. **Missing values.** Each value in an observation is missing exactly when too few of its
-   instrument's samples were judged good. An hour's rain total is missing exactly when one of its
-   samples was rejected. Otherwise it's 0.2 mm for every one of that hour's tips, and none is still
-   waiting in the gauge. Writing a value as `missing`, and `gust_kt`, are only tested.
+   instrument's samples were judged good. Writing it as `missing`, and `gust_kt`, are only tested.
 2. **Tips.** Every tip that the station has read belongs to exactly one period. A period ends on each
    hour and at no other time, and is in exactly one numbered routine report. That the simulated
    gauge hands over all of its bucket's tips is only tested.
@@ -113,9 +114,8 @@ so they don't rule out a panic.
    of that minute carries. It begins in the first minute that it's beyond its threshold, and ends
    only in its tenth clear minute running. So one that's never clear is reported at most once,
    however it hovers. Each beginning and end is in exactly one numbered special, in order, and no
-   special tells of any other. High wind is never said to have ended while the peak is 35 knots or
-   more, or is missing. Otherwise, which values count as beyond or clear is only tested, and so is
-   that steady cloud or gusts don't swing between the two.
+   special tells of any other. Apart from rule 9, which values count as beyond or clear is only
+   tested, and so is that steady cloud or gusts don't swing between the two.
 4. **Bad samples.** A wind, pressure or cloud sample is good exactly when it wasn't taken in
    maintenance, isn't one of four running that are alike or silent (apart from a clear sky), and
    isn't a spike. A wind sample is a spike if it's over 250 knots. The other two are spikes unless
@@ -124,15 +124,22 @@ so they don't rule out a panic.
    has over five tips, or has tips held over from a silence. The mean speed, the peak, the pressure
    and the rain rate are those of just the good samples, rounded, and the direction is worked out
    from them too. Each layer's base is a good hit's height, rounded. That these checks catch the
-   simulated ice and spikes is only tested, as is that no scripted gust reads over 250 knots, how
-   hits are grouped into layers, and their cover.
+   simulated ice and spikes is only tested, as is how hits are grouped into layers, and their cover.
 5. **North.** Averaging directions, and when they're `variable`, are only tested.
 6. **Maintenance.** It's logged when it's switched on, and at each sample while it lasts. A report
    has a note exactly if that note was logged in the hour before. Logging the other kinds of note is
    only tested.
-7. **Polling.** Reports are numbered from 1 as they're issued, and keep their numbers. Asking for
-   any of the latest 10,000 gives that report and those after it, up to 100, with none skipped or
-   repeated. An older number is refused as expired, with the oldest that's kept.
+7. **Polling.** Within one run, reports are numbered from 1 as they're issued, and keep their
+   numbers. Asking for any of the latest 10,000 gives that report and those after it, up to 100,
+   with none skipped or repeated. An older number is refused as expired, with the oldest that's
+   kept.
+8. **Gusts.** No wind reading over 250 knots is good, and no slower one is rejected for how far it
+   is from those around it. That every scripted gust reads under that limit, and every scripted
+   spike over it, is only tested.
+9. **High wind.** It's never said to have ended while the peak is 35 knots or more, or is missing.
+10. **Rain totals.** An hour has a total exactly when none of its rain samples was rejected. The
+    total is 0.2 mm for every one of that hour's tips, and none is still waiting in the gauge. That
+    each simulated fault of the gauge gets a sample rejected is only tested.
 
 Reading commands and scripts, passing each command to the station, keeping pace with the real clock,
 and the text of reports and replies are only tested. One test reads `NOW` on every minute of the
