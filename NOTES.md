@@ -1,16 +1,14 @@
 # Notes
 
 ## Open questions about the spec
-- **Should a wind reading still need three neighbors that agree with it?** It doesn't. If it did, a
-  real gust would be thrown away as a spike when spikes follow an outage, against rule 8. So its own
-  speed decides. Pressure and cloud readings still need them.
+None.
 
 ## Rules that must always hold
 1. A value with too few good samples says `missing`. I never get a zero, a calm or a clear sky in
    its place.
 2. Every tip of the rain bucket belongs to exactly one routine report's hour.
-3. A value that hovers at a threshold gets me one special report, and no crossing that the station
-   can see goes unreported.
+3. A value that hovers at a level gets me one special report for that level, and no crossing that
+   the station can see goes unreported, unless a worse level is in force.
 4. A stuck or spiking sensor's samples, and those taken in maintenance, never get into a value.
 5. Winds on either side of north average to north, never to south.
 6. If an instrument was in maintenance during the hour before a report, the report says so.
@@ -18,9 +16,15 @@
    or I'm told that it has expired.
 8. No gust that a script can ask for is thrown away as a spike, and no scripted spike gets into a
    value.
-9. High wind is never said to have ended while the peak is 35 knots or more.
+9. High wind never eases or ends while the peak is 140% or more of the level that it leaves.
 10. If I'm given an hour's rain total, the gauge was sound for all of that hour, and the total
     counts every one of its tips.
+11. If I read the specials in order, I always know where each condition stands. No standing changes
+    without a special, and no reason is given without a change.
+12. A condition eases or ends only after ten minutes running that were clear of the level that it
+    leaves. Changing the levels never passes for better weather.
+13. With the default levels, a condition begins and ends in the same minutes as it would with just
+    the first of them.
 
 ## Other rules that a user would notice
 - Wind, pressure and cloud samples are judged 15 seconds late, once the three after them are known.
@@ -29,6 +33,7 @@
 - Only whole readings that repeat count as stuck. A frozen vane over turning cups, a bucket that's
   jammed but answers, or a ceilometer that's stuck on a clear sky would pass.
 - A reading next to 15 seconds of silence is rejected, since it may be part of a stuck run.
+- A wind reading needs no agreeing neighbors: its own speed decides whether it's a spike.
 - A pressure reading is a spike unless three of its six neighbors are within 1 hPa of it.
 - A cloud hit above 30,000 feet is a spike, and so are more than five tips in one sample.
 - Cloud hits split into layers at a gap of over 100 feet and over a tenth of the height below it.
@@ -45,7 +50,15 @@
   the peak is missing.
 - A scripted gust comes by chance, about once in two minutes. So very rarely an unchanging script
   has a real lull of some 20 minutes, which ends the wind's conditions.
-- A missing value neither begins nor ends a condition, and starts the ten clear minutes again.
+- A missing value neither brings a level into force nor takes it out, and starts its ten clear
+  minutes again.
+- A level that's removed and put back between two checks carries on as it was. If a check falls in
+  between, it starts out of force.
+- Removing or adding a level that's milder than the standing gets no special. So a condition may
+  later end where it would have eased.
+- A new level that's already reached gives `began` or `worsened`, though the weather is the same.
+- If the level that a condition stands at is removed while its value is missing, it's reset to the
+  worst of the kept levels that are in force, or to none.
 - Conditions are only checked on the minute, so a crossing that `NOW` shows between two minutes gets
   no special unless it's still there at the next.
 - A special that falls on the hour comes just before that hour's routine report.
