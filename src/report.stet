@@ -1,9 +1,10 @@
 // The reports that the station issues, and how they're written.
 import ./alarm { Change }
+import ./conditions { Condition }
 import ./logbook { Note }
 import ./observation { Observation, field }
 import ./rain { Period, TipRange }
-import ./specials { Condition, Reason, changes_in }
+import ./specials { Reason, changes_in }
 
 pub type Kind = routine(rain: Period) | special(reasons: List<Reason>)
 

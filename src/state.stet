@@ -2,9 +2,9 @@
 // state stays as it was and the other connections carry on.
 import shared_state { SharedState, Visitor }
 import ./archive { Archive }
+import ./conditions { Condition }
 import ./report { told_changes, told_tips }
 import ./script { Script }
-import ./specials { Condition }
 import ./station { Station }
 import ./station_time { Minutes }
 import ./units { Instrument }

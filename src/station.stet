@@ -1,4 +1,5 @@
 // The station itself: it samples its sensors, checks what they say, and issues reports.
+import ./conditions { Condition }
 import ./logbook { Logbook, Note, Remark }
 import ./observation { Observation }
 import ./pressure { PressureReading }
@@ -8,7 +9,7 @@ import ./report { Report, told_changes }
 import ./script { Fault, Script }
 import ./sensors { Sensors }
 import ./sky { Echo }
-import ./specials { Condition, Watch, is_checked }
+import ./specials { Watch, is_checked }
 import ./station_time { Minutes, Time, hour, minute, sample_interval }
 import ./units { Instrument }
 import ./wind { WindReading }
