@@ -1,34 +1,52 @@
-// The conditions that call for a special report, and their thresholds.
+// The conditions that call for a special report, and when a level of each is reached or clear.
 import ./alarm { Zone, zone_of }
 import ./observation { Observation }
+import ./pressure { ReportedPressure }
 import ./sky { Layer }
 import ./units { Millimeters }
 
-pub type Condition = high_wind | strong_gusts | low_ceiling | heavy_rain | low_pressure
+// A threshold, in its condition's own unit: knots, feet, millimeters an hour or hectopascals.
+pub type Level = Int where 2 <= it <= 10_000
 
-pub fn Condition.zone(self, seen: Observation) -> Zone {
+pub table Condition | defaults: [Level] {
+  high_wind         | [25, 34, 48, 64]
+  strong_gusts      | [35, 50, 65, 80]
+  low_ceiling       | [1000, 500, 200]
+  heavy_rain        | [8, 20, 50]
+  low_pressure      | [990, 970, 950]
+}
+
+pub fn Condition.zone(self, level: Level, seen: Observation) -> Zone {
   match self {
-    :high_wind => high_wind_zone(seen)
-    :strong_gusts => zone_of(seen.peak_knots, begins_at: 35, clear_below: 30)
-    :low_ceiling => ceiling_zone(seen.sky else return :missing)
-    :heavy_rain => zone_of<Millimeters>(seen.rain_per_hour, begins_at: 8, clear_below: 4)
+    :high_wind => high_wind_zone(level, seen)
+    :strong_gusts => zone_of(seen.peak_knots, begins_at: level, clear_below: margin(level, 85))
+    :low_ceiling => ceiling_zone(level, seen.sky else return :missing)
+    :heavy_rain => {
+      rate = Millimeters.units(10 * level)
+      zone_of(seen.rain_per_hour, begins_at: rate, clear_below: rate.div(2, :up))
+    }
     :low_pressure => {
-      pressure = seen.pressure else return :missing
-      if pressure <= 990 { :beyond } else if pressure > 991 { :clear } else { :near }
+      mean = seen.pressure else return :missing
+      low = ReportedPressure.units(10 * level)
+      if mean <= low { :beyond } else if mean > low + 1 { :clear } else { :near }
     }
   }
 }
 
+// A whole number is under this exactly when it's under that percentage of the level, unrounded.
+fn margin(level: Level, percent: u8) -> Int { (level * percent).ceil_div(100) }
+
 // Gusts can carry the mean right across its margin, so it's only clear once they've dropped too.
-fn high_wind_zone(seen: Observation) -> Zone {
-  zone = zone_of(seen.wind?.knots, begins_at: 25, clear_below: 20)
+fn high_wind_zone(level: Level, seen: Observation) -> Zone {
+  zone = zone_of(seen.wind?.knots, begins_at: level, clear_below: margin(level, 80))
   if zone is not :clear { return zone }
   peak = seen.peak_knots else return :missing
-  if peak < 35 { :clear } else { :near }
+  if peak < margin(level, 140) { :clear } else { :near }
 }
 
 // A ceiling can hover in its cover as well as in its height, so both have a margin.
-fn ceiling_zone(layers: [Layer]) -> Zone {
-  if sky.ceiling(layers) is some(base) and base < 1000 { return :beyond }
-  if sky.lowest_base(layers, min_cover: 3) is some(base) and base < 1200 { :near } else { :clear }
+fn ceiling_zone(level: Level, layers: [Layer]) -> Zone {
+  if sky.ceiling(layers) is some(base) and base < level { return :beyond }
+  scattered = sky.lowest_base(layers, min_cover: 3) else return :clear
+  if scattered < margin(level, 120) { :near } else { :clear }
 }

@@ -1,4 +1,3 @@
-import ./pressure { ReportedPressure }
 import ./wind { MeanWind }
 
 const blind = Observation {
@@ -12,25 +11,50 @@ const blind = Observation {
 
 const edges: List<Zone> = [:clear, :near, :near, :beyond]
 
-test "each threshold and each margin is where README.md says" {
+test "each first level and its margin are where README.md says" {
   winds = [19, 20, 24, 25].map(knots => MeanWind { direction: :variable, knots })
   breezes = winds.map(wind => Observation { ..blind, wind, peak_knots: 34 })
-  expect breezes.map(seen => Condition.high_wind.zone(seen)) == edges
+  expect breezes.map(seen => Condition.high_wind.zone(25, seen)) == edges
 
   peaks = [29, 30, 34, 35].map(peak_knots => Observation { ..blind, peak_knots })
-  expect peaks.map(seen => Condition.strong_gusts.zone(seen)) == edges
+  expect peaks.map(seen => Condition.strong_gusts.zone(35, seen)) == edges
 
   rates: List<Millimeters> = [3.9, 4, 7.9, 8]
   rains = rates.map(rain_per_hour => Observation { ..blind, rain_per_hour })
-  expect rains.map(seen => Condition.heavy_rain.zone(seen)) == edges
+  expect rains.map(seen => Condition.heavy_rain.zone(8, seen)) == edges
 
   pressures: List<ReportedPressure> = [991.1, 991, 990.1, 990]
   lows = pressures.map(pressure => Observation { ..blind, pressure })
-  expect lows.map(seen => Condition.low_pressure.zone(seen)) == edges
+  expect lows.map(seen => Condition.low_pressure.zone(990, seen)) == edges
 
-  expect [1200, 1100, 1000, 900].map(base => ceiling_zone([Layer { base, cover: 8 }])) == edges
-  expect [2, 3, 4, 5].map(cover => ceiling_zone([Layer { base: 500, cover }])) == edges
-  expect ceiling_zone([]) == :clear
+  expect [1200, 1100, 1000, 900].map(base => ceiling_zone(1000, [Layer { base, cover: 8 }]))
+    == edges
+  expect [2, 3, 4, 5].map(cover => ceiling_zone(1000, [Layer { base: 500, cover }])) == edges
+  expect ceiling_zone(1000, []) == :clear
+}
+
+test "another level has margins of its own, which aren't rounded" {
+  // 80% of 34 is 27.2, and 140% is 47.6.
+  winds = [27, 28, 33, 34].map(knots => MeanWind { direction: :variable, knots })
+  breezes = winds.map(wind => Observation { ..blind, wind, peak_knots: 47 })
+  expect breezes.map(seen => Condition.high_wind.zone(34, seen)) == edges
+  expect Condition.high_wind.zone(34, Observation { ..breezes[0], peak_knots: 48 }) == :near
+
+  // 85% of 65 is 55.25, and 85% of 80 is just 68.
+  (level, knots): (Level, List<Int>) = each((65, [55, 56, 64, 65]), (80, [67, 68, 79, 80]))
+  peaks = knots.map(peak_knots => Observation { ..blind, peak_knots })
+  expect peaks.map(seen => Condition.strong_gusts.zone(level, seen)) == edges
+
+  rates: List<Millimeters> = [2.4, 2.5, 4.9, 5]
+  rains = rates.map(rain_per_hour => Observation { ..blind, rain_per_hour })
+  expect rains.map(seen => Condition.heavy_rain.zone(5, seen)) == edges
+
+  pressures: List<ReportedPressure> = [951.1, 951, 950.1, 950]
+  lows = pressures.map(pressure => Observation { ..blind, pressure })
+  expect lows.map(seen => Condition.low_pressure.zone(950, seen)) == edges
+
+  // 120% of 700 is 840.
+  expect [900, 800, 700, 600].map(base => ceiling_zone(700, [Layer { base, cover: 8 }])) == edges
 }
 
 test "high wind begins whatever the peak is, but is only clear with a peak under 35 knots" {
@@ -39,10 +63,10 @@ test "high wind begins whatever the peak is, but is only clear with a peak under
     each((19, [:clear, :near, :missing]), (25, [:beyond, :beyond, :beyond]))
   wind = MeanWind { direction: :variable, knots }
   gusty = peaks.map(peak_knots => Observation { ..blind, wind, peak_knots })
-  expect gusty.map(seen => Condition.high_wind.zone(seen)) == expected
-  expect Condition.high_wind.zone(Observation { ..blind, peak_knots: 10 }) == :missing
+  expect gusty.map(seen => Condition.high_wind.zone(25, seen)) == expected
+  expect Condition.high_wind.zone(25, Observation { ..blind, peak_knots: 10 }) == :missing
 }
 
 test "a missing value is neither beyond a threshold nor clear of it" {
-  expect each(Condition.all).zone(blind) == :missing
+  expect each(Condition.all).zone(200, blind) == :missing
 }

@@ -34,7 +34,7 @@ pub fn Watch.update(edit self, seen: Observation) -> List<Reason> {
   claim every condition: Condition {
     is_checked(
       (old self).alarm(condition),
-      condition.zone(seen),
+      condition.zone(condition.defaults[0], seen),
       changes_in(result, condition),
       @alarm(condition),
     )
@@ -45,13 +45,19 @@ pub fn Watch.update(edit self, seen: Observation) -> List<Reason> {
     invariant every other: Condition {
       told = changes_in(reasons, other)
       if Int(other) < at {
-        is_checked((old self).alarm(other), other.zone(seen), told, @alarm(other))
+        is_checked(
+          (old self).alarm(other),
+          other.zone(other.defaults[0], seen),
+          told,
+          @alarm(other),
+        )
       } else {
         told.is_empty() and identical(@alarm(other), (old self).alarm(other))
       }
     }
 
-    change = @alarms[Int(condition)].update(condition.zone(seen)) else continue
+    change =
+      @alarms[Int(condition)].update(condition.zone(condition.defaults[0], seen)) else continue
     reasons.push(Reason { condition, change })
   }
 

@@ -148,7 +148,7 @@ pub fn Station.tick(edit self) -> List<Report> {
     if @now % 60 == 0 {
       is_checked(
         (old @watch).alarm(condition),
-        condition.zone(@observe()),
+        condition.zone(condition.defaults[0], @observe()),
         told_changes(result, condition),
         @watch.alarm(condition),
       )
