@@ -2,7 +2,7 @@
 
 A polled weather station that ices up on request. It samples a scripted day of wind, pressure, rain
 and cloud every five seconds, checks the samples, and issues a routine report each hour and a special
-one when the weather crosses a threshold. Callers reach it over TCP.
+one when the weather crosses a warning level. Callers reach it over TCP.
 
 ## Running it
 
@@ -49,7 +49,7 @@ A command is one line, in either case. An instrument is `wind`, `pressure`, `rai
 | `HEATER instrument on\|off` | Switches its heater, which clears ice in five minutes |
 | `MAINTENANCE instrument on\|off` | Rejects its samples until maintenance is switched off |
 | `ADVANCE minutes` | Samples the next 1 to 1440 minutes at once |
-| `STATUS` | Lists the heaters that are on, what's in maintenance, what's iced, and the conditions in force |
+| `STATUS` | Lists the heaters that are on, what's in maintenance, what's iced, the conditions in force, and their `levels` |
 | `HELP`, `QUIT` | Lists the commands, or hangs up |
 
 Bad arguments get `ERR usage …`. The station hangs up after `ERR unknown_command`, `ERR too_long`
@@ -67,22 +67,29 @@ An hour's rain total needs all 720 of its samples to be good.
 | `sky` | `clear`, or ten minutes' layers, as in `FEW008,BKN120`. Each has its cover, counting the layers below, and its base in hundreds of feet |
 | `rain_mm_h` | The rate over ten minutes |
 | `rain_mm`, `tips`, `rejected_tips` | In a routine report: the hour's total, the serial numbers of the bucket's 0.2 mm tips that belong to that hour, and how many of those came in rejected samples. A tip belongs to the hour in which the station reads it |
-| `reasons` | In a special report: each condition that `began` or `ended` |
+| `reasons` | In a special report: each condition whose standing changed, and how |
+| `levels` | In a special report: the standing of each condition in force, as in `high_wind:48,low_ceiling:500`, or `none` |
 | `notes` | Each instrument's `maintenance`, `heater`, `stuck`, `spike` or `silent` in the past hour |
 
 A wind reading over 250 knots is a spike, and is left out of every value. The readings can't tell a
 lone gust from a smaller spike, so a false reading of 250 knots or less would pass for a gust.
 
-Conditions are checked each minute. One begins at once, and ends when it has been clear for ten
-minutes running.
+## Conditions and their levels
+Each level is checked by itself, every minute, against the values as a report gives them. It comes
+into force in the first minute that it's reached, and goes out in its tenth clear minute running.
+The margins aren't rounded.
 
-| Condition | Begins at | Is clear at |
-|-|-|-|
-| `high_wind` | a mean of 25 knots or more, whatever the peak | a mean under 20, with a peak that's under 35 and isn't missing |
-| `strong_gusts` | a peak of 35 knots or more | under 30 |
-| `low_ceiling` | a `BKN` or `OVC` layer under 1000 feet | no more than `FEW` under 1200 feet |
-| `heavy_rain` | 8 mm an hour or more | under 4 |
-| `low_pressure` | 990 hPa or less | over 991 |
+| Condition | Default levels | Level L is reached at | L is clear at |
+|-|-|-|-|
+| `high_wind` | 25 34 48 64 | a mean of L knots or more, whatever the peak | a mean under 80% of L, with a known peak under 140% of L |
+| `strong_gusts` | 35 50 65 80 | a peak of L knots or more | under 85% of L |
+| `low_ceiling` | 1000 500 200 | a `BKN` or `OVC` layer under L feet | no more than `FEW` under 120% of L |
+| `heavy_rain` | 8 20 50 | L mm an hour or more | under half of L |
+| `low_pressure` | 990 970 950 | L hPa or less | over L + 1 |
+
+A condition stands at the worst of its levels in force. When that changes, the minute's special gives
+one reason for it, however many levels were passed: `began` from no level, `ended` to no level, and
+`worsened` or `eased` between two.
 
 ## Scripts
 Each instrument needs a line at 00:00, and its later lines in order. Wind and pressure glide from

@@ -1,10 +1,8 @@
-// Decides when one condition begins and ends. It begins at once, but only ends after its value has
-// stayed well clear of the threshold, so a value that hovers there is reported just once.
+// Decides when one level is in force. It comes in at once, but only goes out after its value has
+// stayed well clear of it, so a value that hovers there is reported just once.
 
 // Where a value is in one minute's observation.
 pub type Zone = beyond | near | clear | missing
-
-pub type Change = began | ended
 
 const minutes_to_end = 10
 
@@ -18,40 +16,38 @@ pub type Alarm {
   pub readonly is_raised: Bool = false,
   pub readonly clear_minutes: Int = 0,
   pub readonly zones: ProofOnly<List<Zone>> = proof_only([]),
-  pub readonly changes: ProofOnly<List<Change>> = proof_only([]),
+  pub readonly changes: ProofOnly<List<Bool>> = proof_only([]),  // each new value of is_raised
 }
   claim 0 <= @clear_minutes < minutes_to_end and (@is_raised or @clear_minutes == 0)
   claim @changes.size % 2 == if @is_raised { 1 } else { 0 }
 
-  // After the first report, each further pair takes ten clear minutes. So a value that's never
-  // clear is reported at most once, however often it crosses the threshold or goes missing.
+  // After the first change, each further pair takes ten clear minutes. So a value that's never
+  // clear raises it at most once, however often it crosses the level or goes missing.
   claim @changes.size / 2 * 10 + @clear_minutes <= @zones.count(zone => zone is :clear)
+
+// Whether `after` is `before` with one more minute checked. It's raised in the first minute that
+// the value is beyond the level, and lowered in the tenth clear minute running.
+pub spec fn is_checked(before: Alarm, zone: Zone, after: Alarm) -> Bool {
+  begins = zone is :beyond and not before.is_raised
+  ends = zone is :clear and before.clear_minutes == 9
+  after.is_raised == (begins or (before.is_raised and not ends))
+    and after.changes == before.changes + (if begins or ends { [after.is_raised] } else { [] })
+    and after.zones == before.zones + [zone]
+    and after.clear_minutes
+      == if after.is_raised and zone is :clear { before.clear_minutes + 1 } else { 0 }
+}
 
 pub fn Alarm.new() -> Alarm { Alarm {} }
 
 // Call this once a minute.
-pub fn Alarm.update(edit self, zone: Zone) -> Change? {
-  claim @zones == old @zones + [zone]
-  claim @changes == if result is some(change) { old @changes + [change] } else { old @changes }
-  claim @is_raised == if result is some(change) { change is :began } else { old @is_raised }
-
-  // A crossing is reported in its first minute, and an end in the tenth clear minute running.
-  claim (result == :began) == (zone is :beyond and not old @is_raised)
-  claim (result == :ended) == (zone is :clear and old @clear_minutes == 9)
-  claim @clear_minutes == if @is_raised and zone is :clear { old @clear_minutes + 1 } else { 0 }
+pub fn Alarm.update(edit self, zone: Zone) {
+  claim is_checked(old self, zone, self)
 
   @zones = proof_only(@zones + [zone])
   @clear_minutes = if @is_raised and zone is :clear { @clear_minutes + 1 } else { 0 }
-  change: Change = if zone is :beyond and not @is_raised {
-    :began
-  } else if @clear_minutes == minutes_to_end {
-    :ended
-  } else {
-    return none
+  if (zone is :beyond and not @is_raised) or @clear_minutes == minutes_to_end {
+    @is_raised = not @is_raised
+    @clear_minutes = 0
+    @changes = proof_only(@changes + [@is_raised])
   }
-
-  @is_raised = change is :began
-  @clear_minutes = 0
-  @changes = proof_only(@changes + [change])
-  change
 }

@@ -3,11 +3,9 @@ fn changes_for(minutes: Str) -> Text {
   var alarm = Alarm(), marks = ""
   for letter in minutes.bytes {
     zone = Zone.all.first_where(zone => zone.name[0] == letter) else panic("no such zone")
-    marks.add(match alarm.update(zone) {
-      some(:began) => "B"
-      some(:ended) => "E"
-      none => "."
-    })
+    was_raised = alarm.is_raised
+    alarm.update(zone)
+    marks.add(if alarm.is_raised == was_raised { "." } else if was_raised { "E" } else { "B" })
   }
 
   marks

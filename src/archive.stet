@@ -48,7 +48,7 @@ pub fn Archive.add(edit self, report: Report) {
   line = numbered(@issued, report)
   match report.kind {
     :routine(_) => @latest_routine = line
-    :special(_) => @latest_special = line
+    :special(_, _) => @latest_special = line
   }
 
   @lines.put(@issued, line)

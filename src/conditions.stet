@@ -8,12 +8,20 @@ import ./units { Millimeters }
 // A threshold, in its condition's own unit: knots, feet, millimeters an hour or hectopascals.
 pub type Level = Int where 2 <= it <= 10_000
 
+// A list of levels has the mildest first.
 pub table Condition | defaults: [Level] {
   high_wind         | [25, 34, 48, 64]
   strong_gusts      | [35, 50, 65, 80]
   low_ceiling       | [1000, 500, 200]
   heavy_rain        | [8, 20, 50]
   low_pressure      | [990, 970, 950]
+}
+
+pub fn Condition.is_worse(self, level: Level, than: Level) -> Bool {
+  match self {
+    :high_wind | :strong_gusts | :heavy_rain => level > than
+    :low_ceiling | :low_pressure => level < than
+  }
 }
 
 pub fn Condition.zone(self, level: Level, seen: Observation) -> Zone {

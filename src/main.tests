@@ -228,10 +228,11 @@ test "a low deck that hovers at half of the sky gets one special, whatever is ju
   })
 }
 
-test "steady violent gusts get one special, and one when they drop" with scenarios {
+test "steady violent gusts get one special for each level, and one when they drop" with scenarios {
   with_station("00:01 wind 270 20 gusts 65\n20:00 wind 270 20 gusts 65\n20:01 wind 270 10", () => {
     _ = ask("ADVANCE 1200")
-    expect special_reasons().join(",").count("strong_gusts:") == 1
+    expect special_reasons().filter(reasons => reasons.contains("strong_gusts:"))
+      == ["strong_gusts:began", "strong_gusts:worsened"]
     expect field(ask("STATUS"), "conditions").contains("strong_gusts")
     _ = ask("ADVANCE 21")
     expect special_reasons().last() == "high_wind:ended,strong_gusts:ended"
@@ -311,24 +312,30 @@ fn headings() -> List<Text> {
 test "a special is issued in its first minute, and on the hour it comes before the routine report"
     with scenarios {
   (downpour_at, expected) = each(
-    ("00:57", "1 SPECIAL 00:58:00, 2 ROUTINE 01:00:00"),
-    ("00:58", "1 SPECIAL 00:59:00, 2 ROUTINE 01:00:00"),
-    ("00:59", "1 SPECIAL 01:00:00, 2 ROUTINE 01:00:00"),
-    ("01:00", "1 ROUTINE 01:00:00, 2 SPECIAL 01:01:00"),
+    ("00:57", "1 SPECIAL 00:58:00, 2 SPECIAL 00:59:00, 3 ROUTINE 01:00:00, 4 SPECIAL 01:02:00"),
+    ("00:58", "1 SPECIAL 00:59:00, 2 SPECIAL 01:00:00, 3 ROUTINE 01:00:00, 4 SPECIAL 01:03:00"),
+    ("00:59", "1 SPECIAL 01:00:00, 2 ROUTINE 01:00:00, 3 SPECIAL 01:01:00, 4 SPECIAL 01:04:00"),
+    ("01:00", "1 ROUTINE 01:00:00, 2 SPECIAL 01:01:00, 3 SPECIAL 01:02:00, 4 SPECIAL 01:05:00"),
   )
   with_station("{downpour_at} rain 100", () => {
     _ = ask("ADVANCE 90")
-    expect headings().join(", ") == expected and special_reasons() == ["heavy_rain:began"]
-    expect [ask("SPECIAL"), ask("ROUTINE")].sorted()
-      == ask("REPORTS").lines()[1..].map(line => "OK {line}")
+    expect headings().join(", ") == expected
+    expect special_reasons() == ["heavy_rain:began", "heavy_rain:worsened", "heavy_rain:worsened"]
+    page = ask("REPORTS")
+    expect ask("SPECIAL") == "OK {page.lines()[4]}"
+    expect [ask("ROUTINE")]
+      == page.lines().filter(line => line.contains(" ROUTINE ")).map(line => "OK {line}")
   })
 }
 
 test "a condition that ends on the hour gets its special too" with scenarios {
   with_station("00:30 rain 100\n00:41 rain 0", () => {
     _ = ask("ADVANCE 90")
-    expect headings() == ["1 SPECIAL 00:31:00", "2 SPECIAL 01:00:00", "3 ROUTINE 01:00:00"]
-    expect special_reasons() == ["heavy_rain:began", "heavy_rain:ended"]
+    expect headings().join(", ")
+      == "1 SPECIAL 00:31:00, 2 SPECIAL 00:32:00, 3 SPECIAL 00:35:00, 4 SPECIAL 00:58:00, "
+        + "5 SPECIAL 00:59:00, 6 SPECIAL 01:00:00, 7 ROUTINE 01:00:00"
+    expect special_reasons()
+      == "began worsened worsened eased eased ended".words().map(change => "heavy_rain:{change}")
   })
 }
 
@@ -431,7 +438,7 @@ test "a control needs a real instrument and setting" with scenarios {
 test "STATUS shows the switches, the ice and the conditions in force" with scenarios {
   with_station("00:01 rain 30", () => {
     expect ask("STATUS")
-      == "OK day=1 time=00:00:00 heaters=none maintenance=none iced=none conditions=none"
+      == "OK day=1 time=00:00:00 heaters=none maintenance=none iced=none conditions=none levels=none"
     for line in ["HEATER cloud on", "HEATER rain on", "MAINTENANCE pressure on", "ICE wind"] {
       _ = ask(line)
     }
@@ -439,7 +446,7 @@ test "STATUS shows the switches, the ice and the conditions in force" with scena
     _ = ask("ADVANCE 59")
     expect ask("STATUS")
       == "OK day=1 time=00:59:00 heaters=rain,cloud maintenance=pressure "
-        + "iced=wind conditions=heavy_rain"
+        + "iced=wind conditions=heavy_rain levels=heavy_rain:20"
     _ = ask("ADVANCE 1")
     expect field(ask("STATUS"), "iced") == "none"
   })
@@ -453,6 +460,8 @@ test "HELP lists the commands, and QUIT closes the connection" with scenarios {
   })
 }
 
+fn begins_or_ends(reasons: Str) -> Bool { reasons.contains(":began") or reasons.contains(":ended") }
+
 test "the built-in day has each kind of special, and the next day has them again" with scenarios {
   scenarios.run(main, settings: ["--listen", "127.0.0.1:8090", "--speed", "0"], () => {
     _ = ask("ADVANCE 1440")
@@ -463,62 +472,98 @@ test "the built-in day has each kind of special, and the next day has them again
       high_wind:ended strong_gusts:ended
       """.words()
       .map(word => "{word}")
-    expect special_reasons() == one_day + one_day
+
+    // The worse levels that the storm reaches depend on each day's noise.
+    expect special_reasons().filter(reasons => begins_or_ends(reasons)) == one_day + one_day
   })
 }
 
-// What README.md's table of conditions makes of a reply. A missing value is neither.
-data Standing { condition: Text, is_beyond: Bool, is_clear: Bool }
+const default_levels: List<(Text, List<Int>)> = [
+  ("high_wind", [25, 34, 48, 64]),
+  ("strong_gusts", [35, 50, 65, 80]),
+  ("low_ceiling", [1000, 500, 200]),
+  ("heavy_rain", [8, 20, 50]),
+  ("low_pressure", [990, 970, 950]),
+]
 
-fn standings(reply: Str) -> List<Standing> {
+// Whether a reply reaches a level, and whether it's clear of it, by README.md's table. A missing
+// value is neither.
+fn verdict(reply: Str, condition: Str, level: Int) -> (Bool, Bool) {
+  limit = F64(level)
   sky = field(reply, "sky")
   layers = sky.split(',').filter_map(layer => (layer[..3], 100 * try layer[3..].to_int()))
-  has_low_peak = field(reply, "peak_kt").to_int() is some(peak) and peak < 35
-  [
-    standing("high_wind", field(reply, "wind_kt"), knots => {
-      (knots >= 25.0, knots < 20.0 and has_low_peak)
-    }),
-    standing("strong_gusts", field(reply, "peak_kt"), knots => (knots >= 35.0, knots < 30.0)),
-    Standing {
-      condition: "low_ceiling",
-      is_beyond: layers.any(((code, feet)) => code is "BKN" | "OVC" and feet < 1000),
-      is_clear: sky != "missing" and layers.all(((code, feet)) => code == "FEW" or feet >= 1200),
-    },
-    standing("heavy_rain", field(reply, "rain_mm_h"), rate => (rate >= 8.0, rate < 4.0)),
-    standing("low_pressure", field(reply, "pressure_hpa"), hpa => (hpa <= 990.0, hpa > 991.0)),
-  ]
+  has_low_peak = field(reply, "peak_kt").to_int() is some(peak) and 100 * peak < 140 * level
+  match condition {
+    "high_wind" => judge(field(reply, "wind_kt"), knots => {
+      (knots >= limit, 100.0 * knots < 80.0 * limit and has_low_peak)
+    })
+    "strong_gusts" =>
+      judge(field(reply, "peak_kt"), knots => (knots >= limit, 100.0 * knots < 85.0 * limit))
+    "low_ceiling" => (
+      layers.any(((code, feet)) => code is "BKN" | "OVC" and feet < level),
+      sky != "missing" and layers.all(((code, feet)) => code == "FEW" or 100 * feet >= 120 * level),
+    )
+    "heavy_rain" => judge(field(reply, "rain_mm_h"), rate => (rate >= limit, rate < limit / 2.0))
+    else => judge(field(reply, "pressure_hpa"), hpa => (hpa <= limit, hpa > limit + 1.0))
+  }
 }
 
-fn standing(condition: Str, value: Str, test: fn(F64) -> (Bool, Bool)) -> Standing {
-  (is_beyond, is_clear) = value.to_float().map(number => test(number)) else (false, false)
-  Standing { condition, is_beyond, is_clear }
+fn judge(value: Str, test: fn(F64) -> (Bool, Bool)) -> (Bool, Bool) {
+  value.to_float().map(number => test(number)) else (false, false)
 }
 
-// A plain model of the specials. It has the minute that each condition in force was last not clear.
-type Forecaster { in_force: Map<Text, Int> = Map() }
+// A plain model of the specials. It has the minute that each level in force was last not clear.
+type Forecaster {
+  levels: Map<Text, List<Int>> = Map.of_pairs(default_levels),
+  in_force: Map<(Text, Int), Int> = Map(),
+  standings: Map<Text, Int> = Map(),
+}
 
 fn Forecaster.reasons(edit self, minute: Int, reply: Str) -> List<Text> {
+  last_in_force = replace(edit @in_force, Map())
+  last_standings = replace(edit @standings, Map())
   var reasons = List<Text>()
-  for Standing { condition, is_beyond, is_clear } in standings(reply) {
-    if @in_force.get(condition) is some(last_not_clear) {
-      if not is_clear {
-        @in_force[condition] = minute
-      } else if minute == last_not_clear + 10 {
-        @in_force.swap_remove(condition)
-        reasons.push("{condition}:ended")
+  for condition, levels in @levels {
+    for level in levels {
+      (is_reached, is_clear) = verdict(reply, condition, level)
+      last_not_clear = last_in_force.get((condition, level))
+      if is_reached or (last_not_clear is not none and not is_clear) {
+        @in_force[(condition, level)] = minute
+      } else if last_not_clear is some(since) and minute < since + 10 {
+        @in_force[(condition, level)] = since
       }
-    } else if is_beyond {
-      @in_force[condition] = minute
-      reasons.push("{condition}:began")
+
+      if @in_force.has((condition, level)) { @standings[condition] = level }
     }
+
+    change = match (last_standings.get(condition), @standings.get(condition)) {
+      (before, after) if before == after => continue
+      (none, _) => "began"
+      (_, none) => "ended"
+      (some(before), some(after)) => {
+        is_later = levels.find(after) is some(at) and levels[..at].has(before)
+        if is_later { "worsened" } else { "eased" }
+      }
+    }
+
+    reasons.push("{condition}:{change}")
   }
 
   reasons
 }
 
+fn Forecaster.levels_field(self) -> Text {
+  items = @standings.map((condition, level) => "{condition}:{level}")
+  if items.is_empty() { "levels=none" } else { "levels={items.join(",")}" }
+}
+
 // Reads NOW each minute, and expects a poll to give just the reports that it calls for.
 fn watch_each_minute(minutes: Int, before_minute: fn(Int)) {
   var forecaster = Forecaster {}, next = 1
+  var one_level = Forecaster {
+    levels: Map.of(default_levels, ((condition, levels)) => (condition, copy levels[..1])),
+  }
+
   for minute in 1..=minutes {
     before_minute(minute)
     _ = ask("ADVANCE 1")
@@ -526,12 +571,18 @@ fn watch_each_minute(minutes: Int, before_minute: fn(Int)) {
     (values, _) = now.trim_prefix("OK ").cut_text(" notes=")
     notes = "notes={field(now, "notes")}"
     reasons = forecaster.reasons(minute, now)
+    levels = forecaster.levels_field()
+    expect ask("STATUS").ends_with(" {levels}")
+
+    // The worse default levels don't move a beginning or an end.
+    expect one_level.reasons(minute, now) == reasons.filter(reason => begins_or_ends(reason))
+
     page = ask("REPORTS {next}")
     lines = page.lines()[1..]
 
     var count = 0
     if not reasons.is_empty() {
-      expect lines.first() == "{next} SPECIAL {values} reasons={reasons.join(",")} {notes}"
+      expect lines.first() == "{next} SPECIAL {values} reasons={reasons.join(",")} {levels} {notes}"
       count += 1
     }
 
@@ -577,7 +628,7 @@ test "so are those of weather that swings about every threshold, while callers i
     })
 
     reasons = special_reasons().join(",")
-    expect standings(ask("NOW")).all(each => reasons.count("{each.condition}:ended") >= 2)
+    expect default_levels.all(((condition, _)) => reasons.count("{condition}:ended") >= 2)
   })
 }
 
@@ -602,8 +653,9 @@ test "pollers get each report once and in order while other callers advance" wit
     }))
 
     expect headings().join(", ")
-      == "1 SPECIAL 01:00:00, 2 ROUTINE 01:00:00, 3 SPECIAL 02:00:00, 4 ROUTINE 02:00:00, "
-        + "5 ROUTINE 03:00:00"
+      == "1 SPECIAL 01:00:00, 2 ROUTINE 01:00:00, 3 SPECIAL 01:01:00, 4 SPECIAL 01:04:00, "
+        + "5 SPECIAL 01:58:00, 6 SPECIAL 01:59:00, 7 SPECIAL 02:00:00, 8 ROUTINE 02:00:00, "
+        + "9 ROUTINE 03:00:00"
 
     all = poll_as("desk", 1)
     for reports in polled[..2] { expect reports == all[..reports.size] }
@@ -641,7 +693,8 @@ test "maintenance that ends before the next sample is noted for an hour, in spec
 
     _ = ask("ADVANCE 60")
     notes = poll_as("desk", 1).map(report => field(report, "notes"))
-    expect notes == ["none", "{instrument}:maintenance", "{instrument}:maintenance"]
+    noted = "{instrument}:maintenance"
+    expect notes == ["none", noted, noted, noted]
     _ = ask("ADVANCE 1")
     expect field(ask("NOW"), "notes") == "none"
   })

@@ -1,18 +1,18 @@
 // The reports that the station issues, and how they're written.
-import ./alarm { Change }
 import ./conditions { Condition }
+import ./ladder { Change }
 import ./logbook { Note }
 import ./observation { Observation, field }
 import ./rain { Period, TipRange }
-import ./specials { Reason, changes_in }
+import ./specials { Reason, Standing, changes_in }
 
-pub type Kind = routine(rain: Period) | special(reasons: List<Reason>)
+pub type Kind = routine(rain: Period) | special(reasons: List<Reason>, standings: List<Standing>)
 
 pub data Report { kind: Kind, observation: Observation, notes: List<Note> }
 
 // Each change of one condition that these reports tell of, in order.
 pub spec fn told_changes(reports: [Report], condition: Condition) -> [Change] {
-  reports.flat_map(report => if report.kind is :special(reasons) {
+  reports.flat_map(report => if report.kind is :special(reasons, _) {
     changes_in(reasons, condition)
   } else {
     []
@@ -27,7 +27,8 @@ pub spec fn told_tips(reports: [Report]) -> [TipRange] {
 pub fn Report.text(self) -> Text {
   body = match @kind {
     :routine(rain) => "ROUTINE {@observation.text()} {period_text(rain)}"
-    :special(reasons) => "SPECIAL {@observation.text()} {reasons_field(reasons)}"
+    :special(reasons, standings) =>
+      "SPECIAL {@observation.text()} {reasons_field(reasons)} {levels_field(standings)}"
   }
 
   "{body} {notes_field(@notes)}"
@@ -35,6 +36,10 @@ pub fn Report.text(self) -> Text {
 
 pub fn notes_field(notes: [Note]) -> Text {
   list_field("notes", notes.map(note => "{note.instrument}:{note.remark}"))
+}
+
+pub fn levels_field(standings: [Standing]) -> Text {
+  list_field("levels", standings.map(standing => "{standing.condition}:{standing.level}"))
 }
 
 pub fn list_field(name: Str, items: [Text]) -> Text {

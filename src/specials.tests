@@ -14,5 +14,9 @@ test "conditions that begin in the same minute share a report" {
     Reason { condition: :strong_gusts, change: :began },
     Reason { condition: :low_pressure, change: :began },
   ]
-  expect watch.update(storm).is_empty() and watch.raised() == [:strong_gusts, :low_pressure]
+  expect watch.update(storm).is_empty()
+  expect watch.standings() == [
+    Standing { condition: :strong_gusts, level: 50 },
+    Standing { condition: :low_pressure, level: 990 },
+  ]
 }

@@ -21,12 +21,12 @@ pub type State { pub readonly station: Station, pub readonly archive: Archive }
   // Each condition has been checked once for every minute so far.
   claim @station.now % 5 == 0
   claim every condition: Condition {
-    @station.watch.alarm(condition).zones.size == @station.now / 60
+    @station.watch.ladder(condition).checked.size == @station.now / 60
   }
 
   // Each of its changes is in exactly one numbered report, in order, and no report makes one up.
   claim every condition: Condition {
-    told_changes(@archive.reports, condition) == @station.watch.alarm(condition).changes
+    told_changes(@archive.reports, condition) == @station.watch.ladder(condition).changes
   }
 
   // So is each period of the rain gauge, of which there's one for every hour so far.

@@ -1,15 +1,16 @@
 // The station itself: it samples its sensors, checks what they say, and issues reports.
 import ./conditions { Condition }
+import ./ladder { is_updated }
 import ./logbook { Logbook, Note, Remark }
 import ./observation { Observation }
 import ./pressure { PressureReading }
 import ./quality { Channel, Flaw, Raw, finding, good_count, new_channel }
 import ./rain { Gauge }
-import ./report { Report, told_changes }
+import ./report { Kind, Report, told_changes }
 import ./script { Fault, Script }
 import ./sensors { Sensors }
 import ./sky { Echo }
-import ./specials { Watch, is_checked }
+import ./specials { Watch }
 import ./station_time { Minutes, Time, hour, minute, sample_interval }
 import ./units { Instrument }
 import ./wind { WindReading }
@@ -146,23 +147,25 @@ pub fn Station.tick(edit self) -> List<Report> {
   claim if @now % 60 != 0 { result.is_empty() and identical(@watch, old @watch) }
   claim every condition: Condition {
     if @now % 60 == 0 {
-      is_checked(
-        (old @watch).alarm(condition),
-        condition.zone(condition.defaults[0], @observe()),
+      is_updated(
+        (old @watch).ladder(condition),
+        @observe(),
         told_changes(result, condition),
-        @watch.alarm(condition),
+        @watch.ladder(condition),
       )
     }
   }
 
-  // High wind is only said to have ended when the peak is known, and is under 35 knots.
-  claim if told_changes(result, :high_wind).has(:ended) {
-    @observe().peak_knots is some(peak) and peak < 35
+  // High wind only eases or ends when the peak is known, and is under 140% of the level it leaves.
+  claim if told_changes(result, :high_wind).any(change => change is :eased | :ended) {
+    (old @watch).ladder(:high_wind).standing is some(left)
+      and @observe().peak_knots is some(peak)
+      and 100 * peak < 140 * left
   }
 
   // There's one special at most, which has a reason and comes before any routine report.
   claim every at, report in result {
-    if report.kind is :special(reasons) { at == 0 and not reasons.is_empty() }
+    if report.kind is :special(reasons, _) { at == 0 and not reasons.is_empty() }
   }
 
   @take_samples()
@@ -175,7 +178,8 @@ pub fn Station.tick(edit self) -> List<Report> {
   seen = @observe()
   reasons = @watch.update(seen)
   if not reasons.is_empty() {
-    reports.push(Report { kind: :special(reasons), observation: seen, notes: @notes() })
+    kind = Kind.special(reasons, @watch.standings())
+    reports.push(Report { kind, observation: seen, notes: @notes() })
   }
 
   if @now % hour == 0 {

@@ -235,7 +235,7 @@ test "neither wind condition is said to have ended while the anemometer is still
     reading = twin.sample(station.script.weather_at(station.now)).wind else panic("it's sound")
     speeds.push(reading.speed)
     for report in station.tick() {
-      :special(reasons) = report.kind else continue
+      :special(reasons, _) = report.kind else continue
       ended = reasons.filter(reason => reason.change is :ended).map(reason => reason.condition)
 
       // The last three haven't been judged yet.

@@ -63,12 +63,14 @@ fn reply_to(command: Command) -> Text {
 }
 
 fn status(station: Station) -> Text {
+  standings = station.watch.standings()
   fields = [
     station_time.text(station.now),
     instruments_field("heaters", instrument => station.sensors.is_heated(instrument)),
     instruments_field("maintenance", instrument => station.is_in_maintenance(instrument)),
     instruments_field("iced", instrument => station.sensors.is_iced(instrument)),
-    report.list_field("conditions", station.watch.raised().map(condition => "{condition}")),
+    report.list_field("conditions", standings.map(standing => "{standing.condition}")),
+    report.levels_field(standings),
   ]
   "OK {fields.join(" ")}"
 }
