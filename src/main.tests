@@ -18,9 +18,15 @@ fn with_day(day: Str, scenario: fn()) {
   scenarios.run(main, settings: flags, files: [("day.txt", day.bytes)], scenario)
 }
 
-// A clear day that begins with this wind and rain.
-fn plain_day(wind: Str = "270 10", rain: Str = "0", lines: Str = "") -> Text {
-  "00:00 wind {wind}\n00:00 pressure 1000\n00:00 rain {rain}\n00:00 cloud clear\n{lines}"
+// A day that begins with this weather.
+fn plain_day(
+  wind: Str = "270 10",
+  pressure: Str = "1000",
+  rain: Str = "0",
+  cloud: Str = "clear",
+  lines: Str = "",
+) -> Text {
+  "00:00 wind {wind}\n00:00 pressure {pressure}\n00:00 rain {rain}\n00:00 cloud {cloud}\n{lines}"
 }
 
 // Sends a line on the named connection, which stays open, and returns the reply.
@@ -301,6 +307,87 @@ test "high wind outlasts its mean, and ends when the gusts do" with scenarios {
   })
 }
 
+// The time, reasons and levels of a special.
+fn summary(special: Str) -> Text {
+  "{field(special, "time")[..5]} {field(special, "reasons")} {field(special, "levels")}"
+}
+
+fn summaries() -> List<Text> {
+  poll_as("desk", 2).filter(line => line.contains(" SPECIAL ")).map(line => summary(line))
+}
+
+test "a wind that grows between two hours is reported at each worse standing" with scenarios {
+  lines = """
+    01:05 wind 270 26 gusts 38
+    01:06 wind 270 70 gusts 95
+    01:30 wind 270 70 gusts 95
+    01:31 wind 270 26 gusts 38
+    """
+  with_day(plain_day(wind: "270 26 gusts 38", lines: lines), () => {
+    _ = ask("ADVANCE 180")
+    expect summaries() == [
+      "00:02 high_wind:began high_wind:25",
+      "00:08 strong_gusts:began high_wind:25,strong_gusts:35",
+      "01:06 strong_gusts:worsened high_wind:25,strong_gusts:50",
+      "01:07 high_wind:worsened,strong_gusts:worsened high_wind:48,strong_gusts:65",
+      "01:08 high_wind:worsened high_wind:64,strong_gusts:65",
+      "01:09 strong_gusts:worsened high_wind:64,strong_gusts:80",
+      "01:46 high_wind:eased high_wind:48,strong_gusts:80",
+      "01:50 high_wind:eased,strong_gusts:eased high_wind:25,strong_gusts:35",
+    ]
+  })
+}
+
+test "a ceiling worsens as it falls, and eases as it lifts" with scenarios {
+  lines = "01:10 cloud 400/8\n01:30 cloud 100/8\n02:00 cloud 800/8\n02:30 cloud clear"
+  with_day(plain_day(cloud: "900/8", lines: lines), () => {
+    _ = ask("ADVANCE 180")
+    expect summaries() == [
+      "00:08 low_ceiling:began low_ceiling:1000",
+      "01:16 low_ceiling:worsened low_ceiling:500",
+      "01:36 low_ceiling:worsened low_ceiling:200",
+      "02:17 low_ceiling:eased low_ceiling:1000",
+      "02:47 low_ceiling:ended none",
+    ]
+    expect poll_as("desk", 1)[2]
+      == "3 SPECIAL day=1 time=01:16:00 wind_dir=271 wind_kt=10 gust_kt=none peak_kt=11 "
+        + "pressure_hpa=1000.0 sky=BKN004,OVC009 rain_mm_h=0.0 reasons=low_ceiling:worsened "
+        + "levels=low_ceiling:500 notes=none"
+  })
+}
+
+test "values that hover at their second levels for three days are each reported once"
+    with scenarios {
+  with_day(plain_day(wind: "270 33", pressure: "970.05", rain: "19.5"), () => {
+    for _ in 0..3 { _ = ask("ADVANCE 1440") }
+    expect timed_specials() == [
+      "day 1 00:02:00 high_wind:began,low_pressure:began",
+      "day 1 00:07:00 low_pressure:worsened",
+      "day 1 00:08:00 strong_gusts:began",
+      "day 1 00:10:00 heavy_rain:began",
+      "day 1 00:13:00 heavy_rain:worsened",
+      "day 1 00:21:00 high_wind:worsened",
+    ]
+    expect ask("STATUS")
+      .ends_with(" levels=high_wind:34,strong_gusts:35,heavy_rain:20,low_pressure:970")
+  })
+}
+
+test "a wind that drops while the cups are iced keeps its standing, and then just ends"
+    with scenarios {
+  lines = "00:30 wind 270 50\n00:31 wind 270 10\n23:00 wind 270 10"
+  with_day(plain_day(wind: "270 50", lines: lines), () => {
+    for line in ["ADVANCE 20", "ICE wind 40", "ADVANCE 40"] { _ = ask(line) }
+    expect ask("STATUS").ends_with(" levels=high_wind:48,strong_gusts:50")
+    _ = ask("ADVANCE 30")
+    expect summaries() == [
+      "00:02 high_wind:began high_wind:48",
+      "00:08 strong_gusts:began high_wind:48,strong_gusts:50",
+      "01:17 high_wind:ended,strong_gusts:ended none",
+    ]
+  })
+}
+
 // The number, kind and time of every report so far.
 fn headings() -> List<Text> {
   ask("REPORTS").lines()[1..].map(line => {
@@ -457,6 +544,32 @@ test "HELP lists the commands, and QUIT closes the connection" with scenarios {
     expect ask("HELP").starts_with("OK 11\nNOW\n") and ask("HELP").count("\n") == 11
     reply = write_bytes("desk", "QUIT\nNOW\n", 1s)
     expect reply.bytes() == "OK bye\n" and reply.is_closed()
+  })
+}
+
+test "the built-in day's fog and storm pass through their levels" with scenarios {
+  scenarios.run(main, settings: ["--listen", "127.0.0.1:8090", "--speed", "0"], () => {
+    _ = ask("ADVANCE 1440")
+    expect headings().size == 41 and summaries()[0] == "04:06 low_ceiling:began low_ceiling:500"
+    expect timed_specials().map(special => "{special.trim_prefix("day 1 ")}") == [
+      "04:06:00 low_ceiling:began",
+      "07:17:00 low_ceiling:eased",
+      "08:46:00 low_ceiling:ended",
+      "11:56:00 high_wind:began",
+      "13:24:00 low_pressure:began",
+      "13:41:00 strong_gusts:began",
+      "14:43:00 heavy_rain:began",
+      "14:44:00 high_wind:worsened",
+      "14:47:00 low_ceiling:began",
+      "14:49:00 heavy_rain:worsened",
+      "15:45:00 heavy_rain:eased",
+      "15:49:00 heavy_rain:ended",
+      "15:56:00 low_ceiling:ended",
+      "16:02:00 high_wind:eased",
+      "16:37:00 low_pressure:ended",
+      "17:40:00 high_wind:ended",
+      "17:59:00 strong_gusts:ended",
+    ]
   })
 }
 

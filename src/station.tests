@@ -219,13 +219,13 @@ test "the highest deck and a gust 35 knots above the mean are reported, and aren
 type MeanKnots = Int where 0 <= it <= 30
 type GustKnots = Int where 0 <= it <= 20
 
-test "neither wind condition is said to have ended while the anemometer is still reading gusts" (
+test "neither wind condition eases or ends while the anemometer is still reading gusts" (
   spells: [(MeanKnots, GustKnots); 6],
 ) {
-  least_gust = each(0, 20, 40)
+  (least_mean, least_gust) = each((0, 0), (0, 20), (0, 40), (20, 0), (40, 10))
   var lines = ""
   for at, (mean, gust) in spells {
-    wind = "wind 270 {mean} gusts {mean + least_gust + gust}"
+    wind = "wind 270 {least_mean + mean} gusts {least_mean + mean + least_gust + gust}"
     lines.add("0{at}:01 {wind}\n0{at}:59 {wind}\n")
   }
 
@@ -234,6 +234,7 @@ test "neither wind condition is said to have ended while the anemometer is still
   while station.now < 6 * hour {
     reading = twin.sample(station.script.weather_at(station.now)).wind else panic("it's sound")
     speeds.push(reading.speed)
+    stood_at = Map.of(station.watch.standings(), standing => (standing.condition, standing.level))
     for report in station.tick() {
       :special(reasons, _) = report.kind else continue
       ended = reasons.filter(reason => reason.change is :ended).map(reason => reason.condition)
@@ -242,6 +243,11 @@ test "neither wind condition is said to have ended while the anemometer is still
       recent = speeds[..speeds.size - 3].last_items(120)
       if ended.has(:strong_gusts) { expect recent.all(speed => speed < 30) }
       if ended.has(:high_wind) { expect recent.all(speed => speed < 35) }
+      for reason in reasons.filter(reason => reason.change is :eased) {
+        left = stood_at.get(reason.condition) else panic("it eased from no level")
+        percent = if reason.condition is :high_wind { 140 } else { 85 }
+        expect recent.all(speed => 100 * speed.to_int(:half_up) < percent * left)
+      }
     }
   }
 }
