@@ -48,6 +48,7 @@ A command is one line, in either case. An instrument is `wind`, `pressure`, `rai
 | `ICE instrument [minutes]` | Ices it up for 1 to 1440 minutes, or 60 by default |
 | `HEATER instrument on\|off` | Switches its heater, which clears ice in five minutes |
 | `MAINTENANCE instrument on\|off` | Rejects its samples until maintenance is switched off |
+| `LEVELS condition [level ...]` | Gives that condition's levels, as in `OK high_wind 30 45`, after replacing them with any that are given |
 | `ADVANCE minutes` | Samples the next 1 to 1440 minutes at once |
 | `STATUS` | Lists the heaters that are on, what's in maintenance, what's iced, the conditions in force, and their `levels` |
 | `HELP`, `QUIT` | Lists the commands, or hangs up |
@@ -79,17 +80,23 @@ Each level is checked by itself, every minute, against the values as a report gi
 into force in the first minute that it's reached, and goes out in its tenth clear minute running.
 The margins aren't rounded.
 
-| Condition | Default levels | Level L is reached at | L is clear at |
-|-|-|-|-|
-| `high_wind` | 25 34 48 64 | a mean of L knots or more, whatever the peak | a mean under 80% of L, with a known peak under 140% of L |
-| `strong_gusts` | 35 50 65 80 | a peak of L knots or more | under 85% of L |
-| `low_ceiling` | 1000 500 200 | a `BKN` or `OVC` layer under L feet | no more than `FEW` under 120% of L |
-| `heavy_rain` | 8 20 50 | L mm an hour or more | under half of L |
-| `low_pressure` | 990 970 950 | L hPa or less | over L + 1 |
+| Condition | Default levels | Allowed | Level L is reached at | L is clear at |
+|-|-|-|-|-|
+| `high_wind` | 25 34 48 64 | 10 to 200 | a mean of L knots or more, whatever the peak | a mean under 80% of L, with a known peak under 140% of L |
+| `strong_gusts` | 35 50 65 80 | 20 to 200 | a peak of L knots or more | under 85% of L |
+| `low_ceiling` | 1000 500 200 | 200 to 10000, in hundreds | a `BKN` or `OVC` layer under L feet | no more than `FEW` under 120% of L |
+| `heavy_rain` | 8 20 50 | 2 to 500 | L mm an hour or more | under half of L |
+| `low_pressure` | 990 970 950 | 300 to 1100 | L hPa or less | over L + 1 |
 
 A condition stands at the worst of its levels in force. When that changes, the minute's special gives
-one reason for it, however many levels were passed: `began` from no level, `ended` to no level, and
-`worsened` or `eased` between two.
+one reason for it, however many levels were passed:
+- `reset`, if the level that it stood at has been removed, wherever it now stands.
+- Otherwise `began` from no level, `ended` to no level, and `worsened` or `eased` between two.
+
+`LEVELS` takes one to six whole numbers, each worse than the one before. The lists are shared by all
+callers, and last until the station stops. Setting one changes nothing until the next minute's check.
+There, a level that was also in the check before carries on as it was, and any other starts out of
+force.
 
 ## Scripts
 Each instrument needs a line at 00:00, and its later lines in order. Wind and pressure glide from

@@ -8,13 +8,23 @@ import ./units { Millimeters }
 // A threshold, in its condition's own unit: knots, feet, millimeters an hour or hectopascals.
 pub type Level = Int where 2 <= it <= 10_000
 
-// A list of levels has the mildest first.
-pub table Condition | defaults: [Level] {
-  high_wind         | [25, 34, 48, 64]
-  strong_gusts      | [35, 50, 65, 80]
-  low_ceiling       | [1000, 500, 200]
-  heavy_rain        | [8, 20, 50]
-  low_pressure      | [990, 970, 950]
+pub table Condition | defaults: [Level] | least: Level | most: Level | step: u8 {
+  high_wind         | [25, 34, 48, 64]  | 10           | 200         | 1
+  strong_gusts      | [35, 50, 65, 80]  | 20           | 200         | 1
+  low_ceiling       | [1000, 500, 200]  | 200          | 10_000      | 100
+  heavy_rain        | [8, 20, 50]       | 2            | 500         | 1
+  low_pressure      | [990, 970, 950]   | 300          | 1100        | 1
+}
+
+const max_levels = 6
+
+// One condition's levels, mildest first.
+pub data Levels { condition: Condition, values: List<Level> } where condition.allows(values)
+
+pub fn Condition.allows(self, levels: [Level]) -> Bool {
+  1 <= levels.size <= max_levels
+    and levels.all(level => @least <= level <= @most and level % @step == 0)
+    and every at in 1..levels.size { @is_worse(levels[at], levels[at - 1]) }
 }
 
 pub fn Condition.is_worse(self, level: Level, than: Level) -> Bool {

@@ -1,14 +1,14 @@
 // Decides where one condition stands. Each of its levels has an alarm of its own, and it stands at
 // the worst one that's raised.
 import ./alarm { Alarm, is_checked }
-import ./conditions { Condition, Level }
+import ./conditions { Condition, Level, Levels }
 import ./observation { Observation }
 
-pub type Change = began | worsened | eased | ended
+pub type Change = began | worsened | eased | ended | reset
 
 pub type Ladder {
-  pub readonly condition: Condition,
-  alarms: Map<Level, Alarm> = Map(),
+  pub readonly levels: Levels,        // for the next check
+  alarms: Map<Level, Alarm> = Map(),  // for the levels of the last check
   pub readonly standing: Level? = none,
   pub readonly checked: ProofOnly<List<Observation>> = proof_only([]),
   pub readonly changes: ProofOnly<List<Change>> = proof_only([]),
@@ -17,7 +17,7 @@ pub type Ladder {
   claim if @standing is some(level) { @alarm(level).is_raised }
   claim every level, alarm in @alarms {
     if alarm.is_raised {
-      @standing is some(worst) and not @condition.is_worse(level, worst)
+      @standing is some(worst) and not @levels.condition.is_worse(level, worst)
     }
   }
 
@@ -25,46 +25,62 @@ pub spec fn Ladder.alarm(self, level: Level) -> Alarm { @alarms.get(level) else 
 
 // Whether `after` is `before` with one more minute checked, and `told` is just what changed in it.
 pub spec fn is_updated(before: Ladder, seen: Observation, told: [Change], after: Ladder) -> Bool {
-  condition = before.condition
+  condition = before.levels.condition
   expected: [Change] = match (before.standing, after.standing) {
     (none, none) => []
     (none, some(_)) => [:began]
+    (some(from), _) if not before.levels.values.has(from) => [:reset]
     (some(_), none) => [:ended]
     (some(from), some(to)) if from == to => []
     (some(from), some(to)) => if condition.is_worse(to, from) { [:worsened] } else { [:eased] }
   }
 
   told == expected
-    and after.condition == condition
+    and after.levels == before.levels
     and after.changes == before.changes + told
     and after.checked == before.checked + [seen]
-    and every level in condition.defaults {
-      is_checked(before.alarm(level), condition.zone(level, seen), after.alarm(level))
+    and every level: Level {
+      if before.levels.values.has(level) {
+        is_checked(before.alarm(level), condition.zone(level, seen), after.alarm(level))
+      } else {
+        not after.alarms.has(level)
+      }
     }
 }
 
-pub fn Ladder.new(condition: Condition) -> Ladder { Ladder { condition } }
+pub fn Ladder.new(condition: Condition) -> Ladder {
+  Ladder { levels: Levels { condition, values: condition.defaults } }
+}
+
+// The alarms are left for the next check, so a level that's back by then carries on as it was.
+pub fn Ladder.set_levels(edit self, take levels: Levels) {
+  claim identical(self, Ladder { ..old self, levels })
+
+  @levels = levels
+}
 
 // Call this once a minute.
 pub fn Ladder.update(edit self, seen: Observation) -> Change? {
   claim is_updated(old self, seen, if result is some(change) { [change] } else { [] }, self)
 
   stood_at = replace(edit @standing, none)
-  for level in @condition.defaults {
+  @alarms.retain((level, _) => @levels.values.has(level))
+  for level in @levels.values {
     edit alarm = @alarms.get_or_insert(level, Alarm())
-    alarm.update(@condition.zone(level, seen))
+    alarm.update(@levels.condition.zone(level, seen))
     if alarm.is_raised { @standing = level }
   }
 
   @checked = proof_only(@checked + [seen])
-  change = try change_between(@condition, stood_at, @standing)
+  change = try change_between(@levels, stood_at, @standing)
   @changes = proof_only(@changes + [change])
   change
 }
 
-fn change_between(condition: Condition, before: Level?, after: Level?) -> Change? {
+fn change_between(levels: Levels, before: Level?, after: Level?) -> Change? {
   if before == after { return none }
   from = before else return :began
+  if not levels.values.has(from) { return :reset }
   to = after else return :ended
-  if condition.is_worse(to, from) { :worsened } else { :eased }
+  if levels.condition.is_worse(to, from) { :worsened } else { :eased }
 }

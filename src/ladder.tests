@@ -40,3 +40,37 @@ test "a missing value starts every level's ten minutes again" {
   expect gusts.hold(20, 9) == "" and gusts.hold(none, 1) == ""
   expect gusts.hold(20, 20) == "10 ended none"
 }
+
+fn Ladder.set(edit self, values: [Level]) {
+  @set_levels(Levels { condition: @levels.condition, values })
+}
+
+test "removing the level that it stands at is a reset, wherever it then stands" {
+  (values, peak, expected): (List<Level>, Int?, Text) = each(
+    ([35, 55], 55, "1 reset 55"),
+    ([35, 60], 55, "1 reset 35"),
+    ([60], 55, "1 reset none"),
+    ([35, 40], none, "1 reset 35"),
+    ([40], none, "1 reset none"),
+  )
+  var gusts = Ladder(:strong_gusts)
+  expect gusts.hold(55, 1) == "1 began 50"
+  gusts.set(values)
+  expect gusts.standing == 50 and gusts.hold(peak, 20) == expected
+}
+
+test "a level that's removed in its tenth clear minute is reset, and doesn't ease" {
+  var gusts = Ladder(:strong_gusts)
+  expect gusts.hold(50, 1) == "1 began 50" and gusts.hold(40, 9) == ""
+  gusts.set([35])
+  expect gusts.hold(40, 20) == "1 reset 35"
+}
+
+test "a kept level keeps its count, and one that missed a check starts out of force" {
+  var gusts = Ladder(:strong_gusts)
+  expect gusts.hold(50, 1) == "1 began 50" and gusts.hold(32, 4) == ""
+  gusts.set([50])
+  expect gusts.hold(32, 1) == ""
+  gusts.set([35, 50])
+  expect gusts.hold(32, 20) == "5 ended none"
+}

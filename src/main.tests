@@ -539,9 +539,94 @@ test "STATUS shows the switches, the ice and the conditions in force" with scena
   })
 }
 
+const levels_usage = "LEVELS high_wind|strong_gusts|low_ceiling|heavy_rain|low_pressure [level ...]"
+
+test "LEVELS gives and sets a list that all callers share, and a bad one changes nothing"
+    with scenarios {
+  with_day(plain_day(), () => {
+    six = "low_ceiling 3000 1500 1000 500 300 200"
+    expect ask("LEVELS low_ceiling") == "OK low_ceiling 1000 500 200"
+    expect ask("LEVELS {six}") == "OK {six}"
+    for line in [
+      "LEVELS",
+      "LEVELS fog",
+      "LEVELS low_ceiling 500 1000",
+      "LEVELS low_ceiling 500 500",
+      "LEVELS low_ceiling 1000 450",
+      "LEVELS low_ceiling 1000 100",
+      "LEVELS heavy_rain 7.5",
+      "LEVELS high_wind 201",
+      "LEVELS high_wind 10 20 30 40 50 60 70",
+      "LEVELS high_wind 30 20",
+      "LEVELS high_wind 30 gale",
+      "LEVELS high_wind -30",
+      "LEVELS high_wind 99999999999999999999",
+      "LEVELS low_pressure 950 990",
+    ] {
+      expect ask(line) == "ERR usage {levels_usage}"
+    }
+
+    expect ask_as("other", "levels LOW_CEILING") == "OK {six}"
+    expect ask_as("other", "LEVELS high_wind") == "OK high_wind 25 34 48 64"
+  })
+}
+
+test "each condition's levels may reach both ends of its range, and no further" with scenarios {
+  (condition, ends, outside) = each(
+    ("high_wind", "10 200", "9 201"),
+    ("strong_gusts", "20 200", "19 201"),
+    ("low_ceiling", "10000 200", "10100 100"),
+    ("heavy_rain", "2 500", "1 501"),
+    ("low_pressure", "1100 300", "1101 299"),
+  )
+  with_station(() => {
+    expect ask("LEVELS {condition} {ends}") == "OK {condition} {ends}"
+    for level in outside.words() {
+      expect ask("LEVELS {condition} {level}") == "ERR usage {levels_usage}"
+    }
+  })
+}
+
+test "new levels take effect at the next check, and earlier reports stay as they were"
+    with scenarios {
+  with_day(plain_day(wind: "270 30"), () => {
+    _ = ask("ADVANCE 10")
+    issued = poll_as("desk", 1)
+    _ = ask("LEVELS high_wind 40 50")
+    expect ask("STATUS").ends_with(" conditions=high_wind levels=high_wind:25")
+    _ = ask("ADVANCE 1")
+    expect summary(ask("SPECIAL")) == "00:11 high_wind:reset none"
+    for line in ["LEVELS high_wind 20 28 40", "ADVANCE 1"] { _ = ask(line) }
+    expect summary(ask("SPECIAL")) == "00:12 high_wind:began high_wind:28"
+    for line in ["LEVELS high_wind 20", "ADVANCE 1"] { _ = ask(line) }
+    expect summary(ask("SPECIAL")) == "00:13 high_wind:reset high_wind:20"
+    expect poll_as("desk", 1)[..issued.size] == issued
+  })
+}
+
+test "levels that are put back before the next check carry on as they were" with scenarios {
+  is_setting = each(false, true)
+  with_day(plain_day(rain: "30", lines: "00:30 rain 0"), () => {
+    _ = ask("ADVANCE 42")
+    if is_setting {
+      for levels in ["heavy_rain 100", "heavy_rain 8 20 60"] {
+        expect ask("LEVELS {levels}") == "OK {levels}"
+      }
+    }
+
+    _ = ask("ADVANCE 18")
+    expect summaries() == [
+      "00:10 heavy_rain:began heavy_rain:20",
+      "00:46 heavy_rain:eased heavy_rain:8",
+      "00:48 heavy_rain:ended none",
+    ]
+  })
+}
+
 test "HELP lists the commands, and QUIT closes the connection" with scenarios {
   with_station(() => {
-    expect ask("HELP").starts_with("OK 11\nNOW\n") and ask("HELP").count("\n") == 11
+    expect ask("HELP").starts_with("OK 12\nNOW\n") and ask("HELP").count("\n") == 12
+    expect ask("HELP").contains("\n{levels_usage}\n")
     reply = write_bytes("desk", "QUIT\nNOW\n", 1s)
     expect reply.bytes() == "OK bye\n" and reply.is_closed()
   })

@@ -1,4 +1,5 @@
 // Turns a caller's line into a command. README.md describes each one.
+import ./conditions { Condition, Level, Levels }
 import ./station_time { Minutes, parse_minutes }
 import ./units { Instrument }
 
@@ -14,6 +15,8 @@ pub type Command =
   | heater(Instrument, is_on: Bool)
   | maintenance(Instrument, is_on: Bool)
   | ice(Instrument, Minutes)
+  | levels(Condition)
+  | set_levels(Levels)
   | advance(Minutes)
   | status
   | help
@@ -29,6 +32,7 @@ table Verb    | usage: Str {
   heater      | "HEATER wind|pressure|rain|cloud on|off"
   maintenance | "MAINTENANCE wind|pressure|rain|cloud on|off"
   ice         | "ICE wind|pressure|rain|cloud [minutes]"
+  levels      | "LEVELS high_wind|strong_gusts|low_ceiling|heavy_rain|low_pressure [level ...]"
   advance     | "ADVANCE minutes"
   status      | "STATUS"
   help        | "HELP"
@@ -56,12 +60,21 @@ fn parse_arguments(verb: Verb, arguments: [Str]) -> Command? {
       :maintenance(try Instrument.from_name(name), try parse_switch(word))
     (:ice, [name]) => :ice(try Instrument.from_name(name), default_ice_minutes)
     (:ice, [name, minutes]) => :ice(try Instrument.from_name(name), try parse_minutes(minutes))
+    (:levels, [name]) => :levels(try Condition.from_name(name))
+    (:levels, [name, ..]) =>
+      :set_levels(try parse_levels(try Condition.from_name(name), arguments[1..]))
     (:advance, [minutes]) => :advance(try parse_minutes(minutes))
     (:status, []) => :status
     (:help, []) => :help
     (:quit, []) => :quit
     else => none
   }
+}
+
+fn parse_levels(condition: Condition, words: [Str]) -> Levels? {
+  var values = List<Level>()
+  for word in words { values.push(try Level.of(try word.parse_digits(10))) }
+  if condition.allows(values) { Levels { condition, values } } else { none }
 }
 
 fn parse_switch(word: Str) -> Bool? {

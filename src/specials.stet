@@ -1,6 +1,6 @@
 // Checks every condition each minute, and gives the reasons for a special report.
 import arrays
-import ./conditions { Condition, Level }
+import ./conditions { Condition, Level, Levels }
 import ./ladder { Change, Ladder, is_updated }
 import ./observation { Observation }
 
@@ -10,7 +10,7 @@ pub data Reason { condition: Condition, change: Change }
 pub data Standing { condition: Condition, level: Level }
 
 pub type Watch { ladders: [Ladder; 5] }
-  claim every condition: Condition { @ladder(condition).condition == condition }
+  claim every condition: Condition { @ladder(condition).levels.condition == condition }
 
 pub fn Watch.ladder(self, condition: Condition) -> read Ladder { @ladders[Int(condition)] }
 
@@ -21,6 +21,10 @@ pub spec fn changes_in(reasons: [Reason], condition: Condition) -> [Change] {
 
 pub fn Watch.new() -> Watch {
   Watch { ladders: arrays.map(Condition.all, condition => Ladder(condition)) }
+}
+
+pub fn Watch.set_levels(edit self, take levels: Levels) {
+  @ladders[Int(levels.condition)].set_levels(levels)
 }
 
 // Takes each minute's observation, and returns the reasons for a special report, if there are any.

@@ -2,7 +2,7 @@
 // state stays as it was and the other connections carry on.
 import shared_state { SharedState, Visitor }
 import ./archive { Archive }
-import ./conditions { Condition }
+import ./conditions { Condition, Levels }
 import ./report { told_changes, told_tips }
 import ./script { Script }
 import ./station { Station }
@@ -75,3 +75,5 @@ pub fn State.set_maintenance(edit self, instrument: Instrument, is_on: Bool) {
 pub fn State.ice(edit self, instrument: Instrument, minutes: Minutes) {
   @station.ice(instrument, minutes)
 }
+
+pub fn State.set_levels(edit self, take levels: Levels) { @station.set_levels(levels) }

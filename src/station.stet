@@ -1,5 +1,5 @@
 // The station itself: it samples its sensors, checks what they say, and issues reports.
-import ./conditions { Condition }
+import ./conditions { Condition, Levels }
 import ./ladder { is_updated }
 import ./logbook { Logbook, Note, Remark }
 import ./observation { Observation }
@@ -258,6 +258,8 @@ fn Station.note_switch(edit self, instrument: Instrument, remark: Remark) {
 pub fn Station.ice(edit self, instrument: Instrument, minutes: Minutes) {
   @sensors.begin_fault(Fault { kind: :ice, instrument, minutes })
 }
+
+pub fn Station.set_levels(edit self, take levels: Levels) { @watch.set_levels(levels) }
 
 pub fn Station.notes(self) -> List<Note> { @logbook.recent(@now) }
 

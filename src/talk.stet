@@ -3,6 +3,7 @@ import net
 import shared_state
 import tasks
 import server/listener
+import ./conditions { Levels }
 import ./protocol { Command }
 import ./report
 import ./state { Shared, State }
@@ -55,6 +56,12 @@ fn reply_to(command: Command) -> Text {
     :heater(instrument, is_on) => change(state => state.set_heater(instrument, is_on))
     :maintenance(instrument, is_on) => change(state => state.set_maintenance(instrument, is_on))
     :ice(instrument, minutes) => change(state => state.ice(instrument, minutes))
+    :levels(condition) =>
+      shared_state.read(Shared, state => levels_reply(state.station.watch.ladder(condition).levels))
+    :set_levels(levels) => {
+      shared_state.change(Shared, (state, _) => state.set_levels(levels))
+      levels_reply(levels)
+    }
     :advance(minutes) => change(state => state.run(minutes * samples_per_minute))
     :status => shared_state.read(Shared, state => status(state.station))
     :help => listing(protocol.usages())
@@ -77,6 +84,10 @@ fn status(station: Station) -> Text {
 
 fn instruments_field(name: Str, test: fn(Instrument) -> Bool) -> Text {
   report.list_field(name, Instrument.all.filter(test).map(instrument => "{instrument}"))
+}
+
+fn levels_reply(levels: Levels) -> Text {
+  "OK {levels.condition} {levels.values.map(level => "{level}").join(" ")}"
 }
 
 // Makes a change, and replies with the station's time once it's made.
