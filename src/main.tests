@@ -1,4 +1,5 @@
 // These tests run the real main on a simulated network and clock.
+import random
 import tasks
 import server/scenarios { checkpoint, close, send_sigterm, start, wait, write_bytes }
 
@@ -715,6 +716,14 @@ type Forecaster {
   levels: Map<Text, List<Int>> = Map.of_pairs(default_levels),
   in_force: Map<(Text, Int), Int> = Map(),
   standings: Map<Text, Int> = Map(),
+  has_set_levels: Bool = false,
+}
+
+fn Forecaster.set_levels(edit self, condition: Str, levels: [Int]) {
+  words = levels.map(level => "{level}").join(" ")
+  expect ask("LEVELS {condition} {words}") == "OK {condition} {words}"
+  @levels[condition] = levels
+  @has_set_levels = true
 }
 
 fn Forecaster.reasons(edit self, minute: Int, reply: Str) -> List<Text> {
@@ -737,6 +746,7 @@ fn Forecaster.reasons(edit self, minute: Int, reply: Str) -> List<Text> {
     change = match (last_standings.get(condition), @standings.get(condition)) {
       (before, after) if before == after => continue
       (none, _) => "began"
+      (some(before), _) if not levels.has(before) => "reset"
       (_, none) => "ended"
       (some(before), some(after)) => {
         is_later = levels.find(after) is some(at) and levels[..at].has(before)
@@ -756,14 +766,15 @@ fn Forecaster.levels_field(self) -> Text {
 }
 
 // Reads NOW each minute, and expects a poll to give just the reports that it calls for.
-fn watch_each_minute(minutes: Int, before_minute: fn(Int)) {
+fn watch_each_minute(minutes: Int, before_minute: fn(Int, edit Forecaster)) {
   var forecaster = Forecaster {}, next = 1
   var one_level = Forecaster {
     levels: Map.of(default_levels, ((condition, levels)) => (condition, copy levels[..1])),
   }
 
   for minute in 1..=minutes {
-    before_minute(minute)
+    before_minute(minute, edit forecaster)
+    expect ask("STATUS").ends_with(" {forecaster.levels_field()}")
     _ = ask("ADVANCE 1")
     now = ask("NOW")
     (values, _) = now.trim_prefix("OK ").cut_text(" notes=")
@@ -773,7 +784,9 @@ fn watch_each_minute(minutes: Int, before_minute: fn(Int)) {
     expect ask("STATUS").ends_with(" {levels}")
 
     // The worse default levels don't move a beginning or an end.
-    expect one_level.reasons(minute, now) == reasons.filter(reason => begins_or_ends(reason))
+    if not forecaster.has_set_levels {
+      expect one_level.reasons(minute, now) == reasons.filter(reason => begins_or_ends(reason))
+    }
 
     page = ask("REPORTS {next}")
     lines = page.lines()[1..]
@@ -799,7 +812,7 @@ fn watch_each_minute(minutes: Int, before_minute: fn(Int)) {
 test "the built-in day's reports are those that each minute's observation calls for"
     with scenarios {
   scenarios.run(main, settings: ["--listen", "127.0.0.1:8090", "--speed", "0"], () => {
-    watch_each_minute(1440, _ => {})
+    watch_each_minute(1440, (_, _) => {})
   })
 }
 
@@ -815,7 +828,7 @@ test "so are those of weather that swings about every threshold, while callers i
   }
 
   with_station(lines, () => {
-    watch_each_minute(330, minute => {
+    watch_each_minute(330, (minute, _) => {
       instrument = ["wind", "pressure", "rain", "cloud"][minute / 37 % 4]
       match minute % 37 {
         1 => _ = ask("ICE {instrument} 4")
@@ -827,6 +840,81 @@ test "so are those of weather that swings about every threshold, while callers i
 
     reasons = special_reasons().join(",")
     expect default_levels.all(((condition, _)) => reasons.count("{condition}:ended") >= 2)
+  })
+}
+
+// Each condition has few levels to draw from, so that a new list often keeps some of the old.
+const level_choices: List<(Text, List<Int>)> = [
+  ("high_wind", [10, 24, 25, 34, 48, 64]),
+  ("strong_gusts", [20, 35, 50, 51, 65, 80]),
+  ("low_ceiling", [3000, 1000, 900, 500, 300, 200]),
+  ("heavy_rain", [2, 7, 8, 20, 50, 60]),
+  ("low_pressure", [1000, 990, 989, 970, 950, 949]),
+]
+
+// Five hours of weather that jumps among those levels, with faults that make each value missing.
+fn wild_weather(edit rng: random.Rng) -> Text {
+  choices = [
+    ("wind 270", ["5", "19 gusts 30", "26 gusts 38", "36 gusts 52", "70 gusts 95"]),
+    ("pressure", ["1005", "990.5", "989", "970", "945"]),
+    ("rain", ["0", "3", "8", "22", "70"]),
+    ("cloud", ["clear", "1100/3 2500/8", "800/8", "400/6", "100/8"]),
+  ]
+
+  var lines = ""
+  for minute in 1..300 by 25 {
+    at = "0{minute / 60}:{(minute % 60).zero_pad(2)}"
+    for (instrument, values) in choices { lines.add("{at} {instrument} {values[rng.below(5)]}\n") }
+    lines.add("{at} outage {["wind", "pressure", "rain", "cloud"][rng.below(4)]} 4\n")
+  }
+
+  lines
+}
+
+test "so are those of wild weather, with the default levels or as the desk keeps changing them"
+    with scenarios {
+  var rng = random.new(each(1..=4))
+  is_setting = each(false, true)
+  with_station(wild_weather(edit rng), () => {
+    watch_each_minute(300, (_, forecaster) => {
+      while is_setting and rng.below(4) == 0 {
+        (condition, choices) = level_choices[rng.below(5)]
+        levels = choices.filter(_ => rng.below(3) > 0)
+        if not levels.is_empty() { forecaster.set_levels(condition, levels) }
+      }
+    })
+
+    reasons = summaries().join(" ")
+    expect ["began", "worsened", "eased", "ended"].all(change => reasons.contains(":{change}"))
+    expect reasons.contains(":reset") == is_setting
+  })
+}
+
+test "callers that set levels while others advance leave whole lists, and no silent change"
+    with scenarios {
+  lists = ["high_wind 20 28", "high_wind 25 40", "high_wind 50"]
+  with_day(plain_day(wind: "270 30"), () => {
+    _ = ask("ADVANCE 2")
+    _ = simulate(only: [], () => tasks.map(lists, levels => {
+      for _ in 0..2 {
+        expect ask_as(levels, "LEVELS {levels}") == "OK {levels}"
+        _ = ask_as(levels, "ADVANCE 1")
+      }
+    }))
+
+    last = lists.find(ask("LEVELS high_wind").trim_prefix("OK ")) else panic("nobody set that")
+    expect field(ask("STATUS"), "levels") == ["high_wind:28", "high_wind:25", "none"][last]
+
+    // No two lists share a level, so every change from a level is a reset.
+    var standing = "none"
+    for special in poll_as("desk", 1) {
+      expect field(special, "levels") != standing
+      expect field(special, "reasons")
+        == if standing == "none" { "high_wind:began" } else { "high_wind:reset" }
+      standing = field(special, "levels")
+    }
+
+    expect standing == field(ask("STATUS"), "levels")
   })
 }
 

@@ -1,5 +1,5 @@
-// Checks the built server on real sockets, with the largest script, many callers, a full archive
-// and the top speed.
+// Checks the built server on real sockets, with the largest script, the longest lists of levels,
+// many callers, a full archive and the top speed.
 import exec
 import io
 import net
@@ -30,6 +30,21 @@ fn next_line(edit caller: listener.Connection) -> Text { caller.read_line(4096).
 
 fn check(is_right: Bool, reply: Str) {
   if not is_right { panic("unexpected reply: {reply}") }
+}
+
+fn set_most_levels(port: net.Port) {
+  socket = net.connect("127.0.0.1", port)
+  var caller = listener.wrap_outgoing(socket.id(), 120s)
+  for levels in [
+    "high_wind 10 25 34 48 64 100",
+    "strong_gusts 20 35 50 65 80 100",
+    "low_ceiling 10000 8000 1000 500 300 200",
+    "heavy_rain 2 8 20 50 200 500",
+    "low_pressure 1100 990 970 950 500 300",
+  ] {
+    reply = ask(edit caller, "LEVELS {levels}")
+    check(reply == "OK {levels}", reply)
+  }
 }
 
 // Thirty callers take the longest step at once, often enough to overfill the archive.
@@ -107,6 +122,7 @@ fn main() {
     else panic("the server didn't start")
   if Exec.stream(server, :output)?.next() is none { panic("the server didn't start") }
 
+  set_most_levels(port)
   advance_together(port)
   read_archive(port)
   if exec.stop(server, :term, 10s) is not :exited(0) { panic("the server didn't stop cleanly") }
