@@ -54,6 +54,8 @@ pub fn Ladder.new(condition: Condition) -> Ladder {
 
 // The alarms are left for the next check, so a level that's back by then carries on as it was.
 pub fn Ladder.set_levels(edit self, take levels: Levels) {
+  proved require levels.condition == @levels.condition
+
   claim identical(self, Ladder { ..old self, levels })
 
   @levels = levels
@@ -65,7 +67,27 @@ pub fn Ladder.update(edit self, seen: Observation) -> Change? {
 
   stood_at = replace(edit @standing, none)
   @alarms.retain((level, _) => @levels.values.has(level))
-  for level in @levels.values {
+  for at, level in @levels.values {
+    invariant every other: Level {
+      if @levels.values[..at].has(other) {
+        is_checked((old self).alarm(other), @levels.condition.zone(other, seen), @alarm(other))
+      } else if @levels.values.has(other) {
+        identical(@alarm(other), (old self).alarm(other))
+      } else {
+        not @alarms.has(other)
+      }
+    }
+
+    invariant if @standing is some(worst) {
+      @levels.values[..at].has(worst) and @alarm(worst).is_raised
+    }
+
+    invariant every other in @levels.values[..at] {
+      if @alarm(other).is_raised {
+        @standing is some(worst) and not @levels.condition.is_worse(other, worst)
+      }
+    }
+
     edit alarm = @alarms.get_or_insert(level, Alarm())
     alarm.update(@levels.condition.zone(level, seen))
     if alarm.is_raised { @standing = level }
