@@ -21,7 +21,17 @@ pub type Ladder {
     }
   }
 
+  // The clear minutes that a level has counted are the latest that were checked.
+  claim every level: Level { @was_clear(level, @alarm(level).clear_minutes) }
+
 pub spec fn Ladder.alarm(self, level: Level) -> Alarm { @alarms.get(level) else Alarm() }
+
+// Whether the latest so many minutes were all clear of a level.
+pub spec fn Ladder.was_clear(self, level: Level, minutes: Int) -> Bool {
+  minutes <= @checked.size and every at, seen in @checked {
+    if at >= @checked.size - minutes { @levels.condition.zone(level, seen) is :clear }
+  }
+}
 
 // Whether `after` is `before` with one more minute checked, and `told` is just what changed in it.
 pub spec fn is_updated(before: Ladder, seen: Observation, told: [Change], after: Ladder) -> Bool {
@@ -36,6 +46,7 @@ pub spec fn is_updated(before: Ladder, seen: Observation, told: [Change], after:
   }
 
   told == expected
+    and told.is_empty() == (after.standing == before.standing)
     and after.levels == before.levels
     and after.changes == before.changes + told
     and after.checked == before.checked + [seen]

@@ -1,10 +1,10 @@
 // The reports that the station issues, and how they're written.
-import ./conditions { Condition }
+import ./conditions { Condition, Level }
 import ./ladder { Change }
 import ./logbook { Note }
 import ./observation { Observation, field }
 import ./rain { Period, TipRange }
-import ./specials { Reason, Standing, changes_in }
+import ./specials { Reason, Standing, changes_in, level_in }
 
 pub type Kind = routine(rain: Period) | special(reasons: List<Reason>, standings: List<Standing>)
 
@@ -14,6 +14,15 @@ pub data Report { kind: Kind, observation: Observation, notes: List<Note> }
 pub spec fn told_changes(reports: [Report], condition: Condition) -> [Change] {
   reports.flat_map(report => if report.kind is :special(reasons, _) {
     changes_in(reasons, condition)
+  } else {
+    []
+  })
+}
+
+// Where each special among these reports puts one condition, in order.
+pub spec fn told_levels(reports: [Report], condition: Condition) -> [Level?] {
+  reports.flat_map(report => if report.kind is :special(_, standings) {
+    [level_in(standings, condition)]
   } else {
     []
   })

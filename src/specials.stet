@@ -19,6 +19,11 @@ pub spec fn changes_in(reasons: [Reason], condition: Condition) -> [Change] {
   reasons.filter(reason => reason.condition == condition).map(reason => reason.change)
 }
 
+// Where these standings put one condition.
+pub spec fn level_in(standings: [Standing], condition: Condition) -> Level? {
+  standings.first_where(standing => standing.condition == condition)?.level
+}
+
 pub fn Watch.new() -> Watch {
   Watch { ladders: arrays.map(Condition.all, condition => Ladder(condition)) }
 }
@@ -57,6 +62,8 @@ pub fn Watch.update(edit self, seen: Observation) -> List<Reason> {
 }
 
 pub fn Watch.standings(self) -> List<Standing> {
+  claim every condition: Condition { level_in(result, condition) == @ladder(condition).standing }
+
   Condition.all.filter_map(condition => {
     Standing { condition, level: try @ladder(condition).standing }
   })

@@ -3,7 +3,7 @@
 import shared_state { SharedState, Visitor }
 import ./archive { Archive }
 import ./conditions { Condition, Levels }
-import ./report { told_changes, told_tips }
+import ./report { told_changes, told_levels, told_tips }
 import ./script { Script }
 import ./station { Station }
 import ./station_time { Minutes }
@@ -29,7 +29,14 @@ pub type State { pub readonly station: Station, pub readonly archive: Archive }
     told_changes(@archive.reports, condition) == @station.watch.ladder(condition).changes
   }
 
-  // So is each period of the rain gauge, of which there's one for every hour so far.
+  // It stands where the latest special put it, or at no level before the first.
+  claim every condition: Condition {
+    told = told_levels(@archive.reports, condition)
+    @station.watch.ladder(condition).standing
+      == if told.is_empty() { none } else { told[told.size - 1] }
+  }
+
+  // Each period of the rain gauge is in exactly one report too, and there's one for every hour.
   claim told_tips(@archive.reports) == @station.gauge.closed
   claim @station.gauge.closed.size == @station.now / 3600
 
@@ -76,4 +83,14 @@ pub fn State.ice(edit self, instrument: Instrument, minutes: Minutes) {
   @station.ice(instrument, minutes)
 }
 
-pub fn State.set_levels(edit self, take levels: Levels) { @station.set_levels(levels) }
+pub fn State.set_levels(edit self, take levels: Levels) {
+  // It replaces just that condition's list, and changes no standing.
+  claim every condition: Condition {
+    before = (old @station).watch.ladder(condition)
+    after = @station.watch.ladder(condition)
+    after.standing == before.standing
+      and after.levels == if condition == levels.condition { levels } else { before.levels }
+  }
+
+  @station.set_levels(levels)
+}

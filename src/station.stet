@@ -6,7 +6,7 @@ import ./observation { Observation }
 import ./pressure { PressureReading }
 import ./quality { Channel, Flaw, Raw, finding, good_count, new_channel }
 import ./rain { Gauge }
-import ./report { Kind, Report, told_changes }
+import ./report { Kind, Report, told_changes, told_levels }
 import ./script { Fault, Script }
 import ./sensors { Sensors }
 import ./sky { Echo }
@@ -153,6 +153,26 @@ pub fn Station.tick(edit self) -> List<Report> {
         told_changes(result, condition),
         @watch.ladder(condition),
       )
+    }
+  }
+
+  // A special gives the standing of every condition, and without a special none changes.
+  claim every condition: Condition {
+    standing = @watch.ladder(condition).standing
+    match told_levels(result, condition) {
+      [] => standing == (old @watch).ladder(condition).standing
+      [told] => told == standing
+      else => false
+    }
+  }
+
+  // A condition only eases or ends after ten minutes that were clear of the level that it leaves,
+  // and never because that level was removed.
+  claim every condition: Condition {
+    if told_changes(result, condition).any(change => change is :eased | :ended) {
+      (old @watch).ladder(condition).standing is some(left)
+        and @watch.ladder(condition).levels.values.has(left)
+        and @watch.ladder(condition).was_clear(left, 10)
     }
   }
 
