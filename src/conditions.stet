@@ -51,11 +51,21 @@ pub fn Condition.zone(self, level: Level, seen: Observation) -> Zone {
   }
 }
 
+// To reach a level is to reach every milder one, and to be clear of it is to be clear of any worse.
+pub proof fn zones_nest(condition: Condition, mild: Level, worse: Level, seen: Observation) {
+  require not condition.is_worse(mild, worse)
+
+  claim if condition.zone(worse, seen) is :beyond { condition.zone(mild, seen) is :beyond }
+  claim if condition.zone(mild, seen) is :clear { condition.zone(worse, seen) is :clear }
+}
+
 // A whole number is under this exactly when it's under that percentage of the level, unrounded.
 fn margin(level: Level, percent: u8) -> Int { (level * percent).ceil_div(100) }
 
 // Gusts can carry the mean right across its margin, so it's only clear once they've dropped too.
 fn high_wind_zone(level: Level, seen: Observation) -> Zone {
+  claim if result is :clear { seen.peak_knots is some(peak) and 100 * peak < 140 * level }
+
   zone = zone_of(seen.wind?.knots, begins_at: level, clear_below: margin(level, 80))
   if zone is not :clear { return zone }
   peak = seen.peak_knots else return :missing

@@ -1,7 +1,7 @@
 // Decides where one condition stands. Each of its levels has an alarm of its own, and it stands at
 // the worst one that's raised.
 import ./alarm { Alarm, is_checked }
-import ./conditions { Condition, Level, Levels }
+import ./conditions { Condition, Level, Levels, zones_nest }
 import ./observation { Observation }
 
 pub type Change = began | worsened | eased | ended | reset
@@ -12,6 +12,7 @@ pub type Ladder {
   pub readonly standing: Level? = none,
   pub readonly checked: ProofOnly<List<Observation>> = proof_only([]),
   pub readonly changes: ProofOnly<List<Change>> = proof_only([]),
+  pub readonly has_kept_defaults: ProofOnly<Bool> = proof_only(true),
 }
   // It stands at the worst of its levels in force, and at none only if none is.
   claim if @standing is some(level) { @alarm(level).is_raised }
@@ -23,6 +24,19 @@ pub type Ladder {
 
   // The clear minutes that a level has counted are the latest that were checked.
   claim every level: Level { @was_clear(level, @alarm(level).clear_minutes) }
+
+  // While it keeps its default levels, it's in force exactly when the first of them is, since that
+  // one is the first in and the last out.
+  claim if @has_kept_defaults {
+    first = @alarm(@levels.condition.defaults[0])
+    @levels.values == @levels.condition.defaults
+      and (@standing is not none) == first.is_raised
+      and every level: Level { outlasts(first, @alarm(level)) }
+  }
+
+spec fn outlasts(mild: Alarm, worse: Alarm) -> Bool {
+  if worse.is_raised { mild.is_raised and mild.clear_minutes <= worse.clear_minutes }
+}
 
 pub spec fn Ladder.alarm(self, level: Level) -> Alarm { @alarms.get(level) else Alarm() }
 
@@ -48,6 +62,7 @@ pub spec fn is_updated(before: Ladder, seen: Observation, told: [Change], after:
   told == expected
     and told.is_empty() == (after.standing == before.standing)
     and after.levels == before.levels
+    and after.has_kept_defaults == before.has_kept_defaults
     and after.changes == before.changes + told
     and after.checked == before.checked + [seen]
     and every level: Level {
@@ -60,6 +75,8 @@ pub spec fn is_updated(before: Ladder, seen: Observation, told: [Change], after:
 }
 
 pub fn Ladder.new(condition: Condition) -> Ladder {
+  claim result.has_kept_defaults
+
   Ladder { levels: Levels { condition, values: condition.defaults } }
 }
 
@@ -67,8 +84,10 @@ pub fn Ladder.new(condition: Condition) -> Ladder {
 pub fn Ladder.set_levels(edit self, take levels: Levels) {
   proved require levels.condition == @levels.condition
 
-  claim identical(self, Ladder { ..old self, levels })
+  claim identical(self, Ladder { ..old self, levels, has_kept_defaults: @has_kept_defaults })
+  claim @has_kept_defaults == (old @has_kept_defaults and levels == old @levels)
 
+  @has_kept_defaults = proof_only(@has_kept_defaults and levels == @levels)
   @levels = levels
 }
 
@@ -102,6 +121,15 @@ pub fn Ladder.update(edit self, seen: Observation) -> Change? {
     edit alarm = @alarms.get_or_insert(level, Alarm())
     alarm.update(@levels.condition.zone(level, seen))
     if alarm.is_raised { @standing = level }
+  }
+
+  spec first = @levels.values[0]
+  prove every level in @levels.values {
+    if outlasts((old self).alarm(first), (old self).alarm(level)) {
+      outlasts(@alarm(first), @alarm(level))
+    }
+  } by {
+    zones_nest(@levels.condition, first, level, seen)
   }
 
   @checked = proof_only(@checked + [seen])

@@ -10,7 +10,7 @@ import ./report { Kind, Report, told_changes, told_levels }
 import ./script { Fault, Script }
 import ./sensors { Sensors }
 import ./sky { Echo }
-import ./specials { Watch }
+import ./specials { Watch, changes_in }
 import ./station_time { Minutes, Time, hour, minute, sample_interval }
 import ./units { Instrument }
 import ./wind { WindReading }
@@ -30,6 +30,15 @@ pub type Station {
   // Only its switch begins or ends maintenance, and nothing is ever struck from the logbook.
   claim every method except [set_maintenance] { @in_maintenance == old @in_maintenance }
   claim every method { (old @logbook.entries).is_prefix_of(@logbook.entries) }
+
+  // Only the desk changes the levels.
+  claim every method except [set_levels] {
+    every condition: Condition {
+      @watch.ladder(condition).levels == (old @watch).ladder(condition).levels
+        and @watch.ladder(condition).has_kept_defaults
+          == (old @watch).ladder(condition).has_kept_defaults
+    }
+  }
 
 // The times of the samples for which the logbook has this instrument in maintenance.
 spec fn Station.service_times(self, instrument: Instrument) -> [Time] {
@@ -197,6 +206,13 @@ pub fn Station.tick(edit self) -> List<Report> {
 
   seen = @observe()
   reasons = @watch.update(seen)
+
+  // The claim about high wind rests on this, and is slow to prove without it.
+  prove if changes_in(reasons, :high_wind).any(change => change is :eased | :ended) {
+    (old @watch).ladder(:high_wind).standing is some(left)
+      and Condition.high_wind.zone(left, seen) is :clear
+  }
+
   if not reasons.is_empty() {
     kind = Kind.special(reasons, @watch.standings())
     reports.push(Report { kind, observation: seen, notes: @notes() })
