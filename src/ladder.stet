@@ -61,6 +61,9 @@ pub spec fn is_updated(before: Ladder, seen: Observation, told: [Change], after:
 
   told == expected
     and told.is_empty() == (after.standing == before.standing)
+    and (if told is [:eased] | [:ended] {
+      before.standing is some(left) and after.was_clear(left, 10)
+    })
     and after.levels == before.levels
     and after.has_kept_defaults == before.has_kept_defaults
     and after.changes == before.changes + told
