@@ -1,5 +1,4 @@
 // Checks every condition each minute, and gives the reasons for a special report.
-import arrays
 import ./conditions { Condition, Level, Levels }
 import ./ladder { Change, Ladder, is_updated }
 import ./observation { Observation }
@@ -25,7 +24,15 @@ pub spec fn level_in(standings: [Standing], condition: Condition) -> Level? {
 }
 
 pub fn Watch.new() -> Watch {
-  Watch { ladders: arrays.map(Condition.all, condition => Ladder(condition)) }
+  Watch {
+    ladders: [
+      Ladder(:high_wind),
+      Ladder(:strong_gusts),
+      Ladder(:low_ceiling),
+      Ladder(:heavy_rain),
+      Ladder(:low_pressure),
+    ],
+  }
 }
 
 pub fn Watch.set_levels(edit self, take levels: Levels) {
