@@ -124,12 +124,12 @@ so they don't rule out a panic.
 2. **Tips.** Every tip that the station has read belongs to exactly one period. A period ends on each
    hour and at no other time, and is in exactly one numbered routine report. That the simulated
    gauge hands over all of its bucket's tips is only tested.
-3. **Specials.** Every condition is checked on every minute, against the observation that any report
-   of that minute carries. It begins in the first minute that it's beyond its threshold, and ends
-   only in its tenth clear minute running. So one that's never clear is reported at most once,
-   however it hovers. Each beginning and end is in exactly one numbered special, in order, and no
-   special tells of any other. Apart from rule 9, which values count as beyond or clear is only
-   tested, and so is that steady cloud or gusts don't swing between the two.
+3. **Specials.** Each of a condition's levels is checked on every minute, against the observation
+   that any report of that minute carries. It comes into force in the first minute that it's
+   reached, and goes out only in its tenth clear minute running, or when a check finds it removed.
+   So a level that's kept and never clear comes into force at most once, however the value hovers.
+   Apart from rule 9, which values reach a level or are clear of it is only tested, and so is that
+   steady cloud or gusts don't swing between the two.
 4. **Bad samples.** A wind, pressure or cloud sample is good exactly when it wasn't taken in
    maintenance, isn't one of four running that are alike or silent (apart from a clear sky), and
    isn't a spike. A wind sample is a spike if it's over 250 knots. The other two are spikes unless
@@ -150,11 +150,22 @@ so they don't rule out a panic.
 8. **Gusts.** No wind reading over 250 knots is good, and no slower one is rejected for how far it
    is from those around it. That every scripted gust reads under that limit, and every scripted
    spike over it, is only tested.
-9. **High wind.** It's never said to have ended while the peak is 35 knots or more, or is missing.
+9. **High wind.** It's never said to have eased or ended while the peak is missing, or is 140% or
+   more of the level that it leaves.
 10. **Rain totals.** An hour has a total exactly when none of its rain samples was rejected. The
     total is 0.2 mm for every one of that hour's tips, and none is still waiting in the gauge. That
     each simulated fault of the gauge gets a sample rejected is only tested.
+11. **Standings.** A condition stands at the worst of its levels in force, and that's where the
+    latest special put it. Each change of standing is in exactly one numbered special, in order,
+    with the reason that's described above, and no reason is given without a change. Setting a list
+    replaces just that list, and changes no standing. Which lists are allowed, and which way is
+    worse for each condition, are only tested.
+12. **Easing.** A condition is only said to have eased or ended if the level that it leaves is still
+    on its list, and the last ten minutes were all clear of it.
+13. **Default levels.** Until its list is changed, a condition is in force exactly when its first
+    level is. That the first levels and their margins are those in the table is only tested.
 
 Reading commands and scripts, passing each command to the station, keeping pace with the real clock,
 and the text of reports and replies are only tested. One test reads `NOW` on every minute of the
 built-in day, works out the specials from the table above, and expects polling to give just those.
+Another does the same in wild weather, while the levels keep changing.
