@@ -100,6 +100,8 @@ pub fn Ladder.update(edit self, seen: Observation) -> Change? {
 
   stood_at = replace(edit @standing, none)
   @alarms.retain((level, _) => @levels.values.has(level))
+
+  // The list has the mildest first, so the last level that is in force is the worst.
   for at, level in @levels.values {
     invariant every other: Level {
       if @levels.values[..at].has(other) {
@@ -126,6 +128,7 @@ pub fn Ladder.update(edit self, seen: Observation) -> Change? {
     if alarm.is_raised { @standing = level }
   }
 
+  // The claim about the default levels rests on this.
   spec first = @levels.values[0]
   prove every level in @levels.values {
     if outlasts((old self).alarm(first), (old self).alarm(level)) {
