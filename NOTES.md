@@ -25,6 +25,8 @@ None.
     leaves. Changing the levels never passes for better weather.
 13. With the default levels, a condition begins and ends in the same minutes as it would with just
     the first of them.
+14. Every wind sample counts toward exactly one routine report's hour peak. No gust is missed
+    because of where it falls in the hour, and none is the peak of two hours.
 
 ## Other rules that a user would notice
 - Wind, pressure and cloud samples are judged 15 seconds late, once the three after them are known.
@@ -42,7 +44,11 @@ None.
   doesn't make five. Layers whose bases round alike are reported as one.
 - The wind is `calm` if its mean rounds to 0 knots, and `variable` if its directions mostly cancel:
   the mean of their unit vectors is under 0.5 long, as for two winds over 120 degrees apart.
-- A sample that's taken on the hour belongs to the hour that ends there.
+- A sample that's taken on the hour belongs to the hour that ends there. But the hour's peak runs 15
+  seconds behind, so the wind samples of 00:59:50, 00:59:55 and 01:00:00 count toward that of 02:00.
+  Any maintenance or silence in those three is still noted at 01:00.
+- Rules 1 and 4 hold for the hour's peak too. With under 540 good samples of its 720, all three of
+  its fields are `missing`, even if a gust was measured in the rest of the hour.
 - Rain that falls on an iced gauge is lost. In an outage the bucket still tips, and those tips are
   rejected when the gauge next answers. If that's in a later hour, it has no total either.
 - Maintenance of the gauge that ends before the next sample is noted, but the hour keeps its total.
