@@ -167,17 +167,24 @@ pub spec fn is_nearest(rounded: Int, total: Int, count: Int) -> Bool {
   -count <= 2 * (rounded * count - total) <= count
 }
 
+const usual_good_percent: u8 = 75
+
+// Whether `count` good samples out of `window` are enough to give a value.
+pub fn is_enough(count: Size, window: Size, percent: u8 = usual_good_percent) -> Bool {
+  count * 100 >= window * percent
+}
+
 // The good readings among the latest `window` samples, or none if they're under `percent` of it.
 // Samples that haven't been taken yet count as bad.
 pub fn good_readings<T: Equal + Copy>(
   samples: [Sample<T>],
   window: Size,
-  percent: u8 = 75,
+  percent: u8 = usual_good_percent,
 ) -> List<T>? {
   claim (result is none) == (good_count(samples, window) * 100 < window * percent)
   claim if result is some(readings) { readings.size == good_count(samples, window) }
   claim if result is some(readings) { readings == good_ones(samples, window) }
 
   readings = samples.last_items(window).filter_map(sample => sample.reading())
-  if readings.size * 100 < window * percent { none } else { readings }
+  if is_enough(readings.size, window, percent) { readings } else { none }
 }

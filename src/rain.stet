@@ -3,7 +3,7 @@
 import ./quality {
   Raw, Sample, good_count, good_ones, good_readings, is_nearest, long_window, push_to_window,
 }
-import ./station_time { hour, sample_interval }
+import ./station_time { samples_per_hour }
 import ./units { Millimeters }
 
 // How many times the bucket has tipped since the gauge last answered.
@@ -17,8 +17,6 @@ const max_tips_per_sample = 5
 // A short gap can hide much of a shower, so the rate needs more of its samples than the other
 // instruments' values do.
 const min_good_percent = 95
-
-const samples_per_hour = hour / sample_interval
 
 // The tips after number `tips_before`, through number `last_tip`.
 pub data TipRange { tips_before: Int, last_tip: Int }

@@ -10,6 +10,7 @@ pub const day = 24 * hour
 // Every instrument is sampled once in this many seconds.
 pub const sample_interval = 5
 pub const samples_per_minute = minute / sample_interval
+pub const samples_per_hour = hour / sample_interval
 
 // How long a caller or a script may ask for something to last, which is up to a day.
 pub type Minutes = Int where 1 <= it <= day / minute

@@ -44,6 +44,10 @@ pub proof fn gusts_pass_and_spikes_do_not(seven: [Raw<WindReading>], reading: Wi
 // North is 360, as is the custom, so that a direction is never zero.
 pub type Direction = from(degrees: Int) | variable | calm
 
+pub fn direction_from(degrees: Bearing) -> Direction {
+  :from(if degrees == 0 { 360 } else { degrees })
+}
+
 pub data MeanWind { direction: Direction, knots: Int }
 
 // A peak counts as a gust if it's this many knots above the mean.
@@ -90,7 +94,7 @@ fn mean_direction(bearings: [Bearing]) -> Direction {
 
   if east.hypot(north) < min_steadiness * F64(bearings.size) { return :variable }
   angle = east.atan2(north).to_degrees().round().to_int() else panic("an angle is finite")
-  :from(if bearing(angle) == 0 { 360 } else { bearing(angle) })
+  direction_from(bearing(angle))
 }
 
 // The fastest sample of the last ten minutes.
@@ -112,4 +116,4 @@ pub fn peak_knots(samples: [Sample<WindReading>]) -> Int? {
 
 pub fn is_gust(peak: Int, mean: MeanWind) -> Bool { peak >= mean.knots + gust_margin }
 
-fn whole_knots(speed: Knots) -> Int { speed.to_int(:half_up) }
+pub fn whole_knots(speed: Knots) -> Int { speed.to_int(:half_up) }
