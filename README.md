@@ -29,7 +29,7 @@ Here is a session, as with `nc 127.0.0.1 9000`, in which `>` marks what the call
     > ADVANCE 10
     OK day=1 time=01:00:00
     > ROUTINE
-    OK 1 ROUTINE day=1 time=01:00:00 wind_dir=missing wind_kt=missing gust_kt=missing peak_kt=missing pressure_hpa=1007.7 sky=clear rain_mm_h=0.0 rain_mm=0.0 tips=none rejected_tips=0 notes=wind:stuck
+    OK 1 ROUTINE day=1 time=01:00:00 wind_dir=missing wind_kt=missing gust_kt=missing peak_kt=missing pressure_hpa=1007.7 sky=clear rain_mm_h=0.0 rain_mm=0.0 tips=none rejected_tips=0 hour_peak_kt=7 hour_peak_dir=341 hour_peak_time=00:11:25 notes=wind:stuck
     > HEATER wind on
     OK day=1 time=01:00:00
     > ADVANCE 15
@@ -68,9 +68,14 @@ An hour's rain total needs all 720 of its samples to be good.
 | `sky` | `clear`, or ten minutes' layers, as in `FEW008,BKN120`. Each has its cover, counting the layers below, and its base in hundreds of feet |
 | `rain_mm_h` | The rate over ten minutes |
 | `rain_mm`, `tips`, `rejected_tips` | In a routine report: the hour's total, the serial numbers of the bucket's 0.2 mm tips that belong to that hour, and how many of those came in rejected samples. A tip belongs to the hour in which the station reads it |
+| `hour_peak_kt`, `hour_peak_dir`, `hour_peak_time` | In a routine report: the hour's fastest good sample, gust or not, with its direction (`001` to `360`, or `calm` if its speed rounds to 0) and the `HH:MM:SS` when it was taken. Speeds are compared before they're rounded, and a tie goes to the latest |
 | `reasons` | In a special report: each condition whose standing changed, and how |
 | `levels` | In a special report: the standing of each condition in force, as in `high_wind:48,low_ceiling:500`, or `none` |
 | `notes` | Each instrument's `maintenance`, `heater`, `stuck`, `spike` or `silent` in the past hour |
+
+Like `peak_kt`, the hour's peak runs 15 seconds behind the clock, so the 02:00 report covers the
+samples taken from 00:59:50 through 01:59:45. If under 540 of those 720 are good, all three of its
+fields are `missing`.
 
 A wind reading over 250 knots is a spike, and is left out of every value. The readings can't tell a
 lone gust from a smaller spike, so a false reading of 250 knots or less would pass for a gust.

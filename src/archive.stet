@@ -37,7 +37,7 @@ fn numbered(number: Int, report: Report) -> Text { "{number} {report.text()}" }
 
 pub fn Archive.add(edit self, report: Report) {
   claim @reports == old @reports + [report] and @capacity == old @capacity
-  claim if report.kind is :routine(_) {
+  claim if report.kind is :routine(_, _) {
     @latest_routine == numbered(@issued, report) and @latest_special == old @latest_special
   } else {
     @latest_special == numbered(@issued, report) and @latest_routine == old @latest_routine
@@ -47,7 +47,7 @@ pub fn Archive.add(edit self, report: Report) {
   @issued += 1
   line = numbered(@issued, report)
   match report.kind {
-    :routine(_) => @latest_routine = line
+    :routine(_, _) => @latest_routine = line
     :special(_, _) => @latest_special = line
   }
 

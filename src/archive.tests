@@ -13,7 +13,7 @@ fn Archive.issue(edit self, count: Size) {
 
   rain = Period { tips: TipRange { tips_before: 0, last_tip: 0 }, rejected_tips: 0, total: none }
   for _ in 0..count {
-    @add(Report { kind: :routine(rain), observation, notes: [] })
+    @add(Report { kind: :routine(rain, none), observation, notes: [] })
   }
 }
 

@@ -31,7 +31,7 @@ pub spec fn Logbook.has_entry_after(self, note: Note, time: Int) -> Bool {
 }
 
 // The notes of the hour before `now`. That's all of a routine report's period, and covers every
-// sample that any value is made from.
+// sample that any value is made from, apart from the first three of the hour's peak.
 pub fn Logbook.recent(self, now: Time) -> List<Note> {
   claim every note: Note { result.has(note) == @has_entry_after(note, now - 3600) }
 

@@ -180,7 +180,8 @@ test "an hour with a shower in a short outage has no total, though a good tip fo
 test "an hour whose only shower fell on an iced gauge isn't called dry" with scenarios {
   with_day(plain_day(lines: "00:20 rain 150\n00:20 ice rain 2\n00:22 rain 0"), () => {
     _ = ask("ADVANCE 60")
-    expect ask("ROUTINE").ends_with(" rain_mm=missing tips=none rejected_tips=0 notes=rain:silent")
+    expect ask("ROUTINE").contains(" rain_mm=missing tips=none rejected_tips=0 ")
+    expect ask("ROUTINE").ends_with(" notes=rain:silent")
   })
 }
 
@@ -195,8 +196,81 @@ test "maintenance costs the hour its rain total, unless no sample is taken in it
     _ = ask("ADVANCE 60")
     expect ask("ROUTINE").contains(" rain_mm=12.0 tips=61-120 rejected_tips=0 ")
     for line in ["MAINTENANCE rain on", "MAINTENANCE rain off", "ADVANCE 60"] { _ = ask(line) }
+    expect ask("ROUTINE").contains(" rain_mm=12.0 tips=121-180 rejected_tips=0 ")
+    expect ask("ROUTINE").ends_with(" notes=rain:maintenance")
+  })
+}
+
+// The speed, direction and time of a routine report's peak.
+fn hour_peak(routine: Str) -> Text {
+  ["kt", "dir", "time"].map(part => field(routine, "hour_peak_{part}")).join(" ")
+}
+
+test "a squall between two hours is in the next routine report, and only that one" with scenarios {
+  lines = """
+    01:20 wind 270 10
+    01:25 wind 310 40 gusts 62
+    01:35 wind 310 40 gusts 62
+    01:40 wind 270 10
+    23:00 wind 270 10
+    """
+  with_day(plain_day(lines: lines), () => {
+    _ = ask("ADVANCE 120")
     expect ask("ROUTINE")
-      .ends_with(" rain_mm=12.0 tips=121-180 rejected_tips=0 notes=rain:maintenance")
+      == "OK 9 ROUTINE day=1 time=02:00:00 wind_dir=266 wind_kt=10 gust_kt=none peak_kt=11 "
+        + "pressure_hpa=1000.0 sky=clear rain_mm_h=0.0 rain_mm=0.0 tips=none rejected_tips=0 "
+        + "hour_peak_kt=61 hour_peak_dir=298 hour_peak_time=01:32:00 notes=none"
+    _ = ask("ADVANCE 60")
+    expect hour_peak(ask("ROUTINE")) == "11 263 02:59:40"
+  })
+}
+
+test "the hour's peak is the latest of equally fast samples, up to midnight" with scenarios {
+  with_day(plain_day(), () => {
+    _ = ask("ADVANCE 1440")
+    reports = poll_as("desk", 1)
+    expect reports.size == 24 and reports[23].starts_with("24 ROUTINE day=2 time=00:00:00 ")
+    expect hour_peak(reports[0]) == "11 281 00:59:15"
+    expect hour_peak(reports[23]) == "11 266 23:57:05"
+  })
+}
+
+test "an hour's last three wind samples count toward the next hour's peak" with scenarios {
+  lines = "00:58 wind 270 10\n00:59 wind 270 60\n01:00 wind 270 10\n23:00 wind 270 10"
+  with_day(plain_day(lines: lines), () => {
+    _ = ask("ADVANCE 120")
+    routines = poll_as("desk", 1).filter(line => line.contains(" ROUTINE "))
+    expect routines.map(line => hour_peak(line)) == ["65 263 00:59:05", "22 281 00:59:50"]
+  })
+}
+
+test "the hour's peak from due north is from 360" with scenarios {
+  with_day(plain_day(wind: "355 20 gusts 30"), () => {
+    _ = ask("ADVANCE 60")
+    expect field(ask("ROUTINE"), "peak_kt") == "29"
+    expect hour_peak(ask("ROUTINE")) == "30 360 00:47:45"
+  })
+}
+
+test "a still hour's peak is calm, at its last sample" with scenarios {
+  with_day(plain_day(wind: "270 0"), () => {
+    _ = ask("ADVANCE 60")
+    expect hour_peak(ask("ROUTINE")) == "0 calm 00:59:45"
+  })
+}
+
+test "the built-in day has its hours' peaks, in routine reports alone" with scenarios {
+  scenarios.run(main, settings: ["--listen", "127.0.0.1:8090", "--speed", "0"], () => {
+    _ = ask("ADVANCE 1440")
+    reports = poll_as("desk", 1)
+    expect reports.size == 41
+    expect reports[24].starts_with("25 ROUTINE day=1 time=15:00:00 ")
+    expect hour_peak(reports[24]) == "47 217 14:52:20"
+    expect reports[31].starts_with("32 ROUTINE day=1 time=17:00:00 ")
+    expect field(reports[31], "peak_kt") == "34" and hour_peak(reports[31]) == "41 294 16:00:10"
+    for line in reports + [ask("NOW"), ask("STATUS")] {
+      expect line.contains("hour_peak") == line.contains(" ROUTINE ")
+    }
   })
 }
 
@@ -465,7 +539,7 @@ test "iced cups are missing and never calm, until the heater clears them" with s
 
 test "maintenance hides only its own instrument's values, and is noted" with scenarios {
   (instrument, values) = each(
-    ("wind", "wind_dir wind_kt gust_kt peak_kt"),
+    ("wind", "wind_dir wind_kt gust_kt peak_kt hour_peak_kt hour_peak_dir hour_peak_time"),
     ("pressure", "pressure_hpa"),
     ("rain", "rain_mm_h rain_mm"),
     ("cloud", "sky"),

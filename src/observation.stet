@@ -4,7 +4,7 @@ import ./pressure { ReportedPressure }
 import ./sky { Layer }
 import ./station_time { Time }
 import ./units { Millimeters, Oktas }
-import ./wind { MeanWind }
+import ./wind { Direction, MeanWind }
 
 pub data Observation {
   at: Time,
@@ -21,7 +21,7 @@ pub fn field(name: Str, value: Text?) -> Text { "{name}={value else "missing"}" 
 pub fn Observation.text(self) -> Text {
   fields = [
     station_time.text(@at),
-    field("wind_dir", @wind.map(mean => direction_text(mean))),
+    field("wind_dir", @wind.map(mean => direction_text(mean.direction))),
     field("wind_kt", @wind.map(mean => "{mean.knots}")),
     field("gust_kt", @gust_text()),
     field("peak_kt", @peak_knots.map(peak => "{peak}")),
@@ -32,8 +32,8 @@ pub fn Observation.text(self) -> Text {
   fields.join(" ")
 }
 
-fn direction_text(mean: MeanWind) -> Text {
-  match mean.direction {
+pub fn direction_text(direction: Direction) -> Text {
+  match direction {
     :from(degrees) => degrees.zero_pad(3)
     :variable => "variable"
     :calm => "calm"

@@ -1,5 +1,5 @@
 // Decides which of a sensor's samples are good, and whether there are enough of them to report.
-import ./station_time { samples_per_minute }
+import ./station_time { sample_interval, samples_per_minute }
 
 // Why a sample was rejected.
 pub type Flaw = silent | stuck | spike | maintenance
@@ -24,6 +24,7 @@ pub trait Reading {
 // A sample is judged between this many samples on each side. Waiting for the later ones means that
 // even the first sample of a stuck run is rejected, and that a real step isn't taken for a spike.
 pub const neighbors = 3
+pub const verdict_delay = neighbors * sample_interval
 const context_size = 2 * neighbors + 1
 const stuck_run = neighbors + 1
 

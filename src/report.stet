@@ -1,12 +1,16 @@
 // The reports that the station issues, and how they're written.
 import ./conditions { Condition, Level }
+import ./hour_peak { HourPeak }
 import ./ladder { Change }
 import ./logbook { Note }
-import ./observation { Observation, field }
+import ./observation { Observation, direction_text, field }
 import ./rain { Period, TipRange }
 import ./specials { Reason, Standing, changes_in, level_in }
+import ./station_time { time_of_day_text }
 
-pub type Kind = routine(rain: Period) | special(reasons: List<Reason>, standings: List<Standing>)
+pub type Kind =
+  | routine(rain: Period, peak: HourPeak?)
+  | special(reasons: List<Reason>, standings: List<Standing>)
 
 pub data Report { kind: Kind, observation: Observation, notes: List<Note> }
 
@@ -30,12 +34,12 @@ pub spec fn told_levels(reports: [Report], condition: Condition) -> [Level?] {
 
 // The tips that each of the routine reports lists, in order.
 pub spec fn told_tips(reports: [Report]) -> [TipRange] {
-  reports.flat_map(report => if report.kind is :routine(period) { [period.tips] } else { [] })
+  reports.flat_map(report => if report.kind is :routine(period, _) { [period.tips] } else { [] })
 }
 
 pub fn Report.text(self) -> Text {
   body = match @kind {
-    :routine(rain) => "ROUTINE {@observation.text()} {period_text(rain)}"
+    :routine(rain, peak) => "ROUTINE {@observation.text()} {period_text(rain)} {peak_text(peak)}"
     :special(reasons, standings) =>
       "SPECIAL {@observation.text()} {reasons_field(reasons)} {levels_field(standings)}"
   }
@@ -65,6 +69,15 @@ fn period_text(period: Period) -> Text {
 
   total = field("rain_mm", period.total.map(total => total.text()))
   "{total} tips={numbers} rejected_tips={period.rejected_tips}"
+}
+
+fn peak_text(hour_peak: HourPeak?) -> Text {
+  fields = [
+    field("hour_peak_kt", hour_peak.map(peak => "{peak.knots}")),
+    field("hour_peak_dir", hour_peak.map(peak => direction_text(peak.direction))),
+    field("hour_peak_time", hour_peak.map(peak => time_of_day_text(peak.at))),
+  ]
+  fields.join(" ")
 }
 
 fn reasons_field(reasons: [Reason]) -> Text {

@@ -1,10 +1,11 @@
 // The station itself: it samples its sensors, checks what they say, and issues reports.
 import ./conditions { Condition, Levels }
+import ./hour_peak { PeakFinder }
 import ./ladder { is_updated }
 import ./logbook { Logbook, Note, Remark }
 import ./observation { Observation }
 import ./pressure { PressureReading }
-import ./quality { Channel, Flaw, Raw, finding, good_count, new_channel }
+import ./quality { Channel, Flaw, Raw, finding, good_count, new_channel, verdict_delay }
 import ./rain { Gauge }
 import ./report { Kind, Report, told_changes, told_levels }
 import ./script { Fault, Script }
@@ -21,6 +22,7 @@ pub type Station {
   pub readonly sensors: Sensors,
   in_maintenance: [Bool; 4] = [false; 4],
   anemometer: Channel<WindReading> = new_channel(),
+  peak_finder: PeakFinder = PeakFinder(),
   barometer: Channel<PressureReading> = new_channel(),
   ceilometer: Channel<Echo> = new_channel(),
   pub readonly gauge: Gauge = Gauge(),
@@ -120,15 +122,16 @@ pub fn Station.tick(edit self) -> List<Report> {
   }
 
   // A rain period ends on each hour and at no other time, and goes into one routine report.
-  claim result.count(report => report.kind is :routine(_)) == if @now % 3600 == 0 { 1 } else { 0 }
+  claim result.count(report => report.kind is :routine(_, _))
+    == if @now % 3600 == 0 { 1 } else { 0 }
   claim if @now % 3600 != 0 { @gauge.closed == old @gauge.closed }
   claim every report in result {
-    if report.kind is :routine(period) { @gauge.closed == old @gauge.closed + [period.tips] }
+    if report.kind is :routine(period, _) { @gauge.closed == old @gauge.closed + [period.tips] }
   }
 
   // That report has the period just as the gauge closed it, total and all.
   claim every report in result {
-    if report.kind is :routine(period) {
+    if report.kind is :routine(period, _) {
       any Gauge.close_period(_) returned closed { period == closed }
     }
   }
@@ -137,14 +140,14 @@ pub fn Station.tick(edit self) -> List<Report> {
   claim @gauge.has_gap
     == (@now % 3600 != 0 and (old @gauge.has_gap or @gauge.samples.last() is some(:rejected(_))))
   claim every report in result {
-    if report.kind is :routine(period) {
+    if report.kind is :routine(period, _) {
       (period.total is none) == (old @gauge.has_gap or @gauge.samples.last() is some(:rejected(_)))
     }
   }
 
   // An hour's total counts every one of its tips, and none is still waiting in the gauge.
   claim every report in result {
-    if report.kind is :routine(period) and period.total is some(total) {
+    if report.kind is :routine(period, _) and period.total is some(total) {
       total.units == 2 * (period.tips.last_tip - period.tips.tips_before)
         and @sensors.unread_tips == 0
     }
@@ -219,8 +222,8 @@ pub fn Station.tick(edit self) -> List<Report> {
   }
 
   if @now % hour == 0 {
-    period = @gauge.close_period()
-    reports.push(Report { kind: :routine(period), observation: seen, notes: @notes() })
+    kind = Kind.routine(@gauge.close_period(), @peak_finder.close_hour())
+    reports.push(Report { kind, observation: seen, notes: @notes() })
   }
 
   reports
@@ -234,6 +237,9 @@ fn Station.take_samples(edit self) {
   @barometer.add(@raw(:pressure, readings.pressure))
   @ceilometer.add(@raw(:cloud, readings.echo))
   @gauge.add(@raw(:rain, readings.tips))
+
+  wind_verdict = @anemometer.samples.last() else panic("it has just judged one")
+  @peak_finder.add(wind_verdict, @now - verdict_delay)
 
   @note_sample(:wind, readings.wind is none, finding(@anemometer.samples))
   @note_sample(:pressure, readings.pressure is none, finding(@barometer.samples))

@@ -112,7 +112,7 @@ fn Desk.check(edit self, report: Report) {
   noted =
     Set.of(report.notes.filter(note => note.remark is :maintenance).map(note => note.instrument))
   expect noted.has_all(@serviced_this_hour)
-  :routine(period) = report.kind else return
+  :routine(period, _) = report.kind else return
 
   expect noted == @serviced_this_hour and period.tips.tips_before == @last_tip
 
@@ -130,7 +130,7 @@ test "a real tip that falls in a chattering sample is rejected with it, and ther
   for _ in 0..2 { desk.tick() }
   desk.act(:fault(:spikes, :rain, 8))
   while desk.station.now < hour - sample_interval { desk.tick() }
-  expect desk.station.tick().last()?.kind is some(:routine(period))
+  expect desk.station.tick().last()?.kind is some(:routine(period, _))
     and period.total is none
     and period.rejected_tips == 32 * 20 + 8
 }
