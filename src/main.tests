@@ -274,6 +274,27 @@ test "the built-in day has its hours' peaks, in routine reports alone" with scen
   })
 }
 
+test "the hour's peak is missing once over a quarter of the hour is lost" with scenarios {
+  (minutes, expected) = each((14, "30 360 00:47:45"), (15, "missing missing missing"))
+
+  // The first hour also lacks the three samples from before midnight, so 15 minutes are too many.
+  with_day(plain_day(wind: "355 20 gusts 30"), () => {
+    for line in ["MAINTENANCE wind on", "ADVANCE {minutes}", "MAINTENANCE wind off"] {
+      _ = ask(line)
+    }
+
+    _ = ask("ADVANCE {60 - minutes}")
+    expect field(ask("ROUTINE"), "peak_kt") == "29" and hour_peak(ask("ROUTINE")) == expected
+  })
+}
+
+test "an hour of iced cups has no peak, and isn't called calm" with scenarios {
+  with_day(plain_day(lines: "00:00 ice wind 60"), () => {
+    _ = ask("ADVANCE 60")
+    expect hour_peak(ask("ROUTINE")) == "missing missing missing"
+  })
+}
+
 // The reasons of every special report so far.
 fn special_reasons() -> List<Text> {
   ask("REPORTS")
@@ -341,6 +362,7 @@ test "a wind spike is noted, and isn't reported as a gust" with scenarios {
   with_day(plain_day(lines: "00:55 spikes wind 1"), () => {
     _ = ask("ADVANCE 60")
     expect ask("ROUTINE").contains(" wind_kt=10 gust_kt=none peak_kt=11 ")
+    expect field(ask("ROUTINE"), "hour_peak_kt") == "11"
     expect field(ask("ROUTINE"), "notes") == "wind:spike" and ask("SPECIAL") == "ERR none_yet"
   })
 }

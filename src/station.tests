@@ -1,3 +1,4 @@
+import ./hour_peak { HourPeak }
 import ./quality { Sample }
 import ./script { Fault, FaultKind }
 import ./units { Instrument }
@@ -112,8 +113,9 @@ fn Desk.check(edit self, report: Report) {
   noted =
     Set.of(report.notes.filter(note => note.remark is :maintenance).map(note => note.instrument))
   expect noted.has_all(@serviced_this_hour)
-  :routine(period, _) = report.kind else return
+  :routine(period, hour_peak) = report.kind else return
 
+  expect hour_peak is not some(peak) or 20 <= peak.knots <= 32
   expect noted == @serviced_this_hour and period.tips.tips_before == @last_tip
 
   // A silence just before the hour may or may not leave a tip held over, which spoils the total.
@@ -247,6 +249,50 @@ test "neither wind condition eases or ends while the anemometer is still reading
         left = stood_at.get(reason.condition) else panic("it eased from no level")
         percent = if reason.condition is :high_wind { 140 } else { 85 }
         expect recent.all(speed => 100 * speed.to_int(:half_up) < percent * left)
+      }
+    }
+  }
+}
+
+// A plain model of the hour's peak, from every good reading so far and when it was taken.
+fn peak_before(end: Time, good: [(Time, WindReading)]) -> HourPeak? {
+  in_hour = good.filter(((at, _)) => end - 3610 <= at <= end - 15)
+  if in_hour.size < 540 { return none }
+  (at, fastest) = try in_hour.max_by(((taken_at, reading)) => (reading.speed.units, taken_at))
+  knots = (fastest.speed.units + 5) / 10
+  HourPeak {
+    knots,
+    direction: if knots == 0 { :calm } else { :from((fastest.from + 359) % 360 + 1) },
+    at,
+  }
+}
+
+test "each hour's peak is the plain model's, whatever callers and faults do" (
+  steps: [(Action, Pause); 12],
+  seed: Int,
+) {
+  wind = "wind 355 {each("0", "0.5", "2", "20 gusts 60")}"
+  var desk = Desk { station: steady_station("00:01 {wind}\n23:59 {wind}") }
+  desk.station.sensors = Sensors(seed)
+
+  // The twin reads the real wind, so each time comes from the clock as that sample is taken.
+  var twin = Sensors(seed), taken = List<(Time, WindReading)>(), good = List<(Time, WindReading)>()
+  for step, (action, pause) in steps {
+    desk.act(action)
+    edit station = desk.station
+
+    // After the last step, it goes on for two more hours.
+    for _ in 0..if step == steps.size - 1 { pause + 1440 } else { pause } {
+      real = twin.sample(station.script.weather_at(station.now)).wind else panic("it's sound")
+      reports = station.tick()
+      taken.push((station.now, real))
+      if station.anemometer.samples.last() is some(:good(_)) { good.push(taken[taken.size - 4]) }
+      for report in reports {
+        :routine(_, peak) = report.kind else continue
+        expect peak == peak_before(station.now, good)
+        if peak is some(highest) and report.observation.peak_knots is some(recent) {
+          expect highest.knots >= recent
+        }
       }
     }
   }

@@ -59,7 +59,8 @@ fn advance_together(port: net.Port) {
   if Set.of(replies.flat_map(times => times)).size != 450 { panic("two steps overlapped") }
 }
 
-// At 500 mm an hour, each report has to own the next 2,500 tips.
+// At 500 mm an hour, each report has to own the next 2,500 tips. It also has a peak of its own
+// hour.
 fn read_archive(port: net.Port) {
   socket = net.connect("127.0.0.1", port)
   var caller = listener.wrap_outgoing(socket.id(), 120s)
@@ -83,9 +84,27 @@ fn read_archive(port: net.Port) {
       check(line.starts_with("{first + page * 100 + index} ROUTINE "), line)
       before = last_tip else first_tip(line) - 1
       check(line.contains(" rain_mm=500.0 tips={before + 1}-{before + 2500} "), line)
+      check_hour_peak(line)
       last_tip = before + 2500
     }
   }
+}
+
+// A gust reads up to a tenth under the script's 200 knots, and every hour has some.
+fn check_hour_peak(line: Str) {
+  check(field(line, "hour_peak_kt").to_int() is some(knots) and 180 <= knots <= 200, line)
+  age = (seconds(field(line, "time")) - seconds(field(line, "hour_peak_time"))).floor_mod(86_400)
+  check(15 <= age <= 3610, line)
+}
+
+fn field(line: Str, name: Str) -> Str {
+  line.cut_text(" {name}=").1?.cut(' ').0 else panic("no {name} in {line}")
+}
+
+fn seconds(time: Str) -> Int {
+  [hour, minute, second] =
+    time.split(':').filter_map(part => part.to_int()) else panic("{time} isn't a time")
+  3600 * hour + 60 * minute + second
 }
 
 fn next_number(edit caller: listener.Connection) -> Int {
