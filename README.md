@@ -169,6 +169,10 @@ so they don't rule out a panic.
     on its list, and the last ten minutes were all clear of it.
 13. **Default levels.** Until its list is changed, a condition is in force exactly when its first
     level is. That the first levels and their margins are those in the table is only tested.
+14. **The hour's peak.** Each wind sample counts toward exactly one hour's peak, that of the report
+    from 15 seconds to an hour and 10 seconds after it. The peak is missing exactly when under 540
+    of those samples are good. Otherwise its speed, direction and time are those of the fastest good
+    one, and of the latest if several are as fast. That half a knot rounds up is only tested.
 
 Reading commands and scripts, passing each command to the station, keeping pace with the real clock,
 and the text of reports and replies are only tested. One test reads `NOW` on every minute of the

@@ -40,6 +40,19 @@ pub type State { pub readonly station: Station, pub readonly archive: Archive }
   claim told_tips(@archive.reports) == @station.gauge.closed
   claim @station.gauge.closed.size == @station.now / 3600
 
+  // The open hour has every wind sample since the last hour's peak was taken, once and in order.
+  claim @station.peak_finder.samples.size == @station.now % 3600 / 5
+  claim every index, timed in @station.peak_finder.samples {
+    timed.at == @station.now - @station.now % 3600 - 10 + 5 * index
+  }
+
+  // Each report's peak is from its own hour, so no sample is the peak of two.
+  claim every report in @archive.reports {
+    if report.kind is :routine(_, some(peak)) {
+      report.observation.at - 3610 <= peak.at <= report.observation.at - 15
+    }
+  }
+
 fn State.visit_tables(edit self, edit visitor: Visitor) { @archive.visit_tables(edit visitor) }
 
 pub fn new(take day: Script, seed: Int) -> SharedState<State> {
@@ -63,6 +76,9 @@ fn State.tick(edit self) {
   claim any Station.tick(_) returned issued { @archive.reports == old @archive.reports + issued }
 
   reports = @station.tick()
+
+  // The claim about the rain's periods rests on this, and is slow to prove without it.
+  prove @station.gauge.closed == old @station.gauge.closed + told_tips(reports)
   for at, report in reports {
     invariant @archive.reports == old @archive.reports + reports[..at]
     invariant @archive.capacity == 10_000

@@ -1,6 +1,6 @@
 // The station itself: it samples its sensors, checks what they say, and issues reports.
 import ./conditions { Condition, Levels }
-import ./hour_peak { PeakFinder }
+import ./hour_peak { PeakFinder, TimedSample, is_peak_of }
 import ./ladder { is_updated }
 import ./logbook { Logbook, Note, Remark }
 import ./observation { Observation }
@@ -22,7 +22,7 @@ pub type Station {
   pub readonly sensors: Sensors,
   in_maintenance: [Bool; 4] = [false; 4],
   anemometer: Channel<WindReading> = new_channel(),
-  peak_finder: PeakFinder = PeakFinder(),
+  pub readonly peak_finder: PeakFinder = PeakFinder(),
   barometer: Channel<PressureReading> = new_channel(),
   ceilometer: Channel<Echo> = new_channel(),
   pub readonly gauge: Gauge = Gauge(),
@@ -47,6 +47,11 @@ spec fn Station.service_times(self, instrument: Instrument) -> [Time] {
   @logbook.entries
     .filter(entry => entry.note.instrument == instrument and entry.note.remark is :maintenance)
     .map(entry => entry.at)
+}
+
+// The latest wind sample to be judged, which was taken three samples ago.
+spec fn Station.latest_wind(self) -> TimedSample {
+  TimedSample { sample: @anemometer.samples.last() else :rejected(:silent), at: @now - 15 }
 }
 
 pub fn Station.new(take day: Script, seed: Int) -> Station {
@@ -150,6 +155,16 @@ pub fn Station.tick(edit self) -> List<Report> {
     if report.kind is :routine(period, _) and period.total is some(total) {
       total.units == 2 * (period.tips.last_tip - period.tips.tips_before)
         and @sensors.unread_tips == 0
+    }
+  }
+
+  // The verdict on the wind sample of 15 seconds ago joins the open hour. On the hour, the routine
+  // report has the peak of just those samples, and the next hour begins with none.
+  claim @peak_finder.samples
+    == if @now % 3600 == 0 { [] } else { old @peak_finder.samples + [@latest_wind()] }
+  claim every report in result {
+    if report.kind is :routine(_, peak) {
+      is_peak_of(peak, old @peak_finder.samples + [@latest_wind()])
     }
   }
 
