@@ -122,44 +122,44 @@ ceilometer. The checks aren't told of it, and have to find it in the readings.
 
 ## What's proved
 The numbers are those of the rules in [NOTES.md](NOTES.md). The proofs cover the calls that return,
-so they don't rule out a panic.
+so they don't rule out a panic. [REVIEWS.md](REVIEWS.md) has the known bugs.
 
-1. **Missing values.** Each value in an observation is missing exactly when too few of its
-   instrument's samples were judged good. Writing it as `missing`, and `gust_kt`, are only tested.
-2. **Tips.** Every tip that the station has read belongs to exactly one period. A period ends on each
-   hour and at no other time, and is in exactly one numbered routine report. That the simulated
-   gauge hands over all of its bucket's tips is only tested.
-3. **Specials.** Each of a condition's levels is checked on every minute, against the observation
-   that any report of that minute carries. It comes into force in the first minute that it's
-   reached, and goes out only in its tenth clear minute running, or when a check finds it removed.
-   So a level that's kept and never clear comes into force at most once, however the value hovers.
-   Apart from rule 9, which values reach a level or are clear of it is only tested, and so is that
-   steady cloud or gusts don't swing between the two.
-4. **Bad samples.** A wind, pressure or cloud sample is good exactly when it wasn't taken in
-   maintenance, isn't one of four running that are alike or silent (apart from a clear sky), and
-   isn't a spike. A wind sample is a spike if it's over 250 knots. The other two are spikes unless
-   three of their six neighbors agree with them. To agree is to be within 1 hPa, or for neither to
-   be a hit above 30,000 feet. A rain sample is good unless it's silent, is taken in maintenance,
-   has over five tips, or has tips held over from a silence. The mean speed, the peak, the pressure
-   and the rain rate are those of just the good samples, rounded, and the direction is worked out
-   from them too. Each layer's base is a good hit's height, rounded. That these checks catch the
-   simulated ice and spikes is only tested, as is how hits are grouped into layers, and their cover.
-5. **North.** Averaging directions, and when they're `variable`, are only tested.
-6. **Maintenance.** It's logged when it's switched on, and at each sample while it lasts. A report
-   has a note exactly if that note was logged in the hour before. Logging the other kinds of note is
+1. **Missing values.** Each value in an observation, apart from `gust_kt`, is missing exactly when
+   too few of its instrument's samples were judged good.
+2. **Tips.** Every tip that the station has read belongs to exactly one hour, and each hour is in
+   exactly one numbered routine report. An hour ends on the hour, and at no other time.
+3. **Specials.** Each level is checked every minute, against the values that a report of that minute
+   would give. It comes into force in the first minute that it's reached, and goes out only in its
+   tenth clear minute running, or when a check finds it removed. So a value may hover at a level
+   without bringing it in again, as long as it isn't clear for ten minutes. Steady gusts or patchy
+   cloud can be clear for that long by chance, though rarely. Apart from rule 9, which values reach
+   a level or are clear of it is only tested.
+4. **Bad samples.** The mean speed, the peak, the pressure and the rain rate are those of just the
+   good samples, rounded. The direction is worked out from good samples too, and each layer's base
+   is a good hit's rounded height. A sample is good unless it's silent, is taken in maintenance, or
+   fails one of these checks:
+   - Wind, pressure and cloud: it's one of four running that are alike or silent. A clear sky is
+     exempt. The time before the station starts counts as silence, so the very first sample fails.
+   - Wind: it's over 250 knots.
+   - Pressure: fewer than three of its six neighbors are within 1 hPa of it. Stuck neighbors count,
+     so a spike that matches them passes.
+   - Cloud: it's a hit above 30,000 feet, or over three of its six neighbors are that or silent.
+   - Rain: it has over five tips, or has any tips just after a silence.
+5. **North.** None of this rule is proved. Averaging directions, and when they're `variable`, are
    only tested.
+6. **Maintenance.** If an instrument was put into maintenance, or sampled during it, in the hour
+   before a report, that report notes it. That it isn't noted at other times is only tested, and so
+   are the other kinds of note.
 7. **Polling.** Within one run, reports are numbered from 1 as they're issued, and keep their
    numbers. Asking for any of the latest 10,000 gives that report and those after it, up to 100,
    with none skipped or repeated. An older number is refused as expired, with the oldest that's
    kept.
 8. **Gusts.** No wind reading over 250 knots is good, and no slower one is rejected for how far it
-   is from those around it. That every scripted gust reads under that limit, and every scripted
-   spike over it, is only tested.
+   is from those around it.
 9. **High wind.** It's never said to have eased or ended while the peak is missing, or is 140% or
    more of the level that it leaves.
 10. **Rain totals.** An hour has a total exactly when none of its rain samples was rejected. The
-    total is 0.2 mm for every one of that hour's tips, and none is still waiting in the gauge. That
-    each simulated fault of the gauge gets a sample rejected is only tested.
+    total is 0.2 mm for every one of that hour's tips, and none is still waiting in the gauge.
 11. **Standings.** A condition stands at the worst of its levels in force, and that's where the
     latest special put it. Each change of standing is in exactly one numbered special, in order,
     with the reason that's described above, and no reason is given without a change. Setting a list
@@ -168,13 +168,20 @@ so they don't rule out a panic.
 12. **Easing.** A condition is only said to have eased or ended if the level that it leaves is still
     on its list, and the last ten minutes were all clear of it.
 13. **Default levels.** Until its list is changed, a condition is in force exactly when its first
-    level is. That the first levels and their margins are those in the table is only tested.
-14. **The hour's peak.** Each wind sample counts toward exactly one hour's peak, that of the report
-    from 15 seconds to an hour and 10 seconds after it. The peak is missing exactly when under 540
-    of those samples are good. Otherwise its speed, direction and time are those of the fastest good
-    one, and of the latest if several are as fast. That half a knot rounds up is only tested.
+    level is. That the default levels are those in the table is only tested.
+14. **The hour's peak.** Every wind sample belongs to exactly one routine report's hour, which runs
+    15 seconds behind the clock. The peak is missing exactly when under 540 of the hour's samples
+    are good. Otherwise its speed, direction and time are those of the fastest good sample, and of
+    the latest if several are as fast. A gust in a sample that rule 4 rejects is still missed.
 
-Reading commands and scripts, passing each command to the station, keeping pace with the real clock,
-and the text of reports and replies are only tested. One test reads `NOW` on every minute of the
-built-in day, works out the specials from the table above, and expects polling to give just those.
-Another does the same in wild weather, while the levels keep changing.
+These are only tested:
+- The simulated sensors: that their ice, spikes and outages get samples rejected, that scripted
+  gusts stay under 250 knots, and that the gauge hands over all of its bucket's tips.
+- `gust_kt`, how hits are grouped into layers, each layer's cover, and which way a half is rounded.
+- Reading commands and scripts, passing each command to the station, and keeping pace with the real
+  clock.
+- The text of reports and replies, including the word `missing`.
+
+One test reads `NOW` on every minute of the built-in day, works out the specials from the table
+above, and expects polling to give just those. Another does the same in wild weather, while the
+levels keep changing.
