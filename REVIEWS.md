@@ -67,3 +67,42 @@ README.md or NOTES.md names each of these gaps. Each was tried, and could hurt t
    special has said that the station couldn't see the wind.
 
 The owner has already accepted that there's no sign-in, and that numbers begin again at a restart.
+
+## 2027-01-07, second review, at 4640580
+No new bug was found. The code is as it was at the review above, so its two bugs and four questions
+still stand. The cases here use the same defaults.
+
+### What was tried
+I read the program's code, and ran the built server where the review above hadn't:
+- 1,500 random six-hour scripts of changing weather, with faults and controls. Each minute's speeds,
+  pressure, rain rate and cloud bases, and each hour's rain total, were checked against the script.
+- Ice, heaters and maintenance between the minutes of a running clock, over scripted faults that
+  overlap and cross midnight. In about 230 days, no bad sample showed in a value.
+- 2,000 unchanging scripts near levels set by `LEVELS`, with up to eight close decks, for 8 days each.
+  Only patchy cloud ended a condition, four times, which is question 2 above.
+- 50,000 days of sound sensors. Chance runs of readings gave four false `pressure:stuck` notes (one
+  is seed 2759, at 06:00 on day 3) and one missing pressure with no note, as NOTES.md's rules allow.
+- 690,000 reports with many layers and notes, while another caller polled. It waited 0.08 seconds
+  at most, and the station used 9 MB.
+- A 400-second pause at `--speed 3600`, a restart while busy, a caller that types a key every 20
+  seconds, and one that closes its end in mid-command with 30,000 lines still to read.
+- The largest and smallest seeds, and a script that's a link, a pipe, a folder, endless or cut short.
+
+### For the owner to decide
+Each of these follows from a rule in README.md or NOTES.md. Each was tried, and could hurt the desk.
+
+5. **Should a squall that the station measured go without a special?** Add `01:15 spikes wind 35` to
+   the ticket's case 1, and send `ADVANCE 120`. The 02:00 report has `hour_peak_kt=61` and
+   `notes=wind:spike`, but there's no special at all, where there were seven. Two thirds of the
+   squall's samples were good, which leaves enough for the hour's peak but not for `peak_kt`.
+6. **Should stricter levels take down a warning while its value is missing?** With `wind 270 60`,
+   send `ADVANCE 20`, `ICE wind 30`, `ADVANCE 10`, `LEVELS high_wind 20 30 45 60` and `ADVANCE 30`.
+   The 00:31 special has `high_wind:reset`, and there's no high wind warning until 00:52. The last
+   known mean, about 60 knots, was well over three of the new levels.
+7. **Should a scripted step in pressure be called a spike?** With `pressure 1000` at 00:00 and 00:30,
+   and `pressure 988` at 00:31 and 23:00, the pressure is `missing` at 00:31. The 00:33 special and
+   the 01:00 report note `pressure:spike` against a sound barometer. No real pressure falls so fast,
+   but it's the plain way to script a crossing.
+
+Question 3 applies to ice too, though an iced gauge holds no tips back. With `rain 200` and
+`00:50 ice rain 10`, the 02:00 report has `rain_mm=missing rejected_tips=1 notes=none`.
