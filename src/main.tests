@@ -206,15 +206,16 @@ fn hour_peak(routine: Str) -> Text {
   ["kt", "dir", "time"].map(part => field(routine, "hour_peak_{part}")).join(" ")
 }
 
+const squall = """
+  01:20 wind 270 10
+  01:25 wind 310 40 gusts 62
+  01:35 wind 310 40 gusts 62
+  01:40 wind 270 10
+  23:00 wind 270 10
+  """
+
 test "a squall between two hours is in the next routine report, and only that one" with scenarios {
-  lines = """
-    01:20 wind 270 10
-    01:25 wind 310 40 gusts 62
-    01:35 wind 310 40 gusts 62
-    01:40 wind 270 10
-    23:00 wind 270 10
-    """
-  with_day(plain_day(lines: lines), () => {
+  with_day(plain_day(lines: squall), () => {
     _ = ask("ADVANCE 120")
     expect ask("ROUTINE")
       == "OK 9 ROUTINE day=1 time=02:00:00 wind_dir=266 wind_kt=10 gust_kt=none peak_kt=11 "
@@ -432,6 +433,21 @@ test "a wind that grows between two hours is reported at each worse standing" wi
       "01:46 high_wind:eased high_wind:48,strong_gusts:80",
       "01:50 high_wind:eased,strong_gusts:eased high_wind:25,strong_gusts:35",
     ]
+  })
+}
+
+test "a squall gets its gust warnings, though spikes leave the peak missing" with scenarios {
+  with_day(plain_day(lines: "{squall}\n01:15 spikes wind 35"), () => {
+    _ = ask("ADVANCE 150")
+    expect summaries() == [
+      "01:24 strong_gusts:began strong_gusts:35",
+      "01:25 strong_gusts:worsened strong_gusts:50",
+      "02:02 strong_gusts:ended none",
+    ]
+    expect poll_as("desk", 1)[2]
+      == "3 SPECIAL day=1 time=01:25:00 wind_dir=missing wind_kt=missing gust_kt=missing "
+        + "peak_kt=missing pressure_hpa=1000.0 sky=clear rain_mm_h=0.0 "
+        + "reasons=strong_gusts:worsened levels=strong_gusts:50 notes=wind:spike"
   })
 }
 
