@@ -203,6 +203,19 @@ pub fn Station.tick(edit self) -> List<Report> {
     }
   }
 
+  // No measured gust goes without its warning. If a good sample of the last ten minutes rounds to a
+  // level or more, that level or a worse one is in force, however many other samples were rejected.
+  claim every sample in @anemometer.samples {
+    gusts = @watch.ladder(:strong_gusts)
+    if @now % 60 == 0 and sample is :good(reading) {
+      every level in gusts.levels.values {
+        if reading.speed.units + 5 >= 10 * level {
+          gusts.standing is some(worst) and worst >= level
+        }
+      }
+    }
+  }
+
   // High wind only eases or ends when the peak is known, and is under 140% of the level it leaves.
   claim if told_changes(result, :high_wind).any(change => change is :eased | :ended) {
     (old @watch).ladder(:high_wind).standing is some(left)
