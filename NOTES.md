@@ -27,6 +27,8 @@ None.
     the first of them.
 14. Every wind sample counts toward exactly one routine report's hour peak. No gust is missed
     because of where it falls in the hour, and none is the peak of two hours.
+15. If a good wind sample reaches a level of `strong_gusts`, then that level or a worse one is in
+    force at the first check after the sample is judged.
 
 ## Other rules that a user would notice
 - Wind, pressure and cloud samples are judged 15 seconds late, once the three after them are known.
@@ -55,9 +57,10 @@ None.
 - A wind spike neither begins `strong_gusts` nor puts off its end, unless so many are rejected that
   the peak is missing.
 - A scripted gust comes by chance, about once in two minutes. So very rarely an unchanging script
-  has a real lull of some 20 minutes, which ends the wind's conditions.
-- A missing value neither brings a level into force nor takes it out, and starts its ten clear
-  minutes again.
+  has a real lull of some 20 minutes, which ends the wind's conditions. A chance gap in patchy cloud
+  ends `low_ceiling` in the same way.
+- A missing value takes no level out of force, and starts its ten clear minutes again. So a warning
+  stands for as long as its value is missing, whatever the weather does meanwhile.
 - A level that's removed and put back between two checks carries on as it was. If a check falls in
   between, it starts out of force.
 - Removing or adding a level that's milder than the standing gets no special. So a condition may

@@ -85,10 +85,13 @@ Each level is checked by itself, every minute, against the values as a report gi
 into force in the first minute that it's reached, and goes out in its tenth clear minute running.
 The margins aren't rounded.
 
+A missing value neither reaches a level nor is clear of it. But one good sample is enough to know
+that a gust came, so `strong_gusts` can begin or worsen while `peak_kt` says `missing`.
+
 | Condition | Default levels | Allowed | Level L is reached at | L is clear at |
 |-|-|-|-|-|
 | `high_wind` | 25 34 48 64 | 10 to 200 | a mean of L knots or more, whatever the peak | a mean under 80% of L, with a known peak under 140% of L |
-| `strong_gusts` | 35 50 65 80 | 20 to 200 | a peak of L knots or more | under 85% of L |
+| `strong_gusts` | 35 50 65 80 | 20 to 200 | any good sample in ten minutes that rounds to L knots or more | a known peak under 85% of L |
 | `low_ceiling` | 1000 500 200 | 200 to 10000, in hundreds | a `BKN` or `OVC` layer under L feet | no more than `FEW` under 120% of L |
 | `heavy_rain` | 8 20 50 | 2 to 500 | L mm an hour or more | under half of L |
 | `low_pressure` | 990 970 950 | 300 to 1100 | L hPa or less | over L + 1 |

@@ -6,6 +6,7 @@ fn Archive.issue(edit self, count: Size) {
     at: 0,
     wind: none,
     peak_knots: none,
+    fastest_knots: none,
     pressure: none,
     sky: none,
     rain_per_hour: none,

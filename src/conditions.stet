@@ -37,7 +37,7 @@ pub fn Condition.is_worse(self, level: Level, than: Level) -> Bool {
 pub fn Condition.zone(self, level: Level, seen: Observation) -> Zone {
   match self {
     :high_wind => high_wind_zone(level, seen)
-    :strong_gusts => zone_of(seen.peak_knots, begins_at: level, clear_below: margin(level, 85))
+    :strong_gusts => gusts_zone(level, seen)
     :low_ceiling => ceiling_zone(level, seen.sky else return :missing)
     :heavy_rain => {
       rate = Millimeters.units(10 * level)
@@ -70,6 +70,12 @@ fn high_wind_zone(level: Level, seen: Observation) -> Zone {
   if zone is not :clear { return zone }
   peak = seen.peak_knots else return :missing
   if peak < margin(level, 140) { :clear } else { :near }
+}
+
+// One good sample shows that a gust came, but it takes a known peak to show that none did.
+fn gusts_zone(level: Level, seen: Observation) -> Zone {
+  if seen.fastest_knots is some(knots) and knots >= level { return :beyond }
+  zone_of(seen.peak_knots, begins_at: level, clear_below: margin(level, 85))
 }
 
 // A ceiling can hover in its cover as well as in its height, so both have a margin.

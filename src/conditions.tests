@@ -4,6 +4,7 @@ const blind = Observation {
   at: 0,
   wind: none,
   peak_knots: none,
+  fastest_knots: none,
   pressure: none,
   sky: none,
   rain_per_hour: none,
@@ -65,6 +66,12 @@ test "high wind begins whatever the peak is, but is only clear with a peak under
   gusty = peaks.map(peak_knots => Observation { ..blind, wind, peak_knots })
   expect gusty.map(seen => Condition.high_wind.zone(25, seen)) == expected
   expect Condition.high_wind.zone(25, Observation { ..blind, peak_knots: 10 }) == :missing
+}
+
+test "without a peak, one good sample reaches a level of gusts, but none is clear of it" {
+  unsure = [0, 34, 35].map(fastest_knots => Observation { ..blind, fastest_knots })
+  expect unsure.map(seen => Condition.strong_gusts.zone(35, seen)) == [:missing, :missing, :beyond]
+  expect Condition.high_wind.zone(25, unsure[2]) == :missing
 }
 
 test "a missing value is neither beyond a threshold nor clear of it" {

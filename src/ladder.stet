@@ -64,6 +64,11 @@ pub spec fn is_updated(before: Ladder, seen: Observation, told: [Change], after:
     and (if told is [:eased] | [:ended] {
       before.standing is some(left) and after.was_clear(left, 10)
     })
+    and every level in before.levels.values {
+      if condition.zone(level, seen) is :beyond {
+        after.standing is some(worst) and not condition.is_worse(level, worst)
+      }
+    }
     and after.levels == before.levels
     and after.has_kept_defaults == before.has_kept_defaults
     and after.changes == before.changes + told

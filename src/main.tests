@@ -2,6 +2,11 @@
 import random
 import tasks
 import server/scenarios { checkpoint, close, send_sigterm, start, wait, write_bytes }
+import ./quality { Raw }
+import ./script { Fault }
+import ./sensors { Sensors }
+import ./units { Instrument }
+import ./wind { WindReading }
 
 const steady_day = """
   00:00 wind 360 20
@@ -355,7 +360,7 @@ test "a violent gust is reported, and raises its specials" with scenarios {
     expect ask("ROUTINE").contains(" wind_kt=22 gust_kt=73 peak_kt=73 ")
     expect field(ask("ROUTINE"), "notes") == "none"
     expect timed_specials()
-      == ["day 1 00:08:00 strong_gusts:began", "day 1 00:23:00 high_wind:began"]
+      == ["day 1 00:06:00 strong_gusts:began", "day 1 00:23:00 high_wind:began"]
   })
 }
 
@@ -374,7 +379,7 @@ test "a wind spike doesn't put off the end of strong gusts" with scenarios {
   with_day(plain_day(wind: "270 12 gusts 45", lines: "{lines}{spikes}"), () => {
     _ = ask("ADVANCE 180")
     expect timed_specials()
-      == ["day 1 00:08:00 strong_gusts:began", "day 1 02:19:00 strong_gusts:ended"]
+      == ["day 1 00:06:00 strong_gusts:began", "day 1 02:19:00 strong_gusts:ended"]
   })
 }
 
@@ -382,7 +387,7 @@ test "five days of unchanging gusty wind get one special about high wind" with s
   with_day(plain_day(wind: "270 19 gusts 55"), () => {
     for _ in 0..5 { _ = ask("ADVANCE 1440") }
     expect timed_specials()
-      == ["day 1 00:08:00 strong_gusts:began", "day 1 04:15:00 high_wind:began"]
+      == ["day 1 00:06:00 strong_gusts:began", "day 1 04:15:00 high_wind:began"]
   })
 }
 
@@ -399,7 +404,7 @@ test "high wind outlasts its mean, and ends when the gusts do" with scenarios {
     _ = ask("ADVANCE 180")
     expect timed_specials() == [
       "day 1 00:02:00 high_wind:began",
-      "day 1 00:08:00 strong_gusts:began",
+      "day 1 00:06:00 strong_gusts:began",
       "day 1 02:19:00 high_wind:ended,strong_gusts:ended",
     ]
   })
@@ -425,7 +430,7 @@ test "a wind that grows between two hours is reported at each worse standing" wi
     _ = ask("ADVANCE 180")
     expect summaries() == [
       "00:02 high_wind:began high_wind:25",
-      "00:08 strong_gusts:began high_wind:25,strong_gusts:35",
+      "00:06 strong_gusts:began high_wind:25,strong_gusts:35",
       "01:06 strong_gusts:worsened high_wind:25,strong_gusts:50",
       "01:07 high_wind:worsened,strong_gusts:worsened high_wind:48,strong_gusts:65",
       "01:08 high_wind:worsened high_wind:64,strong_gusts:65",
@@ -474,9 +479,9 @@ test "values that hover at their second levels for three days are each reported 
   with_day(plain_day(wind: "270 33", pressure: "970.05", rain: "19.5"), () => {
     for _ in 0..3 { _ = ask("ADVANCE 1440") }
     expect timed_specials() == [
+      "day 1 00:01:00 strong_gusts:began",
       "day 1 00:02:00 high_wind:began,low_pressure:began",
       "day 1 00:07:00 low_pressure:worsened",
-      "day 1 00:08:00 strong_gusts:began",
       "day 1 00:10:00 heavy_rain:began",
       "day 1 00:13:00 heavy_rain:worsened",
       "day 1 00:21:00 high_wind:worsened",
@@ -494,8 +499,8 @@ test "a wind that drops while the cups are iced keeps its standing, and then jus
     expect ask("STATUS").ends_with(" levels=high_wind:48,strong_gusts:50")
     _ = ask("ADVANCE 30")
     expect summaries() == [
-      "00:02 high_wind:began high_wind:48",
-      "00:08 strong_gusts:began high_wind:48,strong_gusts:50",
+      "00:01 strong_gusts:began strong_gusts:50",
+      "00:02 high_wind:began high_wind:48,strong_gusts:50",
       "01:17 high_wind:ended,strong_gusts:ended none",
     ]
   })
@@ -797,9 +802,43 @@ const default_levels: List<(Text, List<Int>)> = [
   ("low_pressure", [990, 970, 950]),
 ]
 
-// Whether a reply reaches a level, and whether it's clear of it, by README.md's table. A missing
-// value is neither.
-fn verdict(reply: Str, condition: Str, level: Int) -> (Bool, Bool) {
+// A twin of the station's anemometer, since no reply shows a gust while the peak is missing.
+type WindLog {
+  day: Script,
+  sensors: Sensors = Sensors(1),
+  is_in_maintenance: Bool = false,
+  taken: List<Raw<WindReading>> = [],
+}
+
+fn WindLog.run_minute(edit self) {
+  for _ in 0..12 {
+    now = 5 * @taken.size
+    for fault in @day.faults_starting_at(now) { @sensors.begin_fault(fault) }
+    reading = @sensors.sample(@day.weather_at(now)).wind
+    @taken.push(Raw { reading, is_in_maintenance: @is_in_maintenance })
+  }
+}
+
+// The fastest good sample of the last ten minutes that have been judged, by README.md's rule.
+fn WindLog.fastest(self) -> Int? {
+  var speeds = List<Int>()
+  for at in max(@taken.size - 123, 1)..@taken.size - 3 {
+    reading = @taken[at].reading else continue
+    is_stuck = any start in max(at - 3, 0)..=at {
+      @taken[start..start + 4].all(raw => raw.reading is none or raw.reading == reading)
+    }
+
+    if not is_stuck and not @taken[at].is_in_maintenance and reading.speed <= 250 {
+      speeds.push((reading.speed.units + 5) / 10)
+    }
+  }
+
+  speeds.max()
+}
+
+// Whether a minute reaches a level, and whether it's clear of it, by README.md's table. A missing
+// value is neither, but any good wind sample can reach a level of gusts.
+fn verdict(reply: Str, fastest: Int?, condition: Str, level: Int) -> (Bool, Bool) {
   limit = F64(level)
   sky = field(reply, "sky")
   layers = sky.split(',').filter_map(layer => (layer[..3], 100 * try layer[3..].to_int()))
@@ -808,8 +847,10 @@ fn verdict(reply: Str, condition: Str, level: Int) -> (Bool, Bool) {
     "high_wind" => judge(field(reply, "wind_kt"), knots => {
       (knots >= limit, 100.0 * knots < 80.0 * limit and has_low_peak)
     })
-    "strong_gusts" =>
-      judge(field(reply, "peak_kt"), knots => (knots >= limit, 100.0 * knots < 85.0 * limit))
+    "strong_gusts" => (
+      fastest is some(knots) and knots >= level,
+      field(reply, "peak_kt").to_int() is some(peak) and 100 * peak < 85 * level,
+    )
     "low_ceiling" => (
       layers.any(((code, feet)) => code is "BKN" | "OVC" and feet < level),
       sky != "missing" and layers.all(((code, feet)) => code == "FEW" or 100 * feet >= 120 * level),
@@ -838,13 +879,13 @@ fn Forecaster.set_levels(edit self, condition: Str, levels: [Int]) {
   @has_set_levels = true
 }
 
-fn Forecaster.reasons(edit self, minute: Int, reply: Str) -> List<Text> {
+fn Forecaster.reasons(edit self, minute: Int, reply: Str, fastest: Int?) -> List<Text> {
   last_in_force = replace(edit @in_force, Map())
   last_standings = replace(edit @standings, Map())
   var reasons = List<Text>()
   for condition, levels in @levels {
     for level in levels {
-      (is_reached, is_clear) = verdict(reply, condition, level)
+      (is_reached, is_clear) = verdict(reply, fastest, condition, level)
       last_not_clear = last_in_force.get((condition, level))
       if is_reached or (last_not_clear is not none and not is_clear) {
         @in_force[(condition, level)] = minute
@@ -878,26 +919,34 @@ fn Forecaster.levels_field(self) -> Text {
 }
 
 // Reads NOW each minute, and expects a poll to give just the reports that it calls for.
-fn watch_each_minute(minutes: Int, before_minute: fn(Int, edit Forecaster)) {
-  var forecaster = Forecaster {}, next = 1
+fn watch_each_minute(
+  day: Str,
+  minutes: Int,
+  before_minute: fn(Int, edit Forecaster, edit WindLog),
+) {
+  var forecaster = Forecaster {}, wind_log = WindLog { day: script.parse(day) }, next = 1
   var one_level = Forecaster {
     levels: Map.of(default_levels, ((condition, levels)) => (condition, copy levels[..1])),
   }
 
   for minute in 1..=minutes {
-    before_minute(minute, edit forecaster)
+    before_minute(minute, edit forecaster, edit wind_log)
     expect ask("STATUS").ends_with(" {forecaster.levels_field()}")
     _ = ask("ADVANCE 1")
+    wind_log.run_minute()
     now = ask("NOW")
+    fastest = wind_log.fastest()
+    expect field(now, "peak_kt").to_int() is not some(peak) or peak == fastest
     (values, _) = now.trim_prefix("OK ").cut_text(" notes=")
     notes = "notes={field(now, "notes")}"
-    reasons = forecaster.reasons(minute, now)
+    reasons = forecaster.reasons(minute, now, fastest)
     levels = forecaster.levels_field()
     expect ask("STATUS").ends_with(" {levels}")
 
     // The worse default levels don't move a beginning or an end.
     if not forecaster.has_set_levels {
-      expect one_level.reasons(minute, now) == reasons.filter(reason => begins_or_ends(reason))
+      expect one_level.reasons(minute, now, fastest)
+        == reasons.filter(reason => begins_or_ends(reason))
     }
 
     page = ask("REPORTS {next}")
@@ -924,7 +973,7 @@ fn watch_each_minute(minutes: Int, before_minute: fn(Int, edit Forecaster)) {
 test "the built-in day's reports are those that each minute's observation calls for"
     with scenarios {
   scenarios.run(main, settings: ["--listen", "127.0.0.1:8090", "--speed", "0"], () => {
-    watch_each_minute(1440, (_, _) => {})
+    watch_each_minute(winter_day, 1440, (_, _, _) => {})
   })
 }
 
@@ -939,15 +988,21 @@ test "so are those of weather that swings about every threshold, while callers i
     lines.add("{at} cloud {["900/5", "1100/8", "500/1 800/7", "1300/8", "clear"][turn % 5]}\n")
   }
 
-  with_station(lines, () => {
-    watch_each_minute(330, (minute, _) => {
-      instrument = ["wind", "pressure", "rain", "cloud"][minute / 37 % 4]
+  day = "{steady_day}\n{lines}"
+  with_day(day, () => {
+    watch_each_minute(day, 330, (minute, _, wind_log) => {
+      instrument = Instrument.all[minute / 37 % 4]
       match minute % 37 {
-        1 => _ = ask("ICE {instrument} 4")
+        1 => {
+          _ = ask("ICE {instrument} 4")
+          wind_log.sensors.begin_fault(Fault { kind: :ice, instrument, minutes: 4 })
+        }
         20 => _ = ask("MAINTENANCE {instrument} on")
         23 => _ = ask("MAINTENANCE {instrument} off")
         else => {}
       }
+
+      wind_log.is_in_maintenance = instrument is :wind and 20 <= minute % 37 < 23
     })
 
     reasons = special_reasons().join(",")
@@ -987,8 +1042,9 @@ test "so are those of wild weather, with the default levels or as the desk keeps
     with scenarios {
   var rng = random.new(each(1..=4))
   is_setting = each(false, true)
-  with_station(wild_weather(edit rng), () => {
-    watch_each_minute(300, (_, forecaster) => {
+  day = "{steady_day}\n{wild_weather(edit rng)}"
+  with_day(day, () => {
+    watch_each_minute(day, 300, (_, forecaster, _) => {
       while is_setting and rng.below(4) == 0 {
         (condition, choices) = level_choices[rng.below(5)]
         levels = choices.filter(_ => rng.below(3) > 0)

@@ -10,6 +10,7 @@ pub data Observation {
   at: Time,
   wind: MeanWind?,
   peak_knots: Int?,
+  fastest_knots: Int?,  // the least that the peak can be, which isn't reported
   pressure: ReportedPressure?,
   sky: List<Layer>?,
   rain_per_hour: Millimeters?,

@@ -2,6 +2,7 @@ const stormy = Observation {
   at: 3600,
   wind: MeanWind { direction: :from(40), knots: 22 },
   peak_knots: 35,
+  fastest_knots: 35,
   pressure: 990,
   sky: [Layer { base: 800, cover: 2 }, Layer { base: 12_000, cover: 5 }],
   rain_per_hour: 0,
@@ -18,6 +19,7 @@ test "what's missing is never written as zero, calm, clear or none" {
     at: 0,
     wind: none,
     peak_knots: none,
+    fastest_knots: 35,
     pressure: none,
     sky: none,
     rain_per_hour: none,

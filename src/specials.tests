@@ -2,6 +2,7 @@ const blind = Observation {
   at: 0,
   wind: none,
   peak_knots: none,
+  fastest_knots: none,
   pressure: none,
   sky: none,
   rain_per_hour: none,

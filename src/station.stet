@@ -1,11 +1,11 @@
 // The station itself: it samples its sensors, checks what they say, and issues reports.
-import ./conditions { Condition, Levels }
+import ./conditions { Condition, Level, Levels }
 import ./hour_peak { PeakFinder, TimedSample, is_peak_of }
-import ./ladder { is_updated }
+import ./ladder { Ladder, is_updated }
 import ./logbook { Logbook, Note, Remark }
 import ./observation { Observation }
 import ./pressure { PressureReading }
-import ./quality { Channel, Flaw, Raw, finding, good_count, new_channel, verdict_delay }
+import ./quality { Channel, Flaw, Raw, Sample, finding, good_count, new_channel, verdict_delay }
 import ./rain { Gauge }
 import ./report { Kind, Report, told_changes, told_levels }
 import ./script { Fault, Script }
@@ -65,6 +65,13 @@ spec fn adds_one<T: Equal>(
   is_in_maintenance: Bool,
 ) -> Bool {
   after == before + [Raw { reading, is_in_maintenance }]
+}
+
+// Whether every level that a good sample rounds to, or a worse one, is in force.
+spec fn warns_of_gusts(gusts: Ladder, samples: [Sample<WindReading>]) -> Bool {
+  every level in gusts.levels.values {
+    if wind.reaches(samples, level) { gusts.standing is some(worst) and worst >= level }
+  }
 }
 
 // Lets one sampling interval pass, and returns the reports that are then due. A sample that's taken
@@ -203,17 +210,9 @@ pub fn Station.tick(edit self) -> List<Report> {
     }
   }
 
-  // No measured gust goes without its warning. If a good sample of the last ten minutes rounds to a
-  // level or more, that level or a worse one is in force, however many other samples were rejected.
-  claim every sample in @anemometer.samples {
-    gusts = @watch.ladder(:strong_gusts)
-    if @now % 60 == 0 and sample is :good(reading) {
-      every level in gusts.levels.values {
-        if reading.speed.units + 5 >= 10 * level {
-          gusts.standing is some(worst) and worst >= level
-        }
-      }
-    }
+  // No measured gust goes without its warning, however many other samples were rejected.
+  claim if @now % 60 == 0 {
+    warns_of_gusts(@watch.ladder(:strong_gusts), @anemometer.samples)
   }
 
   // High wind only eases or ends when the peak is known, and is under 140% of the level it leaves.
@@ -237,6 +236,15 @@ pub fn Station.tick(edit self) -> List<Report> {
 
   seen = @observe()
   reasons = @watch.update(seen)
+
+  // The claim about gusts rests on this.
+  prove every level: Level {
+    if wind.reaches(@anemometer.samples, level) {
+      Condition.strong_gusts.zone(level, seen) is :beyond
+    }
+  }
+
+  prove warns_of_gusts(@watch.ladder(:strong_gusts), @anemometer.samples)
 
   // The claim about high wind rests on this, and is slow to prove without it.
   prove if changes_in(reasons, :high_wind).any(change => change is :eased | :ended) {
@@ -345,6 +353,7 @@ pub fn Station.observe(self) -> Observation {
   claim result.at == @now
   claim result.wind == wind.mean_wind(@anemometer.samples)
   claim result.peak_knots == wind.peak_knots(@anemometer.samples)
+  claim result.fastest_knots == wind.fastest_knots(@anemometer.samples)
   claim result.pressure == pressure.mean_pressure(@barometer.samples)
   claim result.sky == sky.layers(@ceilometer.samples)
   claim result.rain_per_hour == rain.rate_per_hour(@gauge.samples)
@@ -353,6 +362,7 @@ pub fn Station.observe(self) -> Observation {
     at: @now,
     wind: wind.mean_wind(@anemometer.samples),
     peak_knots: wind.peak_knots(@anemometer.samples),
+    fastest_knots: wind.fastest_knots(@anemometer.samples),
     pressure: pressure.mean_pressure(@barometer.samples),
     sky: sky.layers(@ceilometer.samples),
     rain_per_hour: rain.rate_per_hour(@gauge.samples),

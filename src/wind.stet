@@ -97,7 +97,24 @@ fn mean_direction(bearings: [Bearing]) -> Direction {
   direction_from(bearing(angle))
 }
 
-// The fastest sample of the last ten minutes.
+// Whether a good sample of the last ten minutes rounds to so many knots or more.
+pub spec fn reaches(samples: [Sample<WindReading>], knots: Int) -> Bool {
+  any reading in good_ones(samples, 120) { reading.speed.units + 5 >= 10 * knots }
+}
+
+// The fastest good sample of the last ten minutes, however few are good.
+pub fn fastest_knots(samples: [Sample<WindReading>]) -> Int? {
+  claim every knots: Int {
+    if knots > 0 {
+      reaches(samples, knots) == (result is some(fastest) and fastest >= knots)
+    }
+  }
+
+  readings = samples.last_items(long_window).filter_map(sample => sample.reading())
+  whole_knots(try readings.map(reading => reading.speed).max())
+}
+
+// The same, but only if enough samples are good, since the rest may hide a faster one.
 pub fn peak_knots(samples: [Sample<WindReading>]) -> Int? {
   claim (result is none) == (good_count(samples, 120) < 90)
 
@@ -110,8 +127,7 @@ pub fn peak_knots(samples: [Sample<WindReading>]) -> Int? {
     }
   }
 
-  readings = try good_readings(samples, long_window)
-  whole_knots(readings.map(reading => reading.speed).max() else panic("there are enough readings"))
+  if good_readings(samples, long_window) is none { none } else { fastest_knots(samples) }
 }
 
 pub fn is_gust(peak: Int, mean: MeanWind) -> Bool { peak >= mean.knots + gust_margin }

@@ -77,3 +77,8 @@ test "a peak is remembered for ten minutes, and is a gust at ten knots above the
   mean = MeanWind { direction: :from(90), knots: 20 }
   expect is_gust(30, mean) and not is_gust(29, mean)
 }
+
+test "a lone good sample is the fastest for ten minutes" {
+  expect fastest_knots(blowing(90, 34.5, 1) + stuck(119)) == 35
+  expect fastest_knots(blowing(90, 34.5, 1) + stuck(120)) is none
+}
