@@ -741,6 +741,44 @@ test "levels that are put back before the next check carry on as they were" with
   })
 }
 
+test "stricter levels don't take a warning down while the cups are iced" with scenarios {
+  with_day(plain_day(wind: "270 60"), () => {
+    for line in ["ADVANCE 20", "ICE wind 30", "ADVANCE 10", "LEVELS high_wind 20 30 45 60"] {
+      _ = ask(line)
+    }
+
+    _ = ask("ADVANCE 10")
+    expect ask("STATUS").ends_with(" levels=high_wind:48,strong_gusts:65")
+    expect ask("LEVELS high_wind") == "OK high_wind 20 30 45 60"
+    _ = ask("ADVANCE 20")
+    expect summaries() == [
+      "00:01 strong_gusts:began strong_gusts:65",
+      "00:02 high_wind:began high_wind:48,strong_gusts:65",
+      "00:52 high_wind:reset high_wind:60,strong_gusts:65",
+    ]
+  })
+}
+
+test "a level that's removed in maintenance is reset once there's a value, unless it's back"
+    with scenarios {
+  is_put_back = each(false, true)
+  with_day(plain_day(pressure: "960"), () => {
+    for line in ["ADVANCE 10", "MAINTENANCE pressure on", "ADVANCE 5", "LEVELS low_pressure 940"] {
+      _ = ask(line)
+    }
+
+    _ = ask("ADVANCE 5")
+    expect ask("STATUS").ends_with(" levels=low_pressure:970")
+    if is_put_back { _ = ask("LEVELS low_pressure 970") }
+    for line in ["MAINTENANCE pressure off", "ADVANCE 5"] { _ = ask(line) }
+    both: List<Text> = [
+      "00:02 low_pressure:began low_pressure:970",
+      "00:22 low_pressure:reset none",
+    ]
+    expect summaries() == both[..if is_put_back { 1 } else { 2 }]
+  })
+}
+
 test "HELP lists the commands, and QUIT closes the connection" with scenarios {
   with_station(() => {
     expect ask("HELP").starts_with("OK 12\nNOW\n") and ask("HELP").count("\n") == 12
