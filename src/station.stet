@@ -74,6 +74,17 @@ spec fn warns_of_gusts(gusts: Ladder, samples: [Sample<WindReading>]) -> Bool {
   }
 }
 
+// Whether a report would say `missing` for the value that a condition is about.
+spec fn is_missing(condition: Condition, seen: Observation) -> Bool {
+  match condition {
+    :high_wind => seen.wind is none
+    :strong_gusts => seen.peak_knots is none
+    :low_ceiling => seen.sky is none
+    :heavy_rain => seen.rain_per_hour is none
+    :low_pressure => seen.pressure is none
+  }
+}
+
 // Lets one sampling interval pass, and returns the reports that are then due. A sample that's taken
 // on the hour covers the seconds before it, so it belongs to the period that ends there.
 pub fn Station.tick(edit self) -> List<Report> {
@@ -213,6 +224,13 @@ pub fn Station.tick(edit self) -> List<Report> {
   // No measured gust goes without its warning, however many other samples were rejected.
   claim if @now % 60 == 0 {
     warns_of_gusts(@watch.ladder(:strong_gusts), @anemometer.samples)
+  }
+
+  // While a condition's value is missing, its warning is never lowered or taken down.
+  claim every condition: Condition {
+    if is_missing(condition, @observe()) and (old @watch).ladder(condition).standing is some(was) {
+      @watch.ladder(condition).standing is some(level) and not condition.is_worse(was, level)
+    }
   }
 
   // High wind only eases or ends when the peak is known, and is under 140% of the level it leaves.
