@@ -29,6 +29,8 @@ None.
     because of where it falls in the hour, and none is the peak of two hours.
 15. If a good wind sample reaches a level of `strong_gusts`, then that level or a worse one is in
     force at the first check after the sample is judged.
+16. While a condition's value is missing, its warning is never lowered or taken down, whatever I do
+    to its levels.
 
 ## Other rules that a user would notice
 - Wind, pressure and cloud samples are judged 15 seconds late, once the three after them are known.
@@ -61,13 +63,13 @@ None.
   ends `low_ceiling` in the same way.
 - A missing value takes no level out of force, and starts its ten clear minutes again. So a warning
   stands for as long as its value is missing, whatever the weather does meanwhile.
-- A level that's removed and put back between two checks carries on as it was. If a check falls in
-  between, it starts out of force.
+- A level that's removed and put back between two checks carries on as it was. If a check with a
+  known value falls in between, it starts out of force.
 - Removing or adding a level that's milder than the standing gets no special. So a condition may
   later end where it would have eased.
 - A new level that's already reached gives `began` or `worsened`, though the weather is the same.
-- If the level that a condition stands at is removed while its value is missing, it's reset to the
-  worst of the kept levels that are in force, or to none.
+- While the peak is missing, a gust can take `strong_gusts` from a removed level to a worse one.
+  That's a `reset` too.
 - Conditions are only checked on the minute, so a crossing that `NOW` shows between two minutes gets
   no special unless it's still there at the next.
 - A special that falls on the hour comes just before that hour's routine report.

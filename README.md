@@ -106,6 +106,10 @@ callers, and last until the station stops. Setting one changes nothing until the
 There, a level that was also in the check before carries on as it was, and any other starts out of
 force.
 
+A level in force that's removed stays in force until the first check at which its condition's value
+is known: `wind_kt`, `peak_kt`, `sky`, `rain_mm_h` or `pressure_hpa`. If it's put back by then, it
+carries on as it was. Meanwhile `LEVELS` gives the new list, and `STATUS` gives the standing.
+
 ## Scripts
 Each instrument needs a line at 00:00, and its later lines in order. Wind and pressure glide from
 one line to the next, while rain and cloud hold until the next. A script may be up to 1 MiB.

@@ -34,6 +34,17 @@ pub fn Condition.is_worse(self, level: Level, than: Level) -> Bool {
   }
 }
 
+// Whether the value that the condition is about is known.
+pub fn Condition.has_value(self, seen: Observation) -> Bool {
+  match self {
+    :high_wind => seen.wind is not none
+    :strong_gusts => seen.peak_knots is not none
+    :low_ceiling => seen.sky is not none
+    :heavy_rain => seen.rain_per_hour is not none
+    :low_pressure => seen.pressure is not none
+  }
+}
+
 pub fn Condition.zone(self, level: Level, seen: Observation) -> Zone {
   match self {
     :high_wind => high_wind_zone(level, seen)

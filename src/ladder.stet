@@ -31,6 +31,7 @@ pub type Ladder {
     first = @alarm(@levels.condition.defaults[0])
     @levels.values == @levels.condition.defaults
       and (@standing is not none) == first.is_raised
+      and every level, _ in @alarms { @levels.values.has(level) }
       and every level: Level { outlasts(first, @alarm(level)) }
   }
 
@@ -47,15 +48,20 @@ pub spec fn Ladder.was_clear(self, level: Level, minutes: Int) -> Bool {
   }
 }
 
+// Whether the next check takes in a level: it's listed, or is in force while the value is missing.
+spec fn Ladder.is_due(self, level: Level, seen: Observation) -> Bool {
+  @levels.values.has(level) or (@alarm(level).is_raised and not @levels.condition.has_value(seen))
+}
+
 // Whether `after` is `before` with one more minute checked, and `told` is just what changed in it.
 pub spec fn is_updated(before: Ladder, seen: Observation, told: [Change], after: Ladder) -> Bool {
   condition = before.levels.condition
   expected: [Change] = match (before.standing, after.standing) {
     (none, none) => []
     (none, some(_)) => [:began]
+    (some(from), some(to)) if from == to => []
     (some(from), _) if not before.levels.values.has(from) => [:reset]
     (some(_), none) => [:ended]
-    (some(from), some(to)) if from == to => []
     (some(from), some(to)) => if condition.is_worse(to, from) { [:worsened] } else { [:eased] }
   }
 
@@ -69,12 +75,15 @@ pub spec fn is_updated(before: Ladder, seen: Observation, told: [Change], after:
         after.standing is some(worst) and not condition.is_worse(level, worst)
       }
     }
+    and (if not condition.has_value(seen) and before.standing is some(was) {
+      after.standing is some(level) and not condition.is_worse(was, level)
+    })
     and after.levels == before.levels
     and after.has_kept_defaults == before.has_kept_defaults
     and after.changes == before.changes + told
     and after.checked == before.checked + [seen]
     and every level: Level {
-      if before.levels.values.has(level) {
+      if before.is_due(level, seen) {
         is_checked(before.alarm(level), condition.zone(level, seen), after.alarm(level))
       } else {
         not after.alarms.has(level)
@@ -103,34 +112,45 @@ pub fn Ladder.set_levels(edit self, take levels: Levels) {
 pub fn Ladder.update(edit self, seen: Observation) -> Change? {
   claim is_updated(old self, seen, if result is some(change) { [change] } else { [] }, self)
 
-  stood_at = replace(edit @standing, none)
-  @alarms.retain((level, _) => @levels.values.has(level))
-
-  // The list has the mildest first, so the last level that is in force is the worst.
+  // New levels can't be judged without a value, so a removed one stays in force until there is one.
+  condition = @levels.condition
+  is_waiting = not condition.has_value(seen)
+  @alarms.retain((level, alarm) => @levels.values.has(level) or (is_waiting and alarm.is_raised))
   for at, level in @levels.values {
     invariant every other: Level {
-      if @levels.values[..at].has(other) {
-        is_checked((old self).alarm(other), @levels.condition.zone(other, seen), @alarm(other))
-      } else if @levels.values.has(other) {
+      if (old self).is_due(other, seen) {
         identical(@alarm(other), (old self).alarm(other))
+          and (@alarms.has(other) or @levels.values[at..].has(other))
       } else {
         not @alarms.has(other)
       }
     }
 
-    invariant if @standing is some(worst) {
-      @levels.values[..at].has(worst) and @alarm(worst).is_raised
+    if not @alarms.has(level) { @alarms[level] = Alarm() }
+  }
+
+  stood_at = replace(edit @standing, none)
+  for level, edit alarm in @alarms {
+    invariant every other: Level {
+      @alarms.has(other) == (old self).is_due(other, seen)
+        and if _rest.has(other) {
+          identical(@alarm(other), (old self).alarm(other))
+        } else if @alarms.has(other) {
+          is_checked((old self).alarm(other), condition.zone(other, seen), @alarm(other))
+        }
     }
 
-    invariant every other in @levels.values[..at] {
-      if @alarm(other).is_raised {
-        @standing is some(worst) and not @levels.condition.is_worse(other, worst)
+    invariant if @standing is some(worst) { not _rest.has(worst) and @alarm(worst).is_raised }
+    invariant every other: Level {
+      if not _rest.has(other) and @alarm(other).is_raised {
+        @standing is some(worst) and not condition.is_worse(other, worst)
       }
     }
 
-    edit alarm = @alarms.get_or_insert(level, Alarm())
-    alarm.update(@levels.condition.zone(level, seen))
-    if alarm.is_raised { @standing = level }
+    alarm.update(condition.zone(level, seen))
+    if alarm.is_raised and (@standing is not some(worst) or condition.is_worse(level, worst)) {
+      @standing = level
+    }
   }
 
   // The claim about the default levels rests on this.
@@ -140,7 +160,9 @@ pub fn Ladder.update(edit self, seen: Observation) -> Change? {
       outlasts(@alarm(first), @alarm(level))
     }
   } by {
-    zones_nest(@levels.condition, first, level, seen)
+    zones_nest(condition, first, level, seen)
+    prove is_checked((old self).alarm(first), condition.zone(first, seen), @alarm(first))
+    prove is_checked((old self).alarm(level), condition.zone(level, seen), @alarm(level))
   }
 
   @checked = proof_only(@checked + [seen])

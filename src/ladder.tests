@@ -1,3 +1,5 @@
+import ./wind { MeanWind }
+
 const blind = Observation {
   at: 0,
   wind: none,
@@ -47,17 +49,45 @@ fn Ladder.set(edit self, values: [Level]) {
 }
 
 test "removing the level that it stands at is a reset, wherever it then stands" {
-  (values, peak, expected): (List<Level>, Int?, Text) = each(
+  (values, peak, expected): (List<Level>, Int, Text) = each(
     ([35, 55], 55, "1 reset 55"),
     ([35, 60], 55, "1 reset 35"),
     ([60], 55, "1 reset none"),
-    ([35, 40], none, "1 reset 35"),
-    ([40], none, "1 reset none"),
+    ([35, 40], 34, "1 reset 35"),
+    ([40], 34, "1 reset none"),
   )
   var gusts = Ladder(:strong_gusts)
   expect gusts.hold(55, 1) == "1 began 50"
   gusts.set(values)
+  expect gusts.hold(none, each(0, 1, 30)) == ""
   expect gusts.standing == 50 and gusts.hold(peak, 20) == expected
+}
+
+test "a removed level that's back before the value is carries on, even under a worse one" {
+  var gusts = Ladder(:strong_gusts)
+  expect gusts.hold(50, 1) == "1 began 50" and gusts.hold(20, 9) == ""
+  gusts.set([80])
+  expect gusts.hold(none, 1) == ""
+  gusts.set([35])
+  expect gusts.hold(20, 20) == "1 reset 35, 10 ended none"
+}
+
+test "without a peak, a gust may reach a new level, but only a worse one moves the standing" {
+  var gusts = Ladder(:strong_gusts)
+  expect gusts.hold(50, 1) == "1 began 50"
+  gusts.set([40, 60])
+  expect gusts.update(Observation { ..blind, fastest_knots: 45 }) is none and gusts.standing == 50
+  expect gusts.update(Observation { ..blind, fastest_knots: 60 }) == :reset and gusts.standing == 60
+}
+
+test "a removed level of high wind waits for the mean, and not for the peak" {
+  gale = Observation { ..blind, wind: MeanWind { direction: :variable, knots: 40 } }
+  var winds = Ladder(:high_wind)
+  expect winds.update(gale) == :began
+  winds.set([60])
+  expect winds.update(Observation { ..blind, peak_knots: 20 }) is none
+  expect winds.update(Observation { ..blind, wind: MeanWind { direction: :calm, knots: 0 } })
+    == :reset
 }
 
 test "a level that's removed in its tenth clear minute is reset, and doesn't ease" {

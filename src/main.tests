@@ -902,6 +902,14 @@ fn judge(value: Str, test: fn(F64) -> (Bool, Bool)) -> (Bool, Bool) {
   value.to_float().map(number => test(number)) else (false, false)
 }
 
+table value_name(condition: Str) -> Str {
+  "high_wind"    => "wind_kt"
+  "strong_gusts" => "peak_kt"
+  "low_ceiling"  => "sky"
+  "heavy_rain"   => "rain_mm_h"
+  else           => "pressure_hpa"
+}
+
 // A plain model of the specials. It has the minute that each level in force was last not clear.
 type Forecaster {
   levels: Map<Text, List<Int>> = Map.of_pairs(default_levels),
@@ -922,7 +930,16 @@ fn Forecaster.reasons(edit self, minute: Int, reply: Str, fastest: Int?) -> List
   last_standings = replace(edit @standings, Map())
   var reasons = List<Text>()
   for condition, levels in @levels {
-    for level in levels {
+    // While the value is missing, the levels in force are watched whether they're listed or not.
+    var watched = copy levels
+    if field(reply, value_name(condition)) == "missing" {
+      for (other, level), _ in last_in_force {
+        if other == condition { watched.push_unique(level) }
+      }
+    }
+
+    watched.sort_by(level => if condition.starts_with("low_") { -level } else { level })
+    for level in watched {
       (is_reached, is_clear) = verdict(reply, fastest, condition, level)
       last_not_clear = last_in_force.get((condition, level))
       if is_reached or (last_not_clear is not none and not is_clear) {
