@@ -580,6 +580,30 @@ test "iced cups are missing and never calm, until the heater clears them" with s
   })
 }
 
+test "a pressure spike that matches the iced reading before it isn't reported" with scenarios {
+  lines = """
+    01:00 pressure 975
+    11:00 pressure 1000
+    23:00 pressure 1000
+    01:00 ice pressure 600
+    11:00 spikes pressure 1
+    """
+  day = plain_day(pressure: "975", lines: lines)
+  running: [Str] = ["--listen", "127.0.0.1:8090", "--speed", "10", "--script", "day.txt"]
+  scenarios.run(main, settings: running, files: [("day.txt", day.bytes)], () => {
+    _ = ask("ADVANCE 661")
+    var pressures = Map<Text, Text>()
+    while not pressures.has("11:03:00") {
+      now = ask("NOW")
+      pressures[field(now, "time")] = field(now, "pressure_hpa")
+      wait(100ms)
+    }
+
+    expect pressures.size == 25 and pressures.get("11:03:00") == "1000.0"
+    expect Set.of(pressures.values()).keys() == ["missing", "1000.0"]
+  })
+}
+
 test "maintenance hides only its own instrument's values, and is noted" with scenarios {
   (instrument, values) = each(
     ("wind", "wind_dir wind_kt gust_kt peak_kt hour_peak_kt hour_peak_dir hour_peak_time"),
