@@ -42,6 +42,37 @@ test "no faulty reading is taken for a good one, however two faults overlap" {
   expect is_untainted(broken.ceilometer.samples, sound.ceilometer.samples)
 }
 
+test "no false pressure is good, whatever the pressure did under the ice and however that ends" {
+  pressure = each(950, 975, 1000, 1024, 1025, 1026, 1050)
+  lines = "00:01 pressure 1000\n00:02 pressure {pressure}\n23:59 pressure {pressure}"
+
+  // The ice lasts until step 34. Near that, spikes begin, and an outage or maintenance may end.
+  spikes_at = each(28..=37)
+  cover: Flaw? = each(none, :silent, :maintenance)
+  cover_at = if cover is none { 0 } else { each(18..=25) }
+
+  var station = steady_station(lines), twin = Sensors(1), real = List<PressureReading?>()
+  for step in 0..60 {
+    if step == 10 { station.ice(:pressure, 2) }
+    if step == spikes_at {
+      station.sensors.begin_fault(Fault { kind: :spikes, instrument: :pressure, minutes: 1 })
+    }
+
+    if step == cover_at and cover == :silent {
+      station.sensors.begin_fault(Fault { kind: :outage, instrument: :pressure, minutes: 1 })
+    }
+
+    station.set_maintenance(:pressure, cover == :maintenance and cover_at <= step < cover_at + 12)
+    real.push(twin.sample(station.script.weather_at(station.now)).pressure)
+    _ = station.tick()
+    if station.barometer.samples.last() is some(:good(reading)) {
+      expect reading == real[step - quality.neighbors]
+    }
+  }
+
+  expect station.barometer.samples.last_items(6).all(sample => sample is :good(_))
+}
+
 test "sound sensors get no notes, though now and then a few readings match by chance" {
   var station = steady_station("00:01 wind 270 0\n23:59 wind 270 0"), chance_runs = 0
   while station.now < 72 * hour {
