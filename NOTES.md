@@ -40,7 +40,10 @@ None.
   jammed but answers, or a ceilometer that's stuck on a clear sky would pass.
 - A reading next to 15 seconds of silence is rejected, since it may be part of a stuck run.
 - A wind reading needs no agreeing neighbors: its own speed decides whether it's a spike.
-- A pressure reading is a spike unless three of its six neighbors are within 1 hPa of it.
+- A pressure reading is a spike unless three of its six neighbors are within 1 hPa of it. An earlier
+  neighbor doesn't count if it's a repeat in a stuck run, even one that a silence cuts short.
+- So a scripted pressure that moves by many hectopascals in a minute is taken for spikes. It's noted
+  as `pressure:spike`, and may be `missing` for a minute or two.
 - A cloud hit above 30,000 feet is a spike, and so are more than five tips in one sample.
 - Cloud hits split into layers at a gap of over 100 feet and over a tenth of the height below it.
   If a group's lowest or highest hit is that far from its median, it splits again at its widest gap.

@@ -148,8 +148,8 @@ so they don't rule out a panic. [REVIEWS.md](REVIEWS.md) has the known bugs.
    - Wind, pressure and cloud: it's one of four running that are alike or silent. A clear sky is
      exempt. The time before the station starts counts as silence, so the very first sample fails.
    - Wind: it's over 250 knots.
-   - Pressure: fewer than three of its six neighbors are within 1 hPa of it. Stuck neighbors count,
-     so a spike that matches them passes.
+   - Pressure: fewer than three of its six neighbors are within 1 hPa of it. An earlier neighbor
+     doesn't count if it repeats the reading before, as one of four that are alike or silent.
    - Cloud: it's a hit above 30,000 feet, or over three of its six neighbors are that or silent.
    - Rain: it has over five tips, or has any tips just after a silence.
 5. **North.** None of this rule is proved. Averaging directions, and when they're `variable`, are

@@ -1,5 +1,7 @@
 // Turns barometer samples into a mean pressure.
-import ./quality { Reading, Sample, good_count, good_ones, good_readings, is_nearest, short_window }
+import ./quality {
+  Backing, Reading, Sample, good_count, good_ones, good_readings, is_nearest, short_window,
+}
 import ./units { Hectopascals }
 
 pub data PressureReading { pressure: Hectopascals }
@@ -20,10 +22,11 @@ pub PressureReading is Reading {
     (@pressure - other.pressure).abs() <= spike_size
   }
 
-  fn needs_backing(self) -> Bool {
-    claim result
+  // A stuck barometer repeats a stale pressure, which a spike may happen to match.
+  fn backing(self) -> Backing {
+    claim result == :moving_neighbors
 
-    true
+    :moving_neighbors
   }
 }
 

@@ -17,53 +17,81 @@ pub trait Reading {
   // Whether a working sensor could give both readings within a few seconds.
   agrees_with(self, other: Self) -> Bool
 
-  // Whether this reading also needs half of its neighbors to agree with it.
-  needs_backing(self) -> Bool
+  // Which of its neighbors have to agree with this reading.
+  backing(self) -> Backing
 }
+
+// Whether a reading also needs half of its neighbors to agree with it, and which of them count.
+pub type Backing = unneeded | any_neighbors | moving_neighbors
 
 // A sample is judged between this many samples on each side. Waiting for the later ones means that
 // even the first sample of a stuck run is rejected, and that a real step isn't taken for a spike.
 pub const neighbors = 3
 pub const verdict_delay = neighbors * sample_interval
-const context_size = 2 * neighbors + 1
 const stuck_run = neighbors + 1
 
-// Whether the middle sample is part of a run of samples that all pass `test`.
-fn is_in_run<T>(context: [Raw<T>], test: fn(Raw<T>) -> Bool) -> Bool {
-  require context.size == context_size
+// Where the judged sample is in its context, which reaches back to its neighbors' neighbors.
+const judged = 2 * neighbors
+const context_size = judged + 1 + neighbors
 
-  for start in 0..=neighbors {
+// Whether the sample at `at` is part of a run of samples that all pass `test`.
+fn is_in_run<T>(context: [Raw<T>], at: Int, test: fn(Raw<T>) -> Bool) -> Bool {
+  require context.size == context_size, neighbors <= at <= judged
+
+  for start in at - neighbors..=at {
     if context[start..start + stuck_run].all(test) { return true }
   }
 
   false
 }
 
-// The rule in NOTES.md for a good sample, of the middle one of seven. It wasn't taken in
-// maintenance, it isn't one of four running that are alike or silent, it's a possible reading, and
-// three of its six neighbors agree with it if it needs them to.
-pub spec fn is_sound<T: Reading + Equal + Copy>(seven: [Raw<T>]) -> Bool {
-  if seven.size != 7 or seven[3].is_in_maintenance { return false }
-  reading = seven[3].reading else return false
-  has_moved = every start in 0..=3 {
-    any at in start..start + 4 { seven[at].reading is some(other) and other != reading }
-  }
+// Whether the reading at `at` is stuck, or would be if a silence hid the rest of its run.
+fn may_be_stuck<T: Equal + Copy>(context: [Raw<T>], at: Int) -> Bool {
+  require context.size == context_size, neighbors <= at <= judged
 
-  (has_moved or not reading.should_flicker())
-    and seven.count(raw => raw.reading is some(other) and reading.agrees_with(other))
-      >= if reading.needs_backing() { 4 } else { 1 }
+  claim result == not has_moved(context, at)
+
+  is_in_run(context, at, raw => raw.reading is none or raw.reading == context[at].reading)
 }
 
-// Whether `sample` is the right verdict on the middle one of seven.
-pub spec fn is_verdict<T: Reading + Equal + Copy>(sample: Sample<T>, seven: [Raw<T>]) -> Bool {
+// Whether the sample at `at` isn't one of four running that are alike or silent.
+spec fn has_moved<T: Equal + Copy>(ten: [Raw<T>], at: Int) -> Bool {
+  ten.size == 10 and 3 <= at <= 6 and every start in at - 3..=at {
+    any other in start..start + 4 {
+      ten[other].reading is not none and ten[other].reading != ten[at].reading
+    }
+  }
+}
+
+// Whether the sample at `at` counts toward the seventh's backing. It has to agree, and where it has
+// to be moving, it can't be an earlier repeat in such a run.
+spec fn is_backer<T: Reading + Equal + Copy>(ten: [Raw<T>], at: Int) -> Bool {
+  if ten.size != 10 or not 3 <= at <= 9 { return false }
+  reading = ten[6].reading else return false
+  other = ten[at].reading else return false
+  is_stale = at < 6 and ten[at - 1].reading == other and not has_moved(ten, at)
+  reading.agrees_with(other) and not (is_stale and reading.backing() is :moving_neighbors)
+}
+
+// The rule in NOTES.md for a good sample, of the seventh of ten. It wasn't taken in maintenance, it
+// has moved, it's a possible reading, and three of its six neighbors back it if it needs them to.
+pub spec fn is_sound<T: Reading + Equal + Copy>(ten: [Raw<T>]) -> Bool {
+  if ten.size != 10 or ten[6].is_in_maintenance { return false }
+  reading = ten[6].reading else return false
+  (has_moved(ten, 6) or not reading.should_flicker())
+    and [3, 4, 5, 6, 7, 8, 9].count(at => is_backer(ten, at))
+      >= if reading.backing() is :unneeded { 1 } else { 4 }
+}
+
+// Whether `sample` is the right verdict on the seventh of ten.
+pub spec fn is_verdict<T: Reading + Equal + Copy>(sample: Sample<T>, ten: [Raw<T>]) -> Bool {
   if sample is :good(reading) {
-    is_sound(seven) and seven[3].reading == reading
+    is_sound(ten) and ten[6].reading == reading
   } else {
-    not is_sound(seven)
+    not is_sound(ten)
   }
 }
 
-// Judges the middle one of `context`.
 fn judge<T: Reading + Equal + Copy>(context: [Raw<T>]) -> Sample<T> {
   require context.size == context_size
 
@@ -71,32 +99,42 @@ fn judge<T: Reading + Equal + Copy>(context: [Raw<T>]) -> Sample<T> {
 
   // A good sample is just what the sensor read, and wasn't taken in maintenance.
   claim if result is :good(reading) {
-    context[neighbors].reading == reading and not context[neighbors].is_in_maintenance
+    context[judged].reading == reading and not context[judged].is_in_maintenance
   }
 
   // No sample of a stuck run is good, wherever it comes in the run, even if part of it is silent.
   claim if result is :good(reading) and reading.should_flicker() {
-    every start in 0..=neighbors {
+    every start in judged - neighbors..=judged {
       any at in start..start + stuck_run { context[at].reading is some(other) and other != reading }
     }
   }
 
-  middle = context[neighbors]
-  if middle.is_in_maintenance { return :rejected(:maintenance) }
-  reading = middle.reading else return :rejected(:silent)
-  if reading.should_flicker() {
-    if is_in_run(context, raw => raw.reading == reading) { return :rejected(:stuck) }
-
-    // A silence may hide the rest of a stuck run.
-    if is_in_run(context, raw => raw.reading is none or raw.reading == reading) {
-      return :rejected(:silent)
-    }
+  if context[judged].is_in_maintenance { return :rejected(:maintenance) }
+  reading = context[judged].reading else return :rejected(:silent)
+  if reading.should_flicker() and may_be_stuck(context, judged) {
+    is_stuck = is_in_run(context, judged, raw => raw.reading == reading)
+    return :rejected(if is_stuck { :stuck } else { :silent })
   }
 
   // The count includes the reading itself, unless it's one that no working sensor gives.
-  agreeing = context.count(raw => raw.reading is some(other) and reading.agrees_with(other))
-  backers_needed = if reading.needs_backing() { neighbors } else { 0 }
+  var agreeing = 0
+  for at in judged - neighbors..context_size {
+    if backs(context, at, reading) { agreeing += 1 }
+  }
+
+  backers_needed = if reading.backing() is :unneeded { 0 } else { neighbors }
   if agreeing <= backers_needed { :rejected(:spike) } else { :good(reading) }
+}
+
+// Whether the sample at `at` vouches for the judged reading. Only an earlier one can be stale,
+// since a sensor that sticks later does so at a fresh reading.
+fn backs<T: Reading + Equal + Copy>(context: [Raw<T>], at: Int, reading: T) -> Bool {
+  require context.size == context_size, neighbors <= at < context_size
+
+  other = context[at].reading else return false
+  must_move = at < judged and reading.backing() is :moving_neighbors
+  is_stale = must_move and context[at - 1].reading == other and may_be_stuck(context, at)
+  reading.agrees_with(other) and not is_stale
 }
 
 // No value looks further back than this many samples.
@@ -110,13 +148,13 @@ pub type Channel<T: Reading + Equal + Copy> {
   pub readonly samples: List<Sample<T>> = [],
   pub readonly taken: ProofOnly<List<Raw<T>>>,
 } where context.size == context_size
-  claim @taken.size >= 7 and @context == @taken[@taken.size - 7..]
+  claim @taken.size >= 10 and @context == @taken[@taken.size - 10..]
 
   // The samples are the verdicts on the latest ten minutes, up to the third from last.
-  claim @samples.size == min(@taken.size - 7, 120)
+  claim @samples.size == min(@taken.size - 10, 120)
   claim every at, sample in @samples {
-    start = @taken.size - @samples.size + at - 6
-    is_verdict(sample, @taken[start..start + 7])
+    start = @taken.size - @samples.size + at - 9
+    is_verdict(sample, @taken[start..start + 10])
   }
 
 pub fn new_channel<T: Reading + Equal + Copy>() -> Channel<T> {

@@ -10,7 +10,7 @@ Level is Reading {
 
   fn agrees_with(self, other: Level) -> Bool { (@value - other.value).abs() <= 10 }
 
-  fn needs_backing(self) -> Bool { true }
+  fn backing(self) -> Backing { :moving_neighbors }
 }
 
 // Returns a letter for each judged sample: `.` if it's good, and otherwise its flaw's.
@@ -60,6 +60,24 @@ test "silence and maintenance are rejected, and so is a reading with nothing to 
 
 test "a stuck run that a silence cuts short isn't taken for good" {
   expect check("1 2 3 4 0 0 - - - - -") == "_...____"
+}
+
+test "a stuck run doesn't back a spike, however little of it is near, and whatever hides it" {
+  expect check("1 2 3 4 0 0 0 0 1 90 91 92 93 94 95 96") == "_...====^...."
+  expect check("1 2 3 4 0 0 0 0 90 1 91 92 2 93 94 95").starts_with("_...====^^")
+  expect check("1 2 3 4 m0 m0 m0 m0 1 90 91 92 93 94 95 96") == "_...mmmm^...."
+  expect check("1 2 3 4 0 - - 0 0 0 1 90 91 92 93 94 95 96") == "_...______^...."
+}
+
+test "a sound reading backs the next, even if it repeats by chance or follows a silence" {
+  expect check("1 2 3 4 5 5 5 6 90 91 92 93") == "_........"
+  expect check("1 2 3 4 - - - 5 6 7 8 90 91 92 93").ends_with("____....")
+}
+
+test "a moving neighbor backs a reading even in maintenance, and a stuck one backs a cloud hit" {
+  expect check("1 2 3 4 m5 m6 m7 8 90 91 92 93") == "_...mmm.."
+  heights = [0, 0, 0, 0, 500, 65_535, 510, 520]
+  expect verdicts(heights.map(height => Raw { reading: Echo.hit(height) })) == "====."
 }
 
 // The verdict on one reading, which has three of `steady` on each side.

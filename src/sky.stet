@@ -1,5 +1,5 @@
 // Clusters the ceilometer's hits into cloud layers.
-import ./quality { Reading, Sample, good_count, good_ones, good_readings, long_window }
+import ./quality { Backing, Reading, Sample, good_count, good_ones, good_readings, long_window }
 import ./units { Feet, Oktas }
 
 // What came back from one pulse, straight up.
@@ -28,10 +28,11 @@ pub Echo is Reading {
     @is_in_range() and other.is_in_range()
   }
 
-  fn needs_backing(self) -> Bool {
-    claim result
+  // Nothing agrees with a spike, so a stuck neighbor can't let one through.
+  fn backing(self) -> Backing {
+    claim result == :any_neighbors
 
-    true
+    :any_neighbors
   }
 }
 

@@ -1,7 +1,7 @@
 // Turns wind samples into a mean, a direction and a gust.
 import ./quality {
-  Raw, Reading, Sample, good_count, good_ones, good_readings, is_nearest, is_sound, long_window,
-  short_window,
+  Backing, Raw, Reading, Sample, good_count, good_ones, good_readings, is_nearest, is_sound,
+  long_window, short_window,
 }
 import ./units { Bearing, Knots, bearing }
 
@@ -25,19 +25,19 @@ pub WindReading is Reading {
   }
 
   // Otherwise a real gust could be outvoted by the spikes and the silence around it.
-  fn needs_backing(self) -> Bool { false }
+  fn backing(self) -> Backing { :unneeded }
 }
 
 // No speed over 250 knots gets into a value. Any other does, whatever the speeds around it, if the
 // anemometer is in service and its reading changes just before and after.
-pub proof fn gusts_pass_and_spikes_do_not(seven: [Raw<WindReading>], reading: WindReading) {
-  require seven.size == 7, seven[3].reading == reading
+pub proof fn gusts_pass_and_spikes_do_not(ten: [Raw<WindReading>], reading: WindReading) {
+  require ten.size == 10, ten[6].reading == reading
 
-  claim if reading.speed > 250 { not is_sound(seven) }
+  claim if reading.speed > 250 { not is_sound(ten) }
   claim if reading.speed <= 250
-      and not seven[3].is_in_maintenance
-      and every at in [2, 4] { seven[at].reading is some(other) and other != reading } {
-    is_sound(seven)
+      and not ten[6].is_in_maintenance
+      and every at in [5, 7] { ten[at].reading is some(other) and other != reading } {
+    is_sound(ten)
   }
 }
 
