@@ -20,8 +20,14 @@ const flags: [Str] = ["--listen", "127.0.0.1:8090", "--speed", "0", "--script", 
 // Starts a station whose time only moves on ADVANCE. `lines` are added to its steady day.
 fn with_station(lines: Str = "", scenario: fn()) { with_day("{steady_day}\n{lines}", scenario) }
 
-fn with_day(day: Str, scenario: fn()) {
-  scenarios.run(main, settings: flags, files: [("day.txt", day.bytes)], scenario)
+fn with_day(day: Str, seed: Int = 1, scenario: fn()) {
+  seed_text = "{seed}"
+  scenarios.run(
+    main,
+    settings: flags + ["--seed", seed_text],
+    files: [("day.txt", day.bytes)],
+    scenario,
+  )
 }
 
 // A day that begins with this weather.
@@ -291,6 +297,17 @@ test "the hour's peak is missing once over a quarter of the hour is lost" with s
 
     _ = ask("ADVANCE {60 - minutes}")
     expect field(ask("ROUTINE"), "peak_kt") == "29" and hour_peak(ask("ROUTINE")) == expected
+  })
+}
+
+test "a gust in the very first sample is the hour's peak, and gets its warning" with scenarios {
+  day = plain_day(wind: "270 10 gusts 60", lines: "00:01 wind 270 10\n23:59 wind 270 10")
+  with_day(day, seed: 36, () => {
+    _ = ask("ADVANCE 60")
+    expect hour_peak(ask("ROUTINE")) == "56 275 00:00:05"
+      and field(ask("ROUTINE"), "notes") == "none"
+    expect summaries()
+      == ["00:01 strong_gusts:began strong_gusts:50", "00:20 strong_gusts:ended none"]
   })
 }
 
