@@ -901,7 +901,7 @@ fn WindLog.run_minute(edit self) {
 // The fastest good sample of the last ten minutes that have been judged, by README.md's rule.
 fn WindLog.fastest(self) -> Int? {
   var speeds = List<Int>()
-  for at in max(@taken.size - 123, 1)..@taken.size - 3 {
+  for at in max(@taken.size - 123, 0)..@taken.size - 3 {
     reading = @taken[at].reading else continue
     is_stuck = any start in max(at - 3, 0)..=at {
       @taken[start..start + 4].all(raw => raw.reading is none or raw.reading == reading)

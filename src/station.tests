@@ -85,6 +85,39 @@ test "sound sensors get no notes, though now and then a few readings match by ch
   expect chance_runs > 0
 }
 
+// Whether the good samples are just these readings, apart from any run of four that are alike.
+fn keeps_all<T: Equal + Copy>(samples: [Sample<T>], readings: [T?]) -> Bool {
+  for at, sample in samples[quality.neighbors..] {
+    is_stuck = any start in max(at - 3, 0)..=at {
+      readings[start..start + 4].all(other => other == readings[at])
+    }
+
+    if sample.reading() != (if is_stuck { none } else { readings[at] }) { return false }
+  }
+
+  true
+}
+
+test "from the very start, no sound reading is lost, and no iced one is good" (
+  seed: Int,
+  is_iced: Bool,
+) {
+  var station = Station(script.parse(steady_day.replace("3000/6", "3000/8")), seed)
+  if is_iced {
+    for instrument in Instrument.all { station.ice(instrument, 1) }
+  }
+
+  var twin = copy station.sensors, readings = List<sensors.Readings>()
+  while station.now < 2 * minute {
+    readings.push(twin.sample(station.script.weather_at(station.now)))
+    _ = station.tick()
+  }
+
+  expect keeps_all(station.anemometer.samples, readings.map(each => each.wind))
+  expect keeps_all(station.barometer.samples, readings.map(each => each.pressure))
+  expect keeps_all(station.ceilometer.samples, readings.map(each => each.echo))
+}
+
 type Pause = Int where 0 <= it <= 400  // in samples
 type FaultMinutes = Int where 1 <= it <= 30
 
