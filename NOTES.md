@@ -38,7 +38,9 @@ None.
   note takes eight.
 - Only whole readings that repeat count as stuck. A frozen vane over turning cups, a bucket that's
   jammed but answers, or a ceilometer that's stuck on a clear sky would pass.
-- A reading next to 15 seconds of silence is rejected, since it may be part of a stuck run.
+- A reading next to 15 seconds of silence is rejected, since it may be part of a stuck run. The
+  time before the start isn't a silence, and gives no readings. So the first pressure or cloud
+  reading needs all three of its later neighbors to back it.
 - A wind reading needs no agreeing neighbors: its own speed decides whether it's a spike.
 - A pressure reading is a spike unless three of its six neighbors are within 1 hPa of it. An earlier
   neighbor doesn't count if it's a repeat in a stuck run, even one that a silence cuts short.

@@ -146,11 +146,12 @@ so they don't rule out a panic. [REVIEWS.md](REVIEWS.md) has the known bugs.
    is a good hit's rounded height. A sample is good unless it's silent, is taken in maintenance, or
    fails one of these checks:
    - Wind, pressure and cloud: it's one of four running that are alike or silent. A clear sky is
-     exempt. The time before the station starts counts as silence, so the very first sample fails.
+     exempt. The time before the station starts isn't a silence, and gives no readings.
    - Wind: it's over 250 knots.
    - Pressure: fewer than three of its six neighbors are within 1 hPa of it. An earlier neighbor
      doesn't count if it repeats the reading before, as one of four that are alike or silent.
-   - Cloud: it's a hit above 30,000 feet, or over three of its six neighbors are that or silent.
+   - Cloud: it's a hit above 30,000 feet, or over three of its six neighbors are that or give no
+     reading.
    - Rain: it has over five tips, or has any tips just after a silence.
 5. **North.** None of this rule is proved. Averaging directions, and when they're `variable`, are
    only tested.

@@ -6,8 +6,9 @@ pub type Flaw = silent | stuck | spike | maintenance
 
 pub type Sample<T> = good(T) | rejected(Flaw)
 
-// What a sensor gave at one sampling, before any check. A silent sensor gives no reading.
-pub data Raw<T> { reading: T?, is_in_maintenance: Bool = false }
+// What a sensor gave at one sampling, before any check. A silent sensor gives no reading. There's
+// none before the station starts either, but that's no silence, and can't hide a stuck run.
+pub data Raw<T> { reading: T?, is_in_maintenance: Bool = false, is_before_start: Bool = false }
 
 // A kind of reading, and what a working sensor of that kind can do.
 pub trait Reading {
@@ -51,14 +52,19 @@ fn may_be_stuck<T: Equal + Copy>(context: [Raw<T>], at: Int) -> Bool {
 
   claim result == not has_moved(context, at)
 
-  is_in_run(context, at, raw => raw.reading is none or raw.reading == context[at].reading)
+  is_in_run(
+    context,
+    at,
+    raw => not raw.is_before_start and (raw.reading is none or raw.reading == context[at].reading),
+  )
 }
 
 // Whether the sample at `at` isn't one of four running that are alike or silent.
 spec fn has_moved<T: Equal + Copy>(ten: [Raw<T>], at: Int) -> Bool {
   ten.size == 10 and 3 <= at <= 6 and every start in at - 3..=at {
     any other in start..start + 4 {
-      ten[other].reading is not none and ten[other].reading != ten[at].reading
+      ten[other].is_before_start
+        or (ten[other].reading is not none and ten[other].reading != ten[at].reading)
     }
   }
 }
@@ -105,7 +111,9 @@ fn judge<T: Reading + Equal + Copy>(context: [Raw<T>]) -> Sample<T> {
   // No sample of a stuck run is good, wherever it comes in the run, even if part of it is silent.
   claim if result is :good(reading) and reading.should_flicker() {
     every start in judged - neighbors..=judged {
-      any at in start..start + stuck_run { context[at].reading is some(other) and other != reading }
+      any at in start..start + stuck_run {
+        context[at].is_before_start or (context[at].reading is some(other) and other != reading)
+      }
     }
   }
 
@@ -141,8 +149,8 @@ fn backs<T: Reading + Equal + Copy>(context: [Raw<T>], at: Int, reading: T) -> B
 pub const long_window = 10 * samples_per_minute
 pub const short_window = 2 * samples_per_minute
 
-// One sensor's latest samples, oldest first. `taken` is all that it has given, after the silence
-// that a channel begins with.
+// One sensor's latest samples, oldest first. `taken` is all that it has given, after ten blanks
+// for the time before the start.
 pub type Channel<T: Reading + Equal + Copy> {
   context: List<Raw<T>>,
   pub readonly samples: List<Sample<T>> = [],
@@ -158,8 +166,10 @@ pub type Channel<T: Reading + Equal + Copy> {
   }
 
 pub fn new_channel<T: Reading + Equal + Copy>() -> Channel<T> {
-  silence = List.filled(context_size, Raw<T> { reading: none })
-  Channel { context: silence, taken: proof_only(silence) }
+  claim every raw in result.taken { raw.is_before_start and raw.reading is none }
+
+  blanks = List.filled(context_size, Raw<T> { reading: none, is_before_start: true })
+  Channel { context: blanks, taken: proof_only(blanks) }
 }
 
 // Adds a sample, and judges the earlier one that now has all of its neighbors.

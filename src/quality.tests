@@ -30,7 +30,6 @@ fn verdicts<T: Reading + Equal + Copy + Owned>(raws: [Raw<T>]) -> Text {
   letters
 }
 
-// The first sample follows a silence, so it's always rejected.
 // A word that isn't a number stands for silence, and `m` before one for maintenance.
 fn check(words: Str) -> Text {
   verdicts(words.words().map(word => Raw {
@@ -40,42 +39,49 @@ fn check(words: Str) -> Text {
 }
 
 test "a spike is rejected, and its neighbors aren't" {
-  expect check("1 2 3 4 90 5 6 7 8 9 8") == "_...^..."
-  expect check("1 2 3 4 90 91 6 7 8 9 8 7 6") == "_...^^...."
-  expect check("1 2 3 4 90 5 6 91 7 8 92 9 8 7 6 5") == "_...^..^..^.."
+  expect check("1 2 3 4 90 5 6 7 8 9 8") == "....^..."
+  expect check("1 2 3 4 90 91 6 7 8 9 8 7 6") == "....^^...."
+  expect check("1 2 3 4 90 5 6 91 7 8 92 9 8 7 6 5") == "....^..^..^.."
 }
 
-test "a step that lasts is weather" { expect check("1 2 3 4 90 91 92 93 94 95 96") == "_......." }
+test "a step that lasts is weather" { expect check("1 2 3 4 90 91 92 93 94 95 96") == "........" }
 
 test "all of a stuck run is rejected, but three alike can happen" {
-  expect check("1 2 3 4 0 0 0 0 5 6 7 8 9") == "_...====.."
-  expect check("1 2 3 4 0 0 0 5 6 7 8 9") == "_........"
+  expect check("1 2 3 4 0 0 0 0 5 6 7 8 9") == "....====.."
+  expect check("1 2 3 4 0 0 0 5 6 7 8 9") == "........."
 }
 
 test "silence and maintenance are rejected, and so is a reading with nothing to back it" {
-  expect check("1 2 3 4 - - m5 m- 6 7 8 9 8") == "_...__mm.."
+  expect check("1 2 3 4 - - m5 m- 6 7 8 9 8") == "....__mm.."
   expect check("- - - 90 - - - -") == "_____"
   expect check("1 2 - 90 - 3 4 5 6").ends_with("_^_.")
 }
 
+test "the time before the start is no part of a stuck run, and backs no reading" {
+  expect check("0 0 0 1 2 3 4") == "...."
+  expect check("0 0 0 0 1 2 3 4") == "====."
+  expect check("0 0 - - 1 2 3 4") == "____."
+  expect check("90 91 92 1 2 3 4") == "^^^."
+}
+
 test "a stuck run that a silence cuts short isn't taken for good" {
-  expect check("1 2 3 4 0 0 - - - - -") == "_...____"
+  expect check("1 2 3 4 0 0 - - - - -") == "....____"
 }
 
 test "a stuck run doesn't back a spike, however little of it is near, and whatever hides it" {
-  expect check("1 2 3 4 0 0 0 0 1 90 91 92 93 94 95 96") == "_...====^...."
-  expect check("1 2 3 4 0 0 0 0 90 1 91 92 2 93 94 95").starts_with("_...====^^")
-  expect check("1 2 3 4 m0 m0 m0 m0 1 90 91 92 93 94 95 96") == "_...mmmm^...."
-  expect check("1 2 3 4 0 - - 0 0 0 1 90 91 92 93 94 95 96") == "_...______^...."
+  expect check("1 2 3 4 0 0 0 0 1 90 91 92 93 94 95 96") == "....====^...."
+  expect check("1 2 3 4 0 0 0 0 90 1 91 92 2 93 94 95").starts_with("....====^^")
+  expect check("1 2 3 4 m0 m0 m0 m0 1 90 91 92 93 94 95 96") == "....mmmm^...."
+  expect check("1 2 3 4 0 - - 0 0 0 1 90 91 92 93 94 95 96") == "....______^...."
 }
 
 test "a sound reading backs the next, even if it repeats by chance or follows a silence" {
-  expect check("1 2 3 4 5 5 5 6 90 91 92 93") == "_........"
+  expect check("1 2 3 4 5 5 5 6 90 91 92 93") == "........."
   expect check("1 2 3 4 - - - 5 6 7 8 90 91 92 93").ends_with("____....")
 }
 
 test "a moving neighbor backs a reading even in maintenance, and a stuck one backs a cloud hit" {
-  expect check("1 2 3 4 m5 m6 m7 8 90 91 92 93") == "_...mmm.."
+  expect check("1 2 3 4 m5 m6 m7 8 90 91 92 93") == "....mmm.."
   heights = [0, 0, 0, 0, 500, 65_535, 510, 520]
   expect verdicts(heights.map(height => Raw { reading: Echo.hit(height) })) == "====."
 }
@@ -94,9 +100,9 @@ test "a wind sample is a spike once it's over 250 knots, whatever its neighbors'
 }
 
 test "a gust among the spikes that follow an outage is good" {
-  speeds: List<units.Knots?> = [none, 320, 75, 21, 319, 20, 22, 321]
+  speeds: List<units.Knots?> = [none, none, none, 320, 75, 21, 319, 20, 22, 321]
   raws = speeds.map(known => Raw { reading: known.map(speed => WindReading { from: 90, speed }) })
-  expect verdicts(raws) == "__..^"
+  expect verdicts(raws) == "____..^"
 }
 
 test "a pressure sample is a spike once it's over 1 hPa from its neighbors" {

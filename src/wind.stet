@@ -29,14 +29,14 @@ pub WindReading is Reading {
 }
 
 // No speed over 250 knots gets into a value. Any other does, whatever the speeds around it, if the
-// anemometer is in service and its reading changes just before and after.
+// anemometer is in service and its reading changes just before and after. So does the very first.
 pub proof fn gusts_pass_and_spikes_do_not(ten: [Raw<WindReading>], reading: WindReading) {
   require ten.size == 10, ten[6].reading == reading
 
   claim if reading.speed > 250 { not is_sound(ten) }
-  claim if reading.speed <= 250
-      and not ten[6].is_in_maintenance
-      and every at in [5, 7] { ten[at].reading is some(other) and other != reading } {
+  claim if reading.speed <= 250 and not ten[6].is_in_maintenance and every at in [5, 7] {
+    ten[at].is_before_start or (ten[at].reading is some(other) and other != reading)
+  } {
     is_sound(ten)
   }
 }
