@@ -196,6 +196,28 @@ test "an hour whose only shower fell on an iced gauge isn't called dry" with sce
   })
 }
 
+test "tips that are read just after an outage leave a note in the hour that they spoil"
+    with scenarios {
+  (rain, second_hour, notes, third_total) = each(
+    ("5", "rain_mm=missing tips=21-50 rejected_tips=5", "rain:silent", "5.0"),
+    ("0", "rain_mm=0.0 tips=none rejected_tips=0", "none", "0.0"),
+  )
+  with_day(plain_day(rain: rain, lines: "00:50 outage rain 10"), () => {
+    _ = ask("ADVANCE 180")
+    [_, second, third] = poll_as("desk", 1) else panic("expected three reports")
+    expect second.contains(" {second_hour} ") and field(second, "notes") == notes
+    expect field(third, "rain_mm") == third_total and field(third, "notes") == "none"
+  })
+}
+
+test "so does a tip that's read just after ice" with scenarios {
+  with_day(plain_day(rain: "200", lines: "00:50 ice rain 10"), () => {
+    _ = ask("ADVANCE 120")
+    expect ask("ROUTINE").contains(" rain_mm=missing tips=834-1833 rejected_tips=1 ")
+    expect field(ask("ROUTINE"), "notes") == "rain:silent"
+  })
+}
+
 test "maintenance costs the hour its rain total, unless no sample is taken in it" with scenarios {
   with_day(plain_day(rain: "12"), () => {
     for line in ["ADVANCE 20", "MAINTENANCE rain on", "ADVANCE 1", "MAINTENANCE rain off"] {
