@@ -37,6 +37,18 @@ pub spec fn told_tips(reports: [Report]) -> [TipRange] {
   reports.flat_map(report => if report.kind is :routine(period, _) { [period.tips] } else { [] })
 }
 
+// Whether a note says why the gauge's samples were rejected.
+pub spec fn explains_gap(note: Note) -> Bool {
+  note.instrument is :rain and note.remark is :maintenance | :spike | :silent
+}
+
+// Whether a report that has no rain total says why.
+pub spec fn is_explained(report: Report) -> Bool {
+  if report.kind is :routine(period, _) and period.total is none {
+    any note: Note { explains_gap(note) and report.notes.has(note) }
+  }
+}
+
 pub fn Report.text(self) -> Text {
   body = match @kind {
     :routine(rain, peak) => "ROUTINE {@observation.text()} {period_text(rain)} {peak_text(peak)}"

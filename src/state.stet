@@ -3,7 +3,7 @@
 import shared_state { SharedState, Visitor }
 import ./archive { Archive }
 import ./conditions { Condition, Levels }
-import ./report { told_changes, told_levels, told_tips }
+import ./report { is_explained, told_changes, told_levels, told_tips }
 import ./script { Script }
 import ./station { Station }
 import ./station_time { Minutes }
@@ -39,6 +39,10 @@ pub type State { pub readonly station: Station, pub readonly archive: Archive }
   // Each period of the rain gauge is in exactly one report too, and there's one for every hour.
   claim told_tips(@archive.reports) == @station.gauge.closed
   claim @station.gauge.closed.size == @station.now / 3600
+
+  // Every routine report whose rain total is missing has a note about the gauge that says why.
+  claim @station.is_gap_noted()
+  claim every report in @archive.reports { is_explained(report) }
 
   // The open hour has every wind sample since the last hour's peak was taken, once and in order.
   claim @station.peak_finder.samples.size == @station.now % 3600 / 5

@@ -7,7 +7,7 @@ import ./observation { Observation }
 import ./pressure { PressureReading }
 import ./quality { Channel, Flaw, Raw, Sample, finding, good_count, new_channel, verdict_delay }
 import ./rain { Gauge }
-import ./report { Kind, Report, told_changes, told_levels }
+import ./report { Kind, Report, explains_gap, is_explained, told_changes, told_levels }
 import ./script { Fault, Script }
 import ./sensors { Sensors }
 import ./sky { Echo }
@@ -47,6 +47,16 @@ spec fn Station.service_times(self, instrument: Instrument) -> [Time] {
   @logbook.entries
     .filter(entry => entry.note.instrument == instrument and entry.note.remark is :maintenance)
     .map(entry => entry.at)
+}
+
+// Whether the logbook says why the gauge had a gap, at some time after this.
+spec fn Station.has_noted_gap(self, since: Int) -> Bool {
+  any entry in @logbook.entries { explains_gap(entry.note) and entry.at > since }
+}
+
+// Whether any gap in the open hour's rain has a note from that same hour.
+pub spec fn Station.is_gap_noted(self) -> Bool {
+  if @gauge.has_gap { @has_noted_gap(@now - @now % 3600) }
 }
 
 // The latest wind sample to be judged, which was taken three samples ago.
@@ -168,6 +178,11 @@ pub fn Station.tick(edit self) -> List<Report> {
     }
   }
 
+  // A gap is noted in its own hour, so a report that has no total says why.
+  claim if old @now % 5 == 0 and (old self).is_gap_noted() {
+    @is_gap_noted() and every report in result { is_explained(report) }
+  }
+
   // An hour's total counts every one of its tips, and none is still waiting in the gauge.
   claim every report in result {
     if report.kind is :routine(period, _) and period.total is some(total) {
@@ -284,6 +299,9 @@ pub fn Station.tick(edit self) -> List<Report> {
 }
 
 fn Station.take_samples(edit self) {
+  // Every rain sample that's rejected is noted at once.
+  claim if @gauge.samples.last() is some(:rejected(_)) { @has_noted_gap(@now - 1) }
+
   for fault in @script.faults_starting_at(@now) { @sensors.begin_fault(fault) }
   readings = @sensors.sample(@script.weather_at(@now))
   @now += sample_interval

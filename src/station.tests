@@ -187,6 +187,8 @@ fn Desk.check(edit self, report: Report) {
   if @gauge_unsound_at > hour_began_at { expect period.total is none }
   if @gauge_unsound_at < hour_began_at { expect period.total is not none }
   expect period.total is not some(total) or total == 12
+  expect period.total is not none
+    or report.notes.any(note => note.instrument is :rain and note.remark is not :heater | :stuck)
   @last_tip = period.tips.last_tip
   @serviced_this_hour = Set()
 }
