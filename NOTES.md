@@ -31,6 +31,8 @@ None.
     force at the first check after the sample is judged.
 16. While a condition's value is missing, its warning is never lowered or taken down, whatever I do
     to its levels.
+17. A routine report whose rain total is missing has a `maintenance`, `spike` or `silent` note about
+    the gauge.
 
 ## Other rules that a user would notice
 - Wind, pressure and cloud samples are judged 15 seconds late, once the three after them are known.
@@ -60,6 +62,8 @@ None.
   its fields are `missing`, even if a gust was measured in the rest of the hour.
 - Rain that falls on an iced gauge is lost. In an outage the bucket still tips, and those tips are
   rejected when the gauge next answers. If that's in a later hour, it has no total either.
+- Any tips that are read just after a silence are rejected, even after ice, and get `rain:silent`
+  for the usual hour. In maintenance they get just its note.
 - Maintenance of the gauge that ends before the next sample is noted, but the hour keeps its total.
 - A wind spike neither begins `strong_gusts` nor puts off its end, unless so many are rejected that
   the peak is missing.

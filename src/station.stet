@@ -316,7 +316,10 @@ fn Station.take_samples(edit self) {
   @note_sample(:wind, readings.wind is none, finding(@anemometer.samples))
   @note_sample(:pressure, readings.pressure is none, finding(@barometer.samples))
   @note_sample(:cloud, readings.echo is none, finding(@ceilometer.samples))
-  @note_sample(:rain, readings.tips is none, finding(@gauge.samples))
+
+  // Tips that are read just after a silence are rejected for it, perhaps in the next hour.
+  rain_flaw = finding(@gauge.samples)
+  @note_sample(:rain, readings.tips is none or rain_flaw == :silent, rain_flaw)
 }
 
 fn Station.raw<T>(self, instrument: Instrument, take reading: T?) -> Raw<T> {
