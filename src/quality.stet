@@ -177,7 +177,8 @@ pub fn Channel.add<T: Reading + Equal + Copy + Owned>(edit self, take raw: Raw<T
   claim @taken == old @taken + [raw]
 
   @taken = proof_only(@taken + [raw])
-  @context = @context[1..] + [raw]
+  for at in 1..context_size { @context[at - 1] = @context[at] }
+  @context[context_size - 1] = raw
   push_to_window(edit @samples, judge(@context))
 }
 

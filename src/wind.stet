@@ -1,7 +1,7 @@
 // Turns wind samples into a mean, a direction and a gust.
 import ./quality {
-  Backing, Raw, Reading, Sample, good_count, good_ones, good_readings, is_nearest, is_sound,
-  long_window, short_window,
+  Backing, Raw, Reading, Sample, good_count, good_ones, good_readings, is_enough, is_nearest,
+  is_sound, long_window, short_window,
 }
 import ./units { Bearing, Knots, bearing }
 
@@ -111,7 +111,7 @@ pub fn fastest_knots(samples: [Sample<WindReading>]) -> Int? {
   }
 
   readings = samples.last_items(long_window).filter_map(sample => sample.reading())
-  whole_knots(try readings.map(reading => reading.speed).max())
+  whole_knots((try readings.max_by(reading => reading.speed.units)).speed)
 }
 
 // The same, but only if enough samples are good, since the rest may hide a faster one.
@@ -127,7 +127,8 @@ pub fn peak_knots(samples: [Sample<WindReading>]) -> Int? {
     }
   }
 
-  if good_readings(samples, long_window) is none { none } else { fastest_knots(samples) }
+  good_samples = samples.last_items(long_window).count(sample => sample is :good(_))
+  if is_enough(good_samples, long_window) { fastest_knots(samples) } else { none }
 }
 
 pub fn is_gust(peak: Int, mean: MeanWind) -> Bool { peak >= mean.knots + gust_margin }
