@@ -34,8 +34,21 @@ pub fn Condition.is_worse(self, level: Level, than: Level) -> Bool {
   }
 }
 
+// Whether a report would say `missing` for the value that a condition is about.
+pub spec fn is_missing(condition: Condition, seen: Observation) -> Bool {
+  match condition {
+    :high_wind => seen.wind is none
+    :strong_gusts => seen.peak_knots is none
+    :low_ceiling => seen.sky is none
+    :heavy_rain => seen.rain_per_hour is none
+    :low_pressure => seen.pressure is none
+  }
+}
+
 // Whether the value that the condition is about is known.
 pub fn Condition.has_value(self, seen: Observation) -> Bool {
+  claim result == not is_missing(self, seen)
+
   match self {
     :high_wind => seen.wind is not none
     :strong_gusts => seen.peak_knots is not none

@@ -1,7 +1,7 @@
 // Decides where one condition stands. Each of its levels has an alarm of its own, and it stands at
 // the worst one that's raised.
 import ./alarm { Alarm, is_checked }
-import ./conditions { Condition, Level, Levels, zones_nest }
+import ./conditions { Condition, Level, Levels, is_missing, zones_nest }
 import ./observation { Observation }
 
 pub type Change = began | worsened | eased | ended | reset
@@ -50,7 +50,7 @@ pub spec fn Ladder.was_clear(self, level: Level, minutes: Int) -> Bool {
 
 // Whether the next check takes in a level: it's listed, or is in force while the value is missing.
 spec fn Ladder.is_due(self, level: Level, seen: Observation) -> Bool {
-  @levels.values.has(level) or (@alarm(level).is_raised and not @levels.condition.has_value(seen))
+  @levels.values.has(level) or (@alarm(level).is_raised and is_missing(@levels.condition, seen))
 }
 
 // Whether `after` is `before` with one more minute checked, and `told` is just what changed in it.
@@ -75,7 +75,7 @@ pub spec fn is_updated(before: Ladder, seen: Observation, told: [Change], after:
         after.standing is some(worst) and not condition.is_worse(level, worst)
       }
     }
-    and (if not condition.has_value(seen) and before.standing is some(was) {
+    and (if is_missing(condition, seen) and before.standing is some(was) {
       after.standing is some(level) and not condition.is_worse(was, level)
     })
     and after.levels == before.levels
@@ -155,14 +155,19 @@ pub fn Ladder.update(edit self, seen: Observation) -> Change? {
 
   // The claim about the default levels rests on this.
   spec first = @levels.values[0]
+  prove @levels.values.has(first) and @alarms.has(first)
+  prove is_checked((old self).alarm(first), condition.zone(first, seen), @alarm(first))
+  prove every level in @levels.values { not condition.is_worse(first, level) }
+  prove every level in @levels.values {
+    is_checked((old self).alarm(level), condition.zone(level, seen), @alarm(level))
+  }
+
   prove every level in @levels.values {
     if outlasts((old self).alarm(first), (old self).alarm(level)) {
       outlasts(@alarm(first), @alarm(level))
     }
   } by {
     zones_nest(condition, first, level, seen)
-    prove is_checked((old self).alarm(first), condition.zone(first, seen), @alarm(first))
-    prove is_checked((old self).alarm(level), condition.zone(level, seen), @alarm(level))
   }
 
   @checked = proof_only(@checked + [seen])

@@ -1,5 +1,5 @@
 // The station itself: it samples its sensors, checks what they say, and issues reports.
-import ./conditions { Condition, Level, Levels }
+import ./conditions { Condition, Level, Levels, is_missing }
 import ./hour_peak { PeakFinder, TimedSample, is_peak_of }
 import ./ladder { Ladder, is_updated }
 import ./logbook { Logbook, Note, Remark }
@@ -81,17 +81,6 @@ spec fn adds_one<T: Equal>(
 spec fn warns_of_gusts(gusts: Ladder, samples: [Sample<WindReading>]) -> Bool {
   every level in gusts.levels.values {
     if wind.reaches(samples, level) { gusts.standing is some(worst) and worst >= level }
-  }
-}
-
-// Whether a report would say `missing` for the value that a condition is about.
-spec fn is_missing(condition: Condition, seen: Observation) -> Bool {
-  match condition {
-    :high_wind => seen.wind is none
-    :strong_gusts => seen.peak_knots is none
-    :low_ceiling => seen.sky is none
-    :heavy_rain => seen.rain_per_hour is none
-    :low_pressure => seen.pressure is none
   }
 }
 
