@@ -877,6 +877,15 @@ test "the built-in day's fog and storm pass through their levels" with scenarios
   })
 }
 
+const winter_day_reports: Str = embed "winter_day_reports.txt"
+
+test "the built-in day's reports are word for word those on record" with scenarios {
+  scenarios.run(main, settings: ["--listen", "127.0.0.1:8090", "--speed", "0"], () => {
+    _ = ask("ADVANCE 1440")
+    expect ask("REPORTS") == "OK 41\n{winter_day_reports.trim_end()}"
+  })
+}
+
 fn begins_or_ends(reasons: Str) -> Bool { reasons.contains(":began") or reasons.contains(":ended") }
 
 test "the built-in day has each kind of special, and the next day has them again" with scenarios {
