@@ -47,7 +47,8 @@ None.
 - A pressure reading is a spike unless three of its six neighbors are within 1 hPa of it. An earlier
   neighbor doesn't count if it's a repeat in a stuck run, even one that a silence cuts short.
 - So a scripted pressure that moves by many hectopascals in a minute is taken for spikes. It's noted
-  as `pressure:spike`, and may be `missing` for a minute or two.
+  as `pressure:spike`, and may be `missing` for a minute or two. Very rarely, a sound reading
+  between a chance run of four alike and a silence gets that note too.
 - A cloud hit above 30,000 feet is a spike, and so are more than five tips in one sample.
 - Cloud hits split into layers at a gap of over 100 feet and over a tenth of the height below it.
   If a group's lowest or highest hit is that far from its median, it splits again at its widest gap.
@@ -65,8 +66,8 @@ None.
 - Any tips that are read just after a silence are rejected, even after ice, and get `rain:silent`
   for the usual hour. In maintenance they get just its note.
 - Maintenance of the gauge that ends before the next sample is noted, but the hour keeps its total.
-- A wind spike neither begins `strong_gusts` nor puts off its end, unless so many are rejected that
-  the peak is missing.
+- A wind spike never begins `strong_gusts`. Nor does it put off its end, unless so many are rejected
+  that the peak is missing.
 - A scripted gust comes by chance, about once in two minutes. So very rarely an unchanging script
   has a real lull of some 20 minutes, which ends the wind's conditions. A chance gap in patchy cloud
   ends `low_ceiling` in the same way.

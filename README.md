@@ -129,18 +129,19 @@ ceilometer. The checks aren't told of it, and have to find it in the readings.
 
 ## What's proved
 The numbers are those of the rules in [NOTES.md](NOTES.md). The proofs cover the calls that return,
-so they don't rule out a panic. [REVIEWS.md](REVIEWS.md) has the known bugs.
+so they don't rule out a panic.
 
 1. **Missing values.** Each value in an observation, apart from `gust_kt`, is missing exactly when
    too few of its instrument's samples were judged good.
 2. **Tips.** Every tip that the station has read belongs to exactly one hour, and each hour is in
    exactly one numbered routine report. An hour ends on the hour, and at no other time.
 3. **Specials.** Each level is checked every minute, against the values that a report of that minute
-   would give. It comes into force in the first minute that it's reached, and goes out only in its
-   tenth clear minute running, or when a check finds it removed. So a value may hover at a level
-   without bringing it in again, as long as it isn't clear for ten minutes. Steady gusts or patchy
-   cloud can be clear for that long by chance, though rarely. Apart from rule 9, which values reach
-   a level or are clear of it is only tested.
+   would give, and the fastest good wind sample. It comes into force in the first minute that it's
+   reached, and goes out only in its tenth clear minute running, or at the first check that finds it
+   removed and its value known. So a value may hover at a level without bringing it in again, as
+   long as it isn't clear for ten minutes. Steady gusts or patchy cloud can be clear for that long
+   by chance, though rarely. Apart from rules 9, 15 and 16, which values reach a level or are clear
+   of it is only tested.
 4. **Bad samples.** The mean speed, the peak, the pressure and the rain rate are those of just the
    good samples, rounded. The direction is worked out from good samples too, and each layer's base
    is a good hit's rounded height. A sample is good unless it's silent, is taken in maintenance, or
@@ -157,7 +158,7 @@ so they don't rule out a panic. [REVIEWS.md](REVIEWS.md) has the known bugs.
    only tested.
 6. **Maintenance.** If an instrument was put into maintenance, or sampled during it, in the hour
    before a report, that report notes it. That it isn't noted at other times is only tested, and so
-   are the other kinds of note.
+   are the other kinds of note, apart from rule 17.
 7. **Polling.** Within one run, reports are numbered from 1 as they're issued, and keep their
    numbers. Asking for any of the latest 10,000 gives that report and those after it, up to 100,
    with none skipped or repeated. An older number is refused as expired, with the oldest that's
@@ -181,6 +182,13 @@ so they don't rule out a panic. [REVIEWS.md](REVIEWS.md) has the known bugs.
     15 seconds behind the clock. The peak is missing exactly when under 540 of the hour's samples
     are good. Otherwise its speed, direction and time are those of the fastest good sample, and of
     the latest if several are as fast. A gust in a sample that rule 4 rejects is still missed.
+15. **Measured gusts.** If a good wind sample of the last ten minutes rounds to a listed level of
+    `strong_gusts` or more, then that level or a worse one is in force after each minute's check,
+    however many other samples were rejected.
+16. **Standing warnings.** No check lowers a condition's standing or takes it down while its value
+    is missing, whatever its list of levels is by then.
+17. **Missing totals.** Every routine report with no rain total has a `maintenance`, `spike` or
+    `silent` note about the gauge. Which of those it gets is only tested.
 
 These are only tested:
 - The simulated sensors: that their ice, spikes and outages get samples rejected, that scripted
@@ -191,5 +199,5 @@ These are only tested:
 - The text of reports and replies, including the word `missing`.
 
 One test reads `NOW` on every minute of the built-in day, works out the specials from the table
-above, and expects polling to give just those. Another does the same in wild weather, while the
-levels keep changing.
+above and a twin anemometer, and expects polling to give just those. Another does the same in wild
+weather, while the levels keep changing.

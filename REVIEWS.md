@@ -1,5 +1,8 @@
 # Reviews
 
+The ticket "Keep the warnings true while a sensor is failing" settled all that's below. Both bugs
+and questions 3, 5 and 6 are fixed, and the owner chose to keep 1, 2, 4 and 7 as built.
+
 ## 2027-01-07, at d41e1e1
 Two small bugs were found. Unless a case says otherwise, it uses `--speed 0` and seed 1, and an
 instrument with no line at 00:00 has `wind 270 10`, `pressure 1000`, `rain 0` or `cloud clear`.
