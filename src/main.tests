@@ -1280,3 +1280,114 @@ test "maintenance that ends before the next sample is noted for an hour, in spec
     expect field(ask("NOW"), "notes") == "none"
   })
 }
+
+test "a heater doesn't stop ice from forming, and maintenance doesn't clear it" with scenarios {
+  with_day(plain_day(), () => {
+    for line in ["HEATER cloud on", "ADVANCE 20", "ICE cloud 60", "ADVANCE 4"] { _ = ask(line) }
+    expect field(ask("STATUS"), "iced") == "cloud" and field(ask("NOW"), "sky") == "missing"
+    _ = ask("ADVANCE 1")
+    expect field(ask("STATUS"), "iced") == "none"
+    for line in [
+      "ICE pressure 30",
+      "MAINTENANCE pressure on",
+      "ADVANCE 10",
+      "MAINTENANCE pressure off",
+    ] {
+      _ = ask(line)
+    }
+
+    expect field(ask("STATUS"), "iced") == "pressure"
+    _ = ask("ADVANCE 25")
+    expect ask("ROUTINE")
+      .ends_with(" notes=pressure:maintenance,pressure:stuck,cloud:heater,cloud:stuck")
+  })
+}
+
+test "tips from an outage that are read in maintenance get just its note" with scenarios {
+  with_day(plain_day(rain: "5", lines: "00:50 outage rain 10"), () => {
+    for line in ["ADVANCE 60", "MAINTENANCE rain on", "ADVANCE 1", "MAINTENANCE rain off"] {
+      _ = ask(line)
+    }
+
+    _ = ask("ADVANCE 59")
+    expect ask("ROUTINE").contains(" rain_mm=missing tips=21-50 rejected_tips=5 ")
+    expect field(ask("ROUTINE"), "notes") == "rain:maintenance"
+  })
+}
+
+test "an outage across midnight costs both of its hours their totals, and loses no tip"
+    with scenarios {
+  with_day(plain_day(rain: "6", lines: "23:50 outage rain 20"), () => {
+    for line in ["ADVANCE 1440", "ADVANCE 120"] { _ = ask(line) }
+    [before, after, next] = poll_as("desk", 1)[23..] else panic("expected 26 reports")
+    expect before.contains(" rain_mm=missing tips=691-715 rejected_tips=0 ")
+    expect after.contains(" rain_mm=missing tips=716-750 rejected_tips=10 ")
+    expect before.ends_with(" notes=rain:silent") and after.ends_with(" notes=rain:silent")
+    expect next.contains(" rain_mm=6.0 tips=751-780 rejected_tips=0 ")
+    expect field(next, "notes") == "none"
+  })
+}
+
+test "a fast fall in pressure is noted as a spike only at the start, with no earlier neighbors"
+    with scenarios {
+  (fall, minutes, pressure, notes) = each(
+    ("00:05 pressure 975", 2, "995.6", "pressure:spike"),
+    ("00:10 pressure 1000\n00:15 pressure 975", 12, "996.4", "none"),
+  )
+  with_day(plain_day(lines: "{fall}\n23:00 pressure 975"), () => {
+    _ = ask("ADVANCE {minutes}")
+    expect field(ask("NOW"), "pressure_hpa") == pressure and field(ask("NOW"), "notes") == notes
+  })
+}
+
+test "once its milder levels are removed, a condition ends where it would have eased"
+    with scenarios {
+  (is_removed, lifted) = each(
+    (true, "00:47 low_ceiling:ended none"),
+    (false, "00:47 low_ceiling:eased low_ceiling:1000"),
+  )
+  with_day(plain_day(cloud: "400/8", lines: "00:30 cloud 800/8"), () => {
+    _ = ask("ADVANCE 20")
+    if is_removed { _ = ask("LEVELS low_ceiling 500") }
+    _ = ask("ADVANCE 39")
+    expect summaries() == ["00:08 low_ceiling:began low_ceiling:500", "{lifted}"]
+  })
+}
+
+test "while the peak is missing, a gust resets a removed level to a worse one" with scenarios {
+  lines = """
+    00:30 wind 270 10 gusts 45
+    00:31 wind 270 10 gusts 70
+    23:00 wind 270 10 gusts 70
+    00:15 spikes wind 40
+    """
+  with_day(plain_day(wind: "270 10 gusts 45", lines: lines), () => {
+    for line in ["ADVANCE 28", "LEVELS strong_gusts 60", "ADVANCE 2"] { _ = ask(line) }
+    expect ask("STATUS").ends_with(" levels=strong_gusts:35")
+    _ = ask("ADVANCE 15")
+    expect summaries()
+      == ["00:06 strong_gusts:began strong_gusts:35", "00:33 strong_gusts:reset strong_gusts:60"]
+    expect field(ask("SPECIAL"), "peak_kt") == "missing"
+  })
+}
+
+test "a wind that turns right round is variable on the way, and keeps its speed" with scenarios {
+  lines = "00:10 wind 90 8\n00:11 wind 270 8\n23:00 wind 270 8"
+  with_day(plain_day(wind: "90 8", lines: lines), () => {
+    for (minutes, direction) in [(10, "090"), (1, "071"), (1, "variable"), (1, "272")] {
+      _ = ask("ADVANCE {minutes}")
+      expect ask("NOW").contains(" wind_dir={direction} wind_kt=8 ")
+    }
+  })
+}
+
+test "a line may have 256 bytes, and a longer or an empty one closes the connection"
+    with scenarios {
+  with_day(plain_day(), () => {
+    expect ask("NOW".pad_end(256)).starts_with("OK day=1 time=00:00:00 wind_dir=")
+    long = write_bytes("desk", "{"NOW".pad_end(257)}\n", 1s)
+    expect long.bytes() == "ERR too_long\n" and long.is_closed()
+    empty = write_bytes("other", "\n", 1s)
+    expect empty.bytes() == "ERR unknown_command\n" and empty.is_closed()
+  })
+}
