@@ -1,7 +1,7 @@
 // Finds each hour's fastest wind sample, without keeping the hour's samples.
-import ./quality { Sample, is_enough, is_nearest }
 import ./station_time { Time, samples_per_hour }
 import ./wind { Direction, WindReading, direction_from, whole_knots }
+import ./windows { Sample, is_enough, is_nearest }
 
 pub data HourPeak { knots: Int, direction: Direction, at: Time }
 

@@ -1,5 +1,5 @@
-import ./quality { Flaw }
 import ./units { Bearing, Knots }
+import ./windows { Flaw }
 
 fn blowing(from: Bearing, speed: Knots, count: Size = 1) -> List<Sample<WindReading>> {
   List.filled(count, Sample.good(WindReading { from, speed }))

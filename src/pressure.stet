@@ -1,8 +1,7 @@
 // Turns barometer samples into a mean pressure.
-import ./quality {
-  Backing, Reading, Sample, good_count, good_ones, good_readings, is_nearest, short_window,
-}
+import ./quality { Backing, Reading }
 import ./units { Hectopascals }
+import ./windows { Sample, good_count, good_ones, good_readings, is_nearest, short_window }
 
 pub data PressureReading { pressure: Hectopascals }
 

@@ -1,10 +1,6 @@
-// Decides which of a sensor's samples are good, and whether there are enough of them to report.
-import ./station_time { sample_interval, samples_per_minute }
-
-// Why a sample was rejected.
-pub type Flaw = silent | stuck | spike | maintenance
-
-pub type Sample<T> = good(T) | rejected(Flaw)
+// Decides which of a sensor's samples are good, by looking at the samples around each one.
+import ./station_time { sample_interval }
+import ./windows { Flaw, Sample, push_to_window }
 
 // What a sensor gave at one sampling, before any check. A silent sensor gives no reading. There's
 // none before the station starts either, but that's no silence, and can't hide a stuck run.
@@ -145,10 +141,6 @@ fn backs<T: Reading + Equal + Copy>(context: [Raw<T>], at: Int, reading: T) -> B
   reading.agrees_with(other) and not is_stale
 }
 
-// No value looks further back than this many samples.
-pub const long_window = 10 * samples_per_minute
-pub const short_window = 2 * samples_per_minute
-
 // One sensor's latest samples, oldest first. `taken` is all that it has given, after ten blanks
 // for the time before the start.
 pub type Channel<T: Reading + Equal + Copy> {
@@ -182,59 +174,10 @@ pub fn Channel.add<T: Reading + Equal + Copy + Owned>(edit self, take raw: Raw<T
   push_to_window(edit @samples, judge(@context))
 }
 
-pub fn push_to_window<T>(edit samples: List<Sample<T>>, take sample: Sample<T>) {
-  if samples.size == long_window { _ = samples.remove(0) }
-  samples.push(sample)
-}
-
-pub fn Sample.reading<T: Copy>(self) -> T? {
-  if self is :good(reading) { reading } else { none }
-}
-
 // What the latest samples show to be wrong with their sensor. A sound one gives a short run of
 // identical readings by chance about once a day, so it takes a longer run to call it stuck.
 pub fn finding<T>(samples: [Sample<T>]) -> Flaw? {
   :rejected(flaw) = try samples.last() else return none
   stuck_count = samples.last_items(2 * stuck_run).count(sample => sample is :rejected(:stuck))
   if flaw is :stuck and stuck_count < 2 * stuck_run { none } else { flaw }
-}
-
-// How many of the latest `window` samples are good.
-pub spec fn good_count<T>(samples: [Sample<T>], window: Int) -> Int {
-  samples[max(samples.size - max(window, 0), 0)..].count(sample => sample is :good(_))
-}
-
-// The readings of those good samples, in order.
-pub spec fn good_ones<T: Copy>(samples: [Sample<T>], window: Int) -> [T] {
-  samples[max(samples.size - max(window, 0), 0)..].filter_map(sample => match sample {
-    :good(reading) => some(reading)
-    :rejected(_) => none
-  })
-}
-
-// Whether `rounded` is a nearest whole number to `total / count`.
-pub spec fn is_nearest(rounded: Int, total: Int, count: Int) -> Bool {
-  -count <= 2 * (rounded * count - total) <= count
-}
-
-const usual_good_percent: u8 = 75
-
-// Whether `count` good samples out of `window` are enough to give a value.
-pub fn is_enough(count: Size, window: Size, percent: u8 = usual_good_percent) -> Bool {
-  count * 100 >= window * percent
-}
-
-// The good readings among the latest `window` samples, or none if they're under `percent` of it.
-// Samples that haven't been taken yet count as bad.
-pub fn good_readings<T: Equal + Copy>(
-  samples: [Sample<T>],
-  window: Size,
-  percent: u8 = usual_good_percent,
-) -> List<T>? {
-  claim (result is none) == (good_count(samples, window) * 100 < window * percent)
-  claim if result is some(readings) { readings.size == good_count(samples, window) }
-  claim if result is some(readings) { readings == good_ones(samples, window) }
-
-  readings = samples.last_items(window).filter_map(sample => sample.reading())
-  if is_enough(readings.size, window, percent) { readings } else { none }
 }

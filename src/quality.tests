@@ -1,7 +1,7 @@
 import ./pressure { PressureReading }
 import ./sky { Echo }
-import ./wind { WindReading }
 import ./units
+import ./wind { WindReading }
 
 data Level { value: Int }
 
@@ -122,14 +122,6 @@ test "it takes eight stuck samples running to call a sensor stuck" {
   stuck = List.filled(8, Sample<Int>.rejected(:stuck))
   expect finding(stuck) == :stuck
   expect finding(stuck + [Sample.good(7)] + stuck[1..]) is none
-}
-
-test "three quarters of a window have to be good" {
-  good: Sample<Int> = :good(7)
-  bad: Sample<Int> = :rejected(:stuck)
-  expect good_readings([bad, good, bad, good, good], 4) == [7, 7, 7]
-  expect good_readings([good, good, bad, bad, good], 4) is none
-  expect good_readings([good, good], 4) is none
 }
 
 test "a channel keeps ten minutes" {

@@ -1,10 +1,11 @@
 // Accounts for the rain bucket's tips. They're numbered from 1 as the station reads them, and each
 // period owns a run of those numbers.
-import ./quality {
-  Raw, Sample, good_count, good_ones, good_readings, is_nearest, long_window, push_to_window,
-}
+import ./quality { Raw }
 import ./station_time { samples_per_hour }
 import ./units { Millimeters }
+import ./windows {
+  Sample, good_count, good_ones, good_readings, is_nearest, long_window, push_to_window,
+}
 
 // How many times the bucket has tipped since the gauge last answered.
 pub type Tips = Size

@@ -1,6 +1,7 @@
 // Clusters the ceilometer's hits into cloud layers.
-import ./quality { Backing, Reading, Sample, good_count, good_ones, good_readings, long_window }
+import ./quality { Backing, Reading }
 import ./units { Feet, Oktas }
+import ./windows { Sample, good_count, good_ones, good_readings, long_window }
 
 // What came back from one pulse, straight up.
 pub type Echo = nothing | hit(Feet)

@@ -5,7 +5,7 @@ import ./ladder { Ladder, is_updated }
 import ./logbook { Logbook, Note, Remark }
 import ./observation { Observation }
 import ./pressure { PressureReading }
-import ./quality { Channel, Flaw, Raw, Sample, finding, good_count, new_channel, verdict_delay }
+import ./quality { Channel, Raw, finding, new_channel, verdict_delay }
 import ./rain { Gauge }
 import ./report { Kind, Report, explains_gap, is_explained, told_changes, told_levels }
 import ./script { Fault, Script }
@@ -15,6 +15,7 @@ import ./specials { Watch, changes_in }
 import ./station_time { Minutes, Time, hour, minute, sample_interval }
 import ./units { Instrument }
 import ./wind { WindReading }
+import ./windows { Flaw, Sample, good_count }
 
 pub type Station {
   pub readonly now: Time = 0,

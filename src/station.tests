@@ -1,5 +1,4 @@
 import ./hour_peak { HourPeak }
-import ./quality { Sample }
 import ./script { Fault, FaultKind }
 import ./units { Instrument }
 

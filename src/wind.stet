@@ -1,9 +1,9 @@
 // Turns wind samples into a mean, a direction and a gust.
-import ./quality {
-  Backing, Raw, Reading, Sample, good_count, good_ones, good_readings, is_enough, is_nearest,
-  is_sound, long_window, short_window,
-}
+import ./quality { Backing, Raw, Reading, is_sound }
 import ./units { Bearing, Knots, bearing }
+import ./windows {
+  Sample, good_count, good_ones, good_readings, is_enough, is_nearest, long_window, short_window,
+}
 
 pub data WindReading { from: Bearing, speed: Knots }
 
