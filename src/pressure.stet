@@ -1,5 +1,5 @@
 // Turns barometer samples into a mean pressure.
-import ./quality { Backing, Reading }
+import ./quality { Raw, Reading, is_backed }
 import ./units { Hectopascals }
 import ./windows { Sample, good_count, good_ones, good_readings, is_nearest, short_window }
 
@@ -14,18 +14,20 @@ pub PressureReading is Reading {
     true
   }
 
-  fn agrees_with(self, other: PressureReading) -> Bool {
-    // The limit is 1 hPa either way, and a pressure's units are hundredths.
-    claim result == (-100 <= @pressure.units - other.pressure.units <= 100)
-
-    (@pressure - other.pressure).abs() <= spike_size
-  }
-
   // A stuck barometer repeats a stale pressure, which a spike may happen to match.
-  fn backing(self) -> Backing {
-    claim result == :moving_neighbors
+  fn is_spike(self, context: [Raw<PressureReading>]) -> Bool {
+    // The limit is 1 hPa either way, and a pressure's units are hundredths.
+    spec backers = [3, 4, 5, 7, 8, 9].count(at => {
+      context[at].reading is some(other)
+        and -100 <= @pressure.units - other.pressure.units <= 100
+        and not quality.is_stale(context, at)
+    })
 
-    :moving_neighbors
+    claim result == (backers < 3)
+
+    not is_backed(context, (other, is_stale) => {
+      (@pressure - other.pressure).abs() <= spike_size and not is_stale
+    })
   }
 }
 

@@ -11,15 +11,10 @@ pub trait Reading {
   // Whether a working sensor would never give this reading several times running.
   should_flicker(self) -> Bool
 
-  // Whether a working sensor could give both readings within a few seconds.
-  agrees_with(self, other: Self) -> Bool
-
-  // Which of its neighbors have to agree with this reading.
-  backing(self) -> Backing
+  // Whether a working sensor wouldn't give this reading, as the judged one of its context.
+  is_spike(self, context: [Raw<Self>]) -> Bool
+    require context.size == context_size
 }
-
-// Whether a reading also needs half of its neighbors to agree with it, and which of them count.
-pub type Backing = unneeded | any_neighbors | moving_neighbors
 
 // A sample is judged between this many samples on each side. Waiting for the later ones means that
 // even the first sample of a stuck run is rejected, and that a real step isn't taken for a spike.
@@ -65,24 +60,20 @@ spec fn has_moved<T: Equal + Copy>(ten: [Raw<T>], at: Int) -> Bool {
   }
 }
 
-// Whether the sample at `at` counts toward the seventh's backing. It has to agree, and where it has
-// to be moving, it can't be an earlier repeat in such a run.
-spec fn is_backer<T: Reading + Equal + Copy>(ten: [Raw<T>], at: Int) -> Bool {
-  if ten.size != 10 or not 3 <= at <= 9 { return false }
-  reading = ten[6].reading else return false
-  other = ten[at].reading else return false
-  is_stale = at < 6 and ten[at - 1].reading == other and not has_moved(ten, at)
-  reading.agrees_with(other) and not (is_stale and reading.backing() is :moving_neighbors)
+// Whether the sample at `at` comes before the seventh, and repeats the one before it in such a run.
+pub spec fn is_stale<T: Equal + Copy>(ten: [Raw<T>], at: Int) -> Bool {
+  ten.size == 10
+    and 3 <= at < 6
+    and ten[at - 1].reading == ten[at].reading
+    and not has_moved(ten, at)
 }
 
 // The rule in NOTES.md for a good sample, of the seventh of ten. It wasn't taken in maintenance, it
-// has moved, it's a possible reading, and three of its six neighbors back it if it needs them to.
+// has moved, and it isn't a spike. Each kind of reading has its own claim about what a spike is.
 pub spec fn is_sound<T: Reading + Equal + Copy>(ten: [Raw<T>]) -> Bool {
   if ten.size != 10 or ten[6].is_in_maintenance { return false }
   reading = ten[6].reading else return false
-  (has_moved(ten, 6) or not reading.should_flicker())
-    and [3, 4, 5, 6, 7, 8, 9].count(at => is_backer(ten, at))
-      >= if reading.backing() is :unneeded { 1 } else { 4 }
+  (has_moved(ten, 6) or not reading.should_flicker()) and not reading.is_spike(ten)
 }
 
 // Whether `sample` is the right verdict on the seventh of ten.
@@ -120,25 +111,24 @@ fn judge<T: Reading + Equal + Copy>(context: [Raw<T>]) -> Sample<T> {
     return :rejected(if is_stuck { :stuck } else { :silent })
   }
 
-  // The count includes the reading itself, unless it's one that no working sensor gives.
-  var agreeing = 0
-  for at in judged - neighbors..context_size {
-    if backs(context, at, reading) { agreeing += 1 }
-  }
-
-  backers_needed = if reading.backing() is :unneeded { 0 } else { neighbors }
-  if agreeing <= backers_needed { :rejected(:spike) } else { :good(reading) }
+  if reading.is_spike(context) { :rejected(:spike) } else { :good(reading) }
 }
 
-// Whether the sample at `at` vouches for the judged reading. Only an earlier one can be stale,
-// since a sensor that sticks later does so at a fresh reading.
-fn backs<T: Reading + Equal + Copy>(context: [Raw<T>], at: Int, reading: T) -> Bool {
-  require context.size == context_size, neighbors <= at < context_size
+// Whether at least half of the judged sample's neighbors gave a reading that `backs` it. That test
+// is also told if the neighbor is stale, which is to say a repeat in a stuck run. Only an earlier
+// one can be, since a sensor that sticks later does so at a fresh reading.
+pub fn is_backed<T: Equal + Copy>(context: [Raw<T>], backs: fn(T, Bool) -> Bool) -> Bool {
+  require context.size == context_size
 
-  other = context[at].reading else return false
-  must_move = at < judged and reading.backing() is :moving_neighbors
-  is_stale = must_move and context[at - 1].reading == other and may_be_stuck(context, at)
-  reading.agrees_with(other) and not is_stale
+  var backers = 0
+  for at in judged - neighbors..context_size {
+    if at == judged { continue }
+    other = context[at].reading else continue
+    is_repeat = at < judged and context[at - 1].reading == other
+    if backs(other, is_repeat and may_be_stuck(context, at)) { backers += 1 }
+  }
+
+  backers >= neighbors
 }
 
 // One sensor's latest samples, oldest first. `taken` is all that it has given, after ten blanks

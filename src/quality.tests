@@ -3,14 +3,15 @@ import ./sky { Echo }
 import ./units
 import ./wind { WindReading }
 
-data Level { value: Int }
+// A plain number that's judged as a pressure is, with a spike at over 10 from its neighbors.
+data FakeReading { value: Int }
 
-Level is Reading {
+FakeReading is Reading {
   fn should_flicker(self) -> Bool { true }
 
-  fn agrees_with(self, other: Level) -> Bool { (@value - other.value).abs() <= 10 }
-
-  fn backing(self) -> Backing { :moving_neighbors }
+  fn is_spike(self, context: [Raw<FakeReading>]) -> Bool {
+    not is_backed(context, (other, is_stale) => (@value - other.value).abs() <= 10 and not is_stale)
+  }
 }
 
 // Returns a letter for each judged sample: `.` if it's good, and otherwise its flaw's.
@@ -33,7 +34,7 @@ fn verdicts<T: Reading + Equal + Copy + Owned>(raws: [Raw<T>]) -> Text {
 // A word that isn't a number stands for silence, and `m` before one for maintenance.
 fn check(words: Str) -> Text {
   verdicts(words.words().map(word => Raw {
-    reading: word.trim_prefix("m").to_int().map(value => Level { value }),
+    reading: word.trim_prefix("m").to_int().map(value => FakeReading { value }),
     is_in_maintenance: word.starts_with("m"),
   }))
 }
@@ -125,7 +126,7 @@ test "it takes eight stuck samples running to call a sensor stuck" {
 }
 
 test "a channel keeps ten minutes" {
-  var channel = new_channel<Level>()
-  for value in 0..500 { channel.add(Raw { reading: Level { value } }) }
-  expect channel.samples.size == 120 and channel.samples[119] == :good(Level { value: 496 })
+  var channel = new_channel<FakeReading>()
+  for value in 0..500 { channel.add(Raw { reading: FakeReading { value } }) }
+  expect channel.samples.size == 120 and channel.samples[119] == :good(FakeReading { value: 496 })
 }

@@ -1,5 +1,5 @@
 // Clusters the ceilometer's hits into cloud layers.
-import ./quality { Backing, Reading }
+import ./quality { Raw, Reading, is_backed }
 import ./units { Feet, Oktas }
 import ./windows { Sample, good_count, good_ones, good_readings, long_window }
 
@@ -14,6 +14,8 @@ fn Echo.height(self) -> Feet? {
 
 fn Echo.is_in_range(self) -> Bool { self is not :hit(height) or height <= max_range }
 
+spec fn is_possible(echo: Echo) -> Bool { echo is not :hit(height) or height <= 30_000 }
+
 pub Echo is Reading {
   // A clear sky gives nothing for hours, but no cloud's base stays at the very same foot.
   fn should_flicker(self) -> Bool {
@@ -22,18 +24,14 @@ pub Echo is Reading {
     self is :hit(_)
   }
 
-  // Gaps let the beam jump between layers, so only an impossible height is a spike.
-  fn agrees_with(self, other: Echo) -> Bool {
-    claim result == every echo in [self, other] { echo is not :hit(height) or height <= 30_000 }
+  // Gaps let the beam jump between layers, so a neighbor at any possible height backs a reading.
+  // A stale one does too, since no backing gets an impossible height through.
+  fn is_spike(self, context: [Raw<Echo>]) -> Bool {
+    spec backers =
+      [3, 4, 5, 7, 8, 9].count(at => context[at].reading is some(other) and is_possible(other))
+    claim result == (not is_possible(self) or backers < 3)
 
-    @is_in_range() and other.is_in_range()
-  }
-
-  // Nothing agrees with a spike, so a stuck neighbor can't let one through.
-  fn backing(self) -> Backing {
-    claim result == :any_neighbors
-
-    :any_neighbors
+    not @is_in_range() or not is_backed(context, (other, _) => other.is_in_range())
   }
 }
 

@@ -1,5 +1,5 @@
 // Turns wind samples into a mean, a direction and a gust.
-import ./quality { Backing, Raw, Reading, is_sound }
+import ./quality { Raw, Reading, is_sound }
 import ./units { Bearing, Knots, bearing }
 import ./windows {
   Sample, good_count, good_ones, good_readings, is_enough, is_nearest, long_window, short_window,
@@ -18,14 +18,12 @@ pub WindReading is Reading {
     true
   }
 
-  fn agrees_with(self, other: WindReading) -> Bool {
-    claim result == (@speed <= 250 and other.speed <= 250)
+  // Its neighbors have no say, or a real gust could be outvoted by spikes and silence.
+  fn is_spike(self, _context: [Raw<WindReading>]) -> Bool {
+    claim result == (@speed > 250)
 
-    max(@speed, other.speed) <= max_speed
+    @speed > max_speed
   }
-
-  // Otherwise a real gust could be outvoted by the spikes and the silence around it.
-  fn backing(self) -> Backing { :unneeded }
 }
 
 // No speed over 250 knots gets into a value. Any other does, whatever the speeds around it, if the
