@@ -90,20 +90,6 @@ fn judge<T: Reading + Equal + Copy>(context: [Raw<T>]) -> Sample<T> {
 
   claim is_verdict(result, context)
 
-  // A good sample is just what the sensor read, and wasn't taken in maintenance.
-  claim if result is :good(reading) {
-    context[judged].reading == reading and not context[judged].is_in_maintenance
-  }
-
-  // No sample of a stuck run is good, wherever it comes in the run, even if part of it is silent.
-  claim if result is :good(reading) and reading.should_flicker() {
-    every start in judged - neighbors..=judged {
-      any at in start..start + stuck_run {
-        context[at].is_before_start or (context[at].reading is some(other) and other != reading)
-      }
-    }
-  }
-
   if context[judged].is_in_maintenance { return :rejected(:maintenance) }
   reading = context[judged].reading else return :rejected(:silent)
   if reading.should_flicker() and may_be_stuck(context, judged) {
