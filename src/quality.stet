@@ -90,8 +90,10 @@ fn judge<T: Reading + Equal + Copy>(context: [Raw<T>]) -> Sample<T> {
 
   claim is_verdict(result, context)
 
-  if context[judged].is_in_maintenance { return :rejected(:maintenance) }
-  reading = context[judged].reading else return :rejected(:silent)
+  sample = context[judged]
+  if sample.is_in_maintenance { return :rejected(:maintenance) }
+  reading = sample.reading
+    else return :rejected(if sample.is_before_start { :before_start } else { :silent })
   if reading.should_flicker() and may_be_stuck(context, judged) {
     is_stuck = is_in_run(context, judged, raw => raw.reading == reading)
     return :rejected(if is_stuck { :stuck } else { :silent })

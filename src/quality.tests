@@ -21,6 +21,7 @@ fn verdicts<T: Reading + Equal + Copy + Owned>(raws: [Raw<T>]) -> Text {
   for sample in channel.samples[neighbors..] {
     letters.add(match sample {
       :good(_) => "."
+      :rejected(:before_start) => panic("the blanks come first, and were skipped")
       :rejected(:silent) => "_"
       :rejected(:stuck) => "="
       :rejected(:spike) => "^"
@@ -56,6 +57,13 @@ test "silence and maintenance are rejected, and so is a reading with nothing to 
   expect check("1 2 3 4 - - m5 m- 6 7 8 9 8") == "....__mm.."
   expect check("- - - 90 - - - -") == "_____"
   expect check("1 2 - 90 - 3 4 5 6").ends_with("_^_.")
+}
+
+test "the time before the start is rejected as that, and isn't called silent" {
+  var channel = new_channel<FakeReading>()
+  for _ in 0..4 { channel.add(Raw { reading: none }) }
+  expect channel.samples[..3].all(sample => sample is :rejected(:before_start))
+  expect channel.samples[3] is :rejected(:silent)
 }
 
 test "the time before the start is no part of a stuck run, and backs no reading" {

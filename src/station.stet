@@ -62,7 +62,7 @@ pub spec fn Station.is_gap_noted(self) -> Bool {
 
 // The latest wind sample to be judged, which was taken three samples ago.
 spec fn Station.latest_wind(self) -> TimedSample {
-  TimedSample { sample: @anemometer.samples.last() else :rejected(:silent), at: @now - 15 }
+  TimedSample { sample: @anemometer.samples.last() else :rejected(:before_start), at: @now - 15 }
 }
 
 pub fn Station.new(take day: Script, seed: Int) -> Station {

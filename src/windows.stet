@@ -2,7 +2,12 @@
 import ./station_time { samples_per_minute }
 
 // Why a sample was rejected.
-pub type Flaw = silent | stuck | spike | maintenance
+pub type Flaw =
+  | before_start  // It's a blank for a time before the station started.
+  | silent        // There was no reading, or a silence may hide the rest of its stuck run.
+  | stuck
+  | spike
+  | maintenance
 
 pub type Sample<T> = good(T) | rejected(Flaw)
 
