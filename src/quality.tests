@@ -22,6 +22,7 @@ fn verdicts<T: Reading + Equal + Copy + Owned>(raws: [Raw<T>]) -> Text {
     letters.add(match sample {
       :good(_) => "."
       :rejected(:before_start) => panic("the blanks come first, and were skipped")
+      :rejected(:held_over) => panic("only the gauge holds anything over")
       :rejected(:silent) => "_"
       :rejected(:stuck) => "="
       :rejected(:spike) => "^"

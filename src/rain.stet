@@ -54,7 +54,7 @@ fn judge(raw: Raw<Tips>, was_silent: Bool) -> Sample<Tips> {
   tips = raw.reading else return :rejected(:silent)
 
   // Tips that piled up in a silence could have fallen at any time in it.
-  if was_silent and tips > 0 { return :rejected(:silent) }
+  if was_silent and tips > 0 { return :rejected(:held_over) }
   if tips > max_tips_per_sample { :rejected(:spike) } else { :good(tips) }
 }
 

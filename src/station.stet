@@ -306,17 +306,24 @@ fn Station.take_samples(edit self) {
   @note_sample(:wind, readings.wind is none, finding(@anemometer.samples))
   @note_sample(:pressure, readings.pressure is none, finding(@barometer.samples))
   @note_sample(:cloud, readings.echo is none, finding(@ceilometer.samples))
-
-  // Tips that are read just after a silence are rejected for it, perhaps in the next hour.
-  rain_flaw = finding(@gauge.samples)
-  @note_sample(:rain, readings.tips is none or rain_flaw == :silent, rain_flaw)
+  @note_sample(:rain, readings.tips is none, finding(@gauge.samples))
 }
 
 fn Station.raw<T>(self, instrument: Instrument, take reading: T?) -> Raw<T> {
   Raw { reading, is_in_maintenance: @is_in_maintenance(instrument) }
 }
 
-// A verdict comes a few samples late, so it's only used for what the station can't know at once.
+// The remark that a flaw calls for. A verdict may come a few samples late, so it's only used for
+// what the station can't know at once.
+fn remark_on(flaw: Flaw) -> Remark? {
+  match flaw {
+    :stuck => :stuck
+    :spike => :spike
+    :held_over => :silent  // The silence itself may have been noted in the hour before.
+    :before_start | :silent | :maintenance => none
+  }
+}
+
 fn Station.note_sample(edit self, instrument: Instrument, is_silent: Bool, flaw: Flaw?) {
   claim identical(self, Station { ..old self, logbook: @logbook })
   claim every other: Instrument {
@@ -328,8 +335,9 @@ fn Station.note_sample(edit self, instrument: Instrument, is_silent: Bool, flaw:
   if @is_in_maintenance(instrument) { @logbook.note(instrument, :maintenance, @now) }
   if @sensors.is_heated(instrument) { @logbook.note(instrument, :heater, @now) }
   if is_silent { @logbook.note(instrument, :silent, @now) }
-  if flaw == :stuck { @logbook.note(instrument, :stuck, @now) }
-  if flaw == :spike { @logbook.note(instrument, :spike, @now) }
+  if flaw is some(found) and remark_on(found) is some(remark) {
+    @logbook.note(instrument, remark, @now)
+  }
 }
 
 pub fn Station.is_in_maintenance(self, instrument: Instrument) -> Bool {

@@ -5,6 +5,7 @@ import ./station_time { samples_per_minute }
 pub type Flaw =
   | before_start  // It's a blank for a time before the station started.
   | silent        // There was no reading, or a silence may hide the rest of its stuck run.
+  | held_over     // It has rain tips that piled up in a silence, so their time isn't known.
   | stuck
   | spike
   | maintenance
