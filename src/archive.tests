@@ -1,20 +1,10 @@
-import ./observation { Observation }
+import ./observation { blind }
 import ./rain { Period, TipRange }
 
 fn Archive.issue(edit self, count: Size) {
-  observation = Observation {
-    at: 0,
-    wind: none,
-    peak_knots: none,
-    fastest_knots: none,
-    pressure: none,
-    sky: none,
-    rain_per_hour: none,
-  }
-
   rain = Period { tips: TipRange { tips_before: 0, last_tip: 0 }, rejected_tips: 0, total: none }
   for _ in 0..count {
-    @add(Report { kind: :routine(rain, none), observation, notes: [] })
+    @add(Report { kind: :routine(rain, none), observation: blind, notes: [] })
   }
 }
 

@@ -1,14 +1,5 @@
+import ./observation { blind }
 import ./wind { MeanWind }
-
-const blind = Observation {
-  at: 0,
-  wind: none,
-  peak_knots: none,
-  fastest_knots: none,
-  pressure: none,
-  sky: none,
-  rain_per_hour: none,
-}
 
 const edges: List<Zone> = [:clear, :near, :near, :beyond]
 

@@ -1,13 +1,5 @@
-import ./units { Bearing, Knots }
+import ./wind { blowing, rejected }
 import ./windows { Flaw }
-
-fn blowing(from: Bearing, speed: Knots, count: Size = 1) -> List<Sample<WindReading>> {
-  List.filled(count, Sample.good(WindReading { from, speed }))
-}
-
-fn rejected(flaw: Flaw, count: Size) -> List<Sample<WindReading>> {
-  List.filled(count, Sample<WindReading>.rejected(flaw))
-}
 
 // The samples are five seconds apart, from time zero.
 fn PeakFinder.peak_of(edit self, samples: [Sample<WindReading>]) -> HourPeak? {

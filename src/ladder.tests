@@ -1,14 +1,5 @@
+import ./observation { blind }
 import ./wind { MeanWind }
-
-const blind = Observation {
-  at: 0,
-  wind: none,
-  peak_knots: none,
-  fastest_knots: none,
-  pressure: none,
-  sky: none,
-  rain_per_hour: none,
-}
 
 // Holds the peak for some minutes, and says in which of them the standing changed, and how.
 fn Ladder.hold(edit self, peak_knots: Int?, minutes: Int) -> Text {

@@ -1,3 +1,14 @@
+// Every value is missing. Other modules' tests start from this too.
+pub const blind = Observation {
+  at: 0,
+  wind: none,
+  peak_knots: none,
+  fastest_knots: none,
+  pressure: none,
+  sky: none,
+  rain_per_hour: none,
+}
+
 const stormy = Observation {
   at: 3600,
   wind: MeanWind { direction: :from(40), knots: 22 },
@@ -15,17 +26,7 @@ test "an observation is one line of fields" {
 }
 
 test "what's missing is never written as zero, calm, clear or none" {
-  blind = Observation {
-    at: 0,
-    wind: none,
-    peak_knots: none,
-    fastest_knots: 35,
-    pressure: none,
-    sky: none,
-    rain_per_hour: none,
-  }
-
-  expect blind.text()
+  expect Observation { ..blind, fastest_knots: 35 }.text()
     == "day=1 time=00:00:00 wind_dir=missing wind_kt=missing gust_kt=missing "
       + "peak_kt=missing pressure_hpa=missing sky=missing rain_mm_h=missing"
 }

@@ -1,12 +1,4 @@
-const blind = Observation {
-  at: 0,
-  wind: none,
-  peak_knots: none,
-  fastest_knots: none,
-  pressure: none,
-  sky: none,
-  rain_per_hour: none,
-}
+import ./observation { blind }
 
 test "conditions that begin in the same minute share a report" {
   var watch = Watch()

@@ -1,9 +1,11 @@
-fn blowing(from: Bearing, speed: Knots, count: Size) -> List<Sample<WindReading>> {
+import ./windows { Flaw }
+
+pub fn blowing(from: Bearing, speed: Knots, count: Size = 1) -> List<Sample<WindReading>> {
   List.filled(count, Sample.good(WindReading { from, speed }))
 }
 
-fn stuck(count: Size) -> List<Sample<WindReading>> {
-  List.filled(count, Sample<WindReading>.rejected(:stuck))
+pub fn rejected(flaw: Flaw, count: Size) -> List<Sample<WindReading>> {
+  List.filled(count, Sample<WindReading>.rejected(flaw))
 }
 
 test "winds on either side of north average to north" {
@@ -65,20 +67,20 @@ test "opposite winds are variable, and still air is calm" {
 }
 
 test "rejected samples don't drag the mean down, and too many make it missing" {
-  expect mean_wind(blowing(90, 20, 18) + stuck(6))?.knots == 20
-  expect mean_wind(blowing(90, 20, 100) + stuck(7)) is none
+  expect mean_wind(blowing(90, 20, 18) + rejected(:stuck, 6))?.knots == 20
+  expect mean_wind(blowing(90, 20, 100) + rejected(:stuck, 7)) is none
 }
 
 test "a peak is remembered for ten minutes, and is a gust at ten knots above the mean" {
   expect peak_knots(blowing(90, 29.5, 1) + blowing(90, 20, 119)) == 30
   expect peak_knots(blowing(90, 29.5, 1) + blowing(90, 20, 120)) == 20
-  expect peak_knots(blowing(90, 20, 89) + stuck(31)) is none
+  expect peak_knots(blowing(90, 20, 89) + rejected(:stuck, 31)) is none
 
   mean = MeanWind { direction: :from(90), knots: 20 }
   expect is_gust(30, mean) and not is_gust(29, mean)
 }
 
 test "a lone good sample is the fastest for ten minutes" {
-  expect fastest_knots(blowing(90, 34.5, 1) + stuck(119)) == 35
-  expect fastest_knots(blowing(90, 34.5, 1) + stuck(120)) is none
+  expect fastest_knots(blowing(90, 34.5, 1) + rejected(:stuck, 119)) == 35
+  expect fastest_knots(blowing(90, 34.5, 1) + rejected(:stuck, 120)) is none
 }
