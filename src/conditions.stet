@@ -38,7 +38,7 @@ pub fn Condition.is_worse(self, level: Level, than: Level) -> Bool {
 pub spec fn is_missing(condition: Condition, seen: Observation) -> Bool {
   match condition {
     :high_wind => seen.wind is none
-    :strong_gusts => seen.peak_knots is none
+    :strong_gusts => seen.peak_knots() is none
     :low_ceiling => seen.sky is none
     :heavy_rain => seen.rain_per_hour is none
     :low_pressure => seen.pressure is none
@@ -51,7 +51,7 @@ pub fn Condition.has_value(self, seen: Observation) -> Bool {
 
   match self {
     :high_wind => seen.wind is not none
-    :strong_gusts => seen.peak_knots is not none
+    :strong_gusts => seen.peak_knots() is not none
     :low_ceiling => seen.sky is not none
     :heavy_rain => seen.rain_per_hour is not none
     :low_pressure => seen.pressure is not none
@@ -88,18 +88,19 @@ fn margin(level: Level, percent: u8) -> Int { (level * percent).ceil_div(100) }
 
 // Gusts can carry the mean right across its margin, so it's only clear once they've dropped too.
 fn high_wind_zone(level: Level, seen: Observation) -> Zone {
-  claim if result is :clear { seen.peak_knots is some(peak) and 100 * peak < 140 * level }
+  claim if result is :clear { seen.peak_knots() is some(peak) and 100 * peak < 140 * level }
 
   zone = zone_of(seen.wind?.knots, begins_at: level, clear_below: margin(level, 80))
   if zone is not :clear { return zone }
-  peak = seen.peak_knots else return :missing
+  peak = seen.peak_knots() else return :missing
   if peak < margin(level, 140) { :clear } else { :near }
 }
 
 // One good sample shows that a gust came, but it takes a known peak to show that none did.
 fn gusts_zone(level: Level, seen: Observation) -> Zone {
-  if seen.fastest_knots is some(knots) and knots >= level { return :beyond }
-  zone_of(seen.peak_knots, begins_at: level, clear_below: margin(level, 85))
+  fastest = seen.fastest else return :missing
+  zone = zone_of(fastest.knots, begins_at: level, clear_below: margin(level, 85))
+  if fastest.is_peak or zone is :beyond { zone } else { :missing }
 }
 
 // A ceiling can hover in its cover as well as in its height, so both have a margin.

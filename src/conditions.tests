@@ -1,14 +1,14 @@
 import ./observation { blind }
-import ./wind { MeanWind }
+import ./wind { FastestWind, MeanWind, at_least, known_peak }
 
 const edges: List<Zone> = [:clear, :near, :near, :beyond]
 
 test "each first level and its margin are where README.md says" {
   winds = [19, 20, 24, 25].map(knots => MeanWind { direction: :variable, knots })
-  breezes = winds.map(wind => Observation { ..blind, wind, peak_knots: 34 })
+  breezes = winds.map(wind => Observation { ..blind, wind, fastest: known_peak(34) })
   expect breezes.map(seen => Condition.high_wind.zone(25, seen)) == edges
 
-  peaks = [29, 30, 34, 35].map(peak_knots => Observation { ..blind, peak_knots })
+  peaks = [29, 30, 34, 35].map(peak => Observation { ..blind, fastest: known_peak(peak) })
   expect peaks.map(seen => Condition.strong_gusts.zone(35, seen)) == edges
 
   rates: List<Millimeters> = [3.9, 4, 7.9, 8]
@@ -28,13 +28,14 @@ test "each first level and its margin are where README.md says" {
 test "another level has margins of its own, which aren't rounded" {
   // 80% of 34 is 27.2, and 140% is 47.6.
   winds = [27, 28, 33, 34].map(knots => MeanWind { direction: :variable, knots })
-  breezes = winds.map(wind => Observation { ..blind, wind, peak_knots: 47 })
+  breezes = winds.map(wind => Observation { ..blind, wind, fastest: known_peak(47) })
   expect breezes.map(seen => Condition.high_wind.zone(34, seen)) == edges
-  expect Condition.high_wind.zone(34, Observation { ..breezes[0], peak_knots: 48 }) == :near
+  expect Condition.high_wind.zone(34, Observation { ..breezes[0], fastest: known_peak(48) })
+    == :near
 
   // 85% of 65 is 55.25, and 85% of 80 is just 68.
   (level, knots): (Level, List<Int>) = each((65, [55, 56, 64, 65]), (80, [67, 68, 79, 80]))
-  peaks = knots.map(peak_knots => Observation { ..blind, peak_knots })
+  peaks = knots.map(peak => Observation { ..blind, fastest: known_peak(peak) })
   expect peaks.map(seen => Condition.strong_gusts.zone(level, seen)) == edges
 
   rates: List<Millimeters> = [2.4, 2.5, 4.9, 5]
@@ -50,17 +51,17 @@ test "another level has margins of its own, which aren't rounded" {
 }
 
 test "high wind begins whatever the peak is, but is only clear with a peak under 35 knots" {
-  peaks: List<Int?> = [34, 35, none]
+  peaks: List<FastestWind?> = [known_peak(34), known_peak(35), at_least(34), none]
   (knots, expected): (Int, List<Zone>) =
-    each((19, [:clear, :near, :missing]), (25, [:beyond, :beyond, :beyond]))
+    each((19, [:clear, :near, :missing, :missing]), (25, List.filled(4, Zone.beyond)))
   wind = MeanWind { direction: :variable, knots }
-  gusty = peaks.map(peak_knots => Observation { ..blind, wind, peak_knots })
+  gusty = peaks.map(fastest => Observation { ..blind, wind, fastest })
   expect gusty.map(seen => Condition.high_wind.zone(25, seen)) == expected
-  expect Condition.high_wind.zone(25, Observation { ..blind, peak_knots: 10 }) == :missing
+  expect Condition.high_wind.zone(25, Observation { ..blind, fastest: known_peak(10) }) == :missing
 }
 
 test "without a peak, one good sample reaches a level of gusts, but none is clear of it" {
-  unsure = [0, 34, 35].map(fastest_knots => Observation { ..blind, fastest_knots })
+  unsure = [0, 34, 35].map(knots => Observation { ..blind, fastest: at_least(knots) })
   expect unsure.map(seen => Condition.strong_gusts.zone(35, seen)) == [:missing, :missing, :beyond]
   expect Condition.high_wind.zone(25, unsure[2]) == :missing
 }

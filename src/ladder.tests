@@ -1,11 +1,12 @@
 import ./observation { blind }
-import ./wind { MeanWind }
+import ./wind { MeanWind, at_least, known_peak }
 
 // Holds the peak for some minutes, and says in which of them the standing changed, and how.
 fn Ladder.hold(edit self, peak_knots: Int?, minutes: Int) -> Text {
+  fastest = peak_knots.map(known_peak)
   var changes = List<Text>()
   for minute in 1..=minutes {
-    change = @update(Observation { ..blind, peak_knots }) else continue
+    change = @update(Observation { ..blind, fastest }) else continue
     changes.push("{minute} {change} {@standing.map(level => "{level}") else "none"}")
   }
 
@@ -67,8 +68,10 @@ test "without a peak, a gust may reach a new level, but only a worse one moves t
   var gusts = Ladder(:strong_gusts)
   expect gusts.hold(50, 1) == "1 began 50"
   gusts.set([40, 60])
-  expect gusts.update(Observation { ..blind, fastest_knots: 45 }) is none and gusts.standing == 50
-  expect gusts.update(Observation { ..blind, fastest_knots: 60 }) == :reset and gusts.standing == 60
+  expect gusts.update(Observation { ..blind, fastest: at_least(45) }) is none
+    and gusts.standing == 50
+  expect gusts.update(Observation { ..blind, fastest: at_least(60) }) == :reset
+    and gusts.standing == 60
 }
 
 test "a removed level of high wind waits for the mean, and not for the peak" {
@@ -76,7 +79,7 @@ test "a removed level of high wind waits for the mean, and not for the peak" {
   var winds = Ladder(:high_wind)
   expect winds.update(gale) == :began
   winds.set([60])
-  expect winds.update(Observation { ..blind, peak_knots: 20 }) is none
+  expect winds.update(Observation { ..blind, fastest: known_peak(20) }) is none
   expect winds.update(Observation { ..blind, wind: MeanWind { direction: :calm, knots: 0 } })
     == :reset
 }

@@ -4,16 +4,24 @@ import ./pressure { ReportedPressure }
 import ./sky { Layer }
 import ./station_time { Time }
 import ./units { Millimeters, Oktas }
-import ./wind { Direction, MeanWind }
+import ./wind { Direction, FastestWind, MeanWind }
 
 pub data Observation {
   at: Time,
   wind: MeanWind?,
-  peak_knots: Int?,
-  fastest_knots: Int?,  // the least that the peak can be, which isn't reported
+  fastest: FastestWind?,
   pressure: ReportedPressure?,
   sky: List<Layer>?,
   rain_per_hour: Millimeters?,
+}
+
+// The fastest wind is only reported if it's known to be the peak.
+pub fn Observation.peak_knots(self) -> Int? {
+  claim result
+    == if @fastest is some(fastest) and fastest.is_peak { some(fastest.knots) } else { none }
+
+  fastest = try @fastest
+  if fastest.is_peak { fastest.knots } else { none }
 }
 
 // Every measured value is written through this, so none can fall back to a zero.
@@ -25,7 +33,7 @@ pub fn Observation.text(self) -> Text {
     field("wind_dir", @wind.map(mean => direction_text(mean.direction))),
     field("wind_kt", @wind.map(mean => "{mean.knots}")),
     field("gust_kt", @gust_text()),
-    field("peak_kt", @peak_knots.map(peak => "{peak}")),
+    field("peak_kt", @peak_knots().map(peak => "{peak}")),
     field("pressure_hpa", @pressure.map(mean => mean.text())),
     field("sky", @sky.map(layers => sky_text(layers))),
     field("rain_mm_h", @rain_per_hour.map(rate => rate.text())),
@@ -42,7 +50,7 @@ pub fn direction_text(direction: Direction) -> Text {
 }
 
 fn Observation.gust_text(self) -> Text? {
-  peak = try @peak_knots
+  peak = try @peak_knots()
   if wind.is_gust(peak, try @wind) { "{peak}" } else { "none" }
 }
 

@@ -1,9 +1,10 @@
+import ./wind { at_least, known_peak }
+
 // Every value is missing. Other modules' tests start from this too.
 pub const blind = Observation {
   at: 0,
   wind: none,
-  peak_knots: none,
-  fastest_knots: none,
+  fastest: none,
   pressure: none,
   sky: none,
   rain_per_hour: none,
@@ -12,8 +13,7 @@ pub const blind = Observation {
 const stormy = Observation {
   at: 3600,
   wind: MeanWind { direction: :from(40), knots: 22 },
-  peak_knots: 35,
-  fastest_knots: 35,
+  fastest: known_peak(35),
   pressure: 990,
   sky: [Layer { base: 800, cover: 2 }, Layer { base: 12_000, cover: 5 }],
   rain_per_hour: 0,
@@ -26,15 +26,17 @@ test "an observation is one line of fields" {
 }
 
 test "what's missing is never written as zero, calm, clear or none" {
-  expect Observation { ..blind, fastest_knots: 35 }.text()
+  expect Observation { ..blind, fastest: at_least(35) }.text()
     == "day=1 time=00:00:00 wind_dir=missing wind_kt=missing gust_kt=missing "
       + "peak_kt=missing pressure_hpa=missing sky=missing rain_mm_h=missing"
 }
 
 test "a gust needs both the mean and the peak" {
   expect Observation { ..stormy, wind: none }.text().contains("gust_kt=missing peak_kt=35")
-  expect Observation { ..stormy, peak_knots: none }.text().contains("wind_kt=22 gust_kt=missing")
-  expect Observation { ..stormy, peak_knots: 31 }.text().contains("gust_kt=none peak_kt=31")
+  unsure = Observation { ..stormy, fastest: at_least(35) }
+  expect unsure.text().contains("wind_kt=22 gust_kt=missing")
+  expect Observation { ..stormy, fastest: known_peak(31) }.text()
+    .contains("gust_kt=none peak_kt=31")
 }
 
 test "a calm and a variable wind are each written as that" {

@@ -1,8 +1,9 @@
 import ./observation { blind }
+import ./wind { known_peak }
 
 test "conditions that begin in the same minute share a report" {
   var watch = Watch()
-  storm = Observation { ..blind, peak_knots: 50, pressure: 980 }
+  storm = Observation { ..blind, fastest: known_peak(50), pressure: 980 }
   expect watch.update(storm) == [
     Reason { condition: :strong_gusts, change: :began },
     Reason { condition: :low_pressure, change: :began },

@@ -241,7 +241,7 @@ pub fn Station.tick(edit self) -> List<Report> {
   // High wind only eases or ends when the peak is known, and is under 140% of the level it leaves.
   claim if told_changes(result, :high_wind).any(change => change is :eased | :ended) {
     (old @watch).ladder(:high_wind).standing is some(left)
-      and @observe().peak_knots is some(peak)
+      and @observe().peak_knots() is some(peak)
       and 100 * peak < 140 * left
   }
 
@@ -381,7 +381,7 @@ pub fn Station.notes(self) -> List<Note> { @logbook.recent(@now) }
 pub fn Station.observe(self) -> Observation {
   // A value is missing exactly when too few of its own instrument's samples are good.
   claim (result.wind is none) == (good_count(@anemometer.samples, 24) < 18)
-  claim (result.peak_knots is none) == (good_count(@anemometer.samples, 120) < 90)
+  claim (result.peak_knots() is none) == (good_count(@anemometer.samples, 120) < 90)
   claim (result.pressure is none) == (good_count(@barometer.samples, 24) < 18)
   claim (result.sky is none) == (good_count(@ceilometer.samples, 120) < 90)
   claim (result.rain_per_hour is none) == (good_count(@gauge.samples, 120) < 114)
@@ -389,8 +389,7 @@ pub fn Station.observe(self) -> Observation {
   // Each is just what those samples give.
   claim result.at == @now
   claim result.wind == wind.mean_wind(@anemometer.samples)
-  claim result.peak_knots == wind.peak_knots(@anemometer.samples)
-  claim result.fastest_knots == wind.fastest_knots(@anemometer.samples)
+  claim result.fastest == wind.fastest_wind(@anemometer.samples)
   claim result.pressure == pressure.mean_pressure(@barometer.samples)
   claim result.sky == sky.layers(@ceilometer.samples)
   claim result.rain_per_hour == rain.rate_per_hour(@gauge.samples)
@@ -398,8 +397,7 @@ pub fn Station.observe(self) -> Observation {
   Observation {
     at: @now,
     wind: wind.mean_wind(@anemometer.samples),
-    peak_knots: wind.peak_knots(@anemometer.samples),
-    fastest_knots: wind.fastest_knots(@anemometer.samples),
+    fastest: wind.fastest_wind(@anemometer.samples),
     pressure: pressure.mean_pressure(@barometer.samples),
     sky: sky.layers(@ceilometer.samples),
     rain_per_hour: rain.rate_per_hour(@gauge.samples),

@@ -166,7 +166,7 @@ fn Desk.tick(edit self) {
   seen = @station.observe()
   expect seen.wind is not some(mean) or 19 <= mean.knots <= 23
   expect seen.wind is not some(mean) or (mean.direction is :from(degrees) and 258 <= degrees <= 282)
-  expect seen.peak_knots is not some(peak) or 20 <= peak <= 32
+  expect seen.peak_knots() is not some(peak) or 20 <= peak <= 32
   expect seen.pressure is not some(mean) or 999.9 <= mean <= 1000.1
   expect seen.sky is not some(layers) or layers.map(layer => layer.base) == [3000]
   expect seen.rain_per_hour is not some(rate) or 6 <= rate <= 13.2
@@ -279,7 +279,7 @@ test "the highest deck and a gust 35 knots above the mean are reported, and aren
   while station.now < hour { _ = station.tick() }
   seen = station.observe()
   expect seen.sky is some([layer]) and 24_800 <= layer.base <= 25_200 and layer.cover == 8
-  expect seen.peak_knots is some(peak) and 50 <= peak <= 55
+  expect seen.peak_knots() is some(peak) and 50 <= peak <= 55
   expect station.notes().is_empty()
 }
 
@@ -355,7 +355,7 @@ test "each hour's peak is the plain model's, whatever callers and faults do" (
       for report in reports {
         :routine(_, peak) = report.kind else continue
         expect peak == peak_before(station.now, good)
-        if peak is some(highest) and report.observation.peak_knots is some(recent) {
+        if peak is some(highest) and report.observation.peak_knots() is some(recent) {
           expect highest.knots >= recent
         }
       }

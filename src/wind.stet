@@ -100,33 +100,31 @@ pub spec fn reaches(samples: [Sample<WindReading>], knots: Int) -> Bool {
   any reading in good_ones(samples, 120) { reading.speed.units + 5 >= 10 * knots }
 }
 
-// The fastest good sample of the last ten minutes, however few are good.
-pub fn fastest_knots(samples: [Sample<WindReading>]) -> Int? {
+// The fastest good sample of the last ten minutes. It's only the peak if enough samples are good,
+// since the rest may hide a faster one.
+pub data FastestWind { knots: Int, is_peak: Bool }
+
+// This is none only if no sample is good.
+pub fn fastest_wind(samples: [Sample<WindReading>]) -> FastestWind? {
+  claim (result is some(fastest) and fastest.is_peak) == (good_count(samples, 120) >= 90)
   claim every knots: Int {
     if knots > 0 {
-      reaches(samples, knots) == (result is some(fastest) and fastest >= knots)
+      reaches(samples, knots) == (result is some(fastest) and fastest.knots >= knots)
+    }
+  }
+
+  // It's the speed of a good reading, and no good reading is faster.
+  spec good = good_ones(samples, 120)
+  claim if result is some(fastest) {
+    any reading in good {
+      is_nearest(fastest.knots, reading.speed.units, 10)
+        and every other in good { other.speed <= reading.speed }
     }
   }
 
   readings = samples.last_items(long_window).filter_map(sample => sample.reading())
-  whole_knots((try readings.max_by(reading => reading.speed.units)).speed)
-}
-
-// The same, but only if enough samples are good, since the rest may hide a faster one.
-pub fn peak_knots(samples: [Sample<WindReading>]) -> Int? {
-  claim (result is none) == (good_count(samples, 120) < 90)
-
-  // It's the speed of a good reading, and no good reading is faster.
-  spec good = good_ones(samples, 120)
-  claim if result is some(peak) {
-    any fastest in good {
-      is_nearest(peak, fastest.speed.units, 10)
-        and every other in good { other.speed <= fastest.speed }
-    }
-  }
-
-  good_samples = samples.last_items(long_window).count(sample => sample is :good(_))
-  if is_enough(good_samples, long_window) { fastest_knots(samples) } else { none }
+  fastest = try readings.max_by(reading => reading.speed.units)
+  FastestWind { knots: whole_knots(fastest.speed), is_peak: is_enough(readings.size, long_window) }
 }
 
 pub fn is_gust(peak: Int, mean: MeanWind) -> Bool { peak >= mean.knots + gust_margin }

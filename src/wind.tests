@@ -8,6 +8,11 @@ pub fn rejected(flaw: Flaw, count: Size) -> List<Sample<WindReading>> {
   List.filled(count, Sample<WindReading>.rejected(flaw))
 }
 
+pub fn known_peak(knots: Int) -> FastestWind { FastestWind { knots, is_peak: true } }
+
+// The fastest of too few good samples.
+pub fn at_least(knots: Int) -> FastestWind { FastestWind { knots, is_peak: false } }
+
 test "winds on either side of north average to north" {
   expect mean_wind(blowing(350, 10, 12) + blowing(10, 13, 12))
     == MeanWind { direction: :from(360), knots: 12 }
@@ -72,15 +77,15 @@ test "rejected samples don't drag the mean down, and too many make it missing" {
 }
 
 test "a peak is remembered for ten minutes, and is a gust at ten knots above the mean" {
-  expect peak_knots(blowing(90, 29.5, 1) + blowing(90, 20, 119)) == 30
-  expect peak_knots(blowing(90, 29.5, 1) + blowing(90, 20, 120)) == 20
-  expect peak_knots(blowing(90, 20, 89) + rejected(:stuck, 31)) is none
+  expect fastest_wind(blowing(90, 29.5, 1) + blowing(90, 20, 119)) == known_peak(30)
+  expect fastest_wind(blowing(90, 29.5, 1) + blowing(90, 20, 120)) == known_peak(20)
+  expect fastest_wind(blowing(90, 20, 89) + rejected(:stuck, 31)) == at_least(20)
 
   mean = MeanWind { direction: :from(90), knots: 20 }
   expect is_gust(30, mean) and not is_gust(29, mean)
 }
 
 test "a lone good sample is the fastest for ten minutes" {
-  expect fastest_knots(blowing(90, 34.5, 1) + rejected(:stuck, 119)) == 35
-  expect fastest_knots(blowing(90, 34.5, 1) + rejected(:stuck, 120)) is none
+  expect fastest_wind(blowing(90, 34.5, 1) + rejected(:stuck, 119)) == at_least(35)
+  expect fastest_wind(blowing(90, 34.5, 1) + rejected(:stuck, 120)) is none
 }
