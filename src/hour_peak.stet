@@ -5,23 +5,22 @@ import ./windows { Sample, is_enough, is_nearest }
 
 pub data HourPeak { knots: Int, direction: Direction, at: Time }
 
-data TimedReading { reading: WindReading, at: Time }
+// Something from the anemometer, and when it was taken. Before the start, that's below zero.
+pub data Timed<T> { value: T, at: Int }
 
 // Of two equally fast readings, the later counts as the faster.
-fn TimedReading.outranks(self, other: TimedReading) -> Bool {
-  if @reading.speed == other.reading.speed {
-    @at > other.at
+fn outranks(one: Timed<WindReading>, other: Timed<WindReading>) -> Bool {
+  if one.value.speed == other.value.speed {
+    one.at > other.at
   } else {
-    @reading.speed > other.reading.speed
+    one.value.speed > other.value.speed
   }
 }
 
-pub data TimedSample { sample: Sample<WindReading>, at: Int }
-
 // Whether this is the reading of a good sample, with none faster and no later one as fast.
-spec fn is_fastest(reading: WindReading, at: Int, samples: [TimedSample]) -> Bool {
-  samples.has(TimedSample { sample: :good(reading), at }) and every timed in samples {
-    if timed.sample is :good(other) {
+spec fn is_fastest(reading: WindReading, at: Int, samples: [Timed<Sample<WindReading>>]) -> Bool {
+  samples.has(Timed { value: Sample.good(reading), at }) and every timed in samples {
+    if timed.value is :good(other) {
       other.speed < reading.speed or (other.speed == reading.speed and timed.at <= at)
     }
   }
@@ -29,11 +28,11 @@ spec fn is_fastest(reading: WindReading, at: Int, samples: [TimedSample]) -> Boo
 
 // The rule for an hour's peak. It's missing if under 540 samples are good, and otherwise its speed,
 // direction and time are all those of the fastest.
-pub spec fn is_peak_of(hour_peak: HourPeak?, samples: [TimedSample]) -> Bool {
-  has_enough = samples.count(timed => timed.sample is :good(_)) >= 540
+pub spec fn is_peak_of(hour_peak: HourPeak?, samples: [Timed<Sample<WindReading>>]) -> Bool {
+  has_enough = samples.count(timed => timed.value is :good(_)) >= 540
   peak = hour_peak else return not has_enough
   has_enough and any timed in samples {
-    timed.sample is :good(reading)
+    timed.value is :good(reading)
       and timed.at == peak.at
       and is_fastest(reading, peak.at, samples)
       and is_nearest(peak.knots, reading.speed.units, 10)
@@ -48,28 +47,27 @@ pub spec fn is_peak_of(hour_peak: HourPeak?, samples: [TimedSample]) -> Bool {
 // What's known of the open hour's samples.
 pub type PeakFinder {
   good_count: Size = 0,
-  fastest: TimedReading? = none,
-  pub readonly samples: ProofOnly<List<TimedSample>> = proof_only([]),
+  fastest: Timed<WindReading>? = none,
+  pub readonly samples: ProofOnly<List<Timed<Sample<WindReading>>>> = proof_only([]),
 }
-  claim @good_count == @samples.count(timed => timed.sample is :good(_))
+  claim @good_count == @samples.count(timed => timed.value is :good(_))
   claim if @fastest is some(fastest) {
-    is_fastest(fastest.reading, fastest.at, @samples)
+    is_fastest(fastest.value, fastest.at, @samples)
   } else {
     @good_count == 0
   }
 
 pub fn PeakFinder.new() -> PeakFinder { PeakFinder {} }
 
-// Adds a sample to the open hour. Those from before the station started have a time below zero, and
-// are never good.
+// Adds a sample to the open hour. Those from before the station started are never good.
 pub fn PeakFinder.add(edit self, sample: Sample<WindReading>, taken_at: Int) {
-  claim @samples == old @samples + [TimedSample { sample, at: taken_at }]
+  claim @samples == old @samples + [Timed { value: sample, at: taken_at }]
 
-  @samples = proof_only(@samples + [TimedSample { sample, at: taken_at }])
+  @samples = proof_only(@samples + [Timed { value: sample, at: taken_at }])
   :good(reading) = sample else return
   @good_count += 1
-  timed = TimedReading { reading, at: taken_at }
-  if @fastest is not some(fastest) or timed.outranks(fastest) { @fastest = timed }
+  timed = Timed { value: reading, at: taken_at }
+  if @fastest is not some(fastest) or outranks(timed, fastest) { @fastest = timed }
 }
 
 // Ends the open hour, and begins the next. The peak is none if too few samples were good.
@@ -80,7 +78,7 @@ pub fn PeakFinder.close_hour(edit self) -> HourPeak? {
   closed = replace(edit self, PeakFinder())
   if not is_enough(closed.good_count, samples_per_hour) { return none }
   fastest = closed.fastest else panic("there are enough readings")
-  knots = whole_knots(fastest.reading.speed)
-  direction = if knots == 0 { :calm } else { direction_from(fastest.reading.from) }
+  knots = whole_knots(fastest.value.speed)
+  direction = if knots == 0 { :calm } else { direction_from(fastest.value.from) }
   HourPeak { knots, direction, at: fastest.at }
 }

@@ -5,7 +5,7 @@ import ./pressure { PressureReading }
 import ./rain { Tips, tip_size }
 import ./script { Breeze, Deck, Fault, Weather }
 import ./sky { Echo }
-import ./station_time { hour, sample_interval, samples_per_minute }
+import ./station_time { samples_per_hour, samples_per_minute }
 import ./units { Bearing, Hectopascals, Instrument, Knots, Millimeters, bearing }
 import ./wind { WindReading }
 
@@ -143,7 +143,7 @@ fn Sensors.sample_pressure(edit self, actual: Hectopascals) -> PressureReading? 
   }
 }
 
-const full_bucket: Millimeters = tip_size * (hour / sample_interval)
+const full_bucket: Millimeters = tip_size * samples_per_hour
 
 // Ice plugs the funnel, so the rain is lost and the gauge gives no reading. In an outage the bucket
 // goes on tipping, and the gauge keeps the count until it can answer.

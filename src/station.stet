@@ -1,6 +1,6 @@
 // The station itself: it samples its sensors, checks what they say, and issues reports.
 import ./conditions { Condition, Level, Levels, is_missing }
-import ./hour_peak { PeakFinder, TimedSample, is_peak_of }
+import ./hour_peak { PeakFinder, Timed, is_peak_of }
 import ./ladder { Ladder, is_updated }
 import ./logbook { Logbook, Note, Remark }
 import ./observation { Observation }
@@ -61,8 +61,8 @@ pub spec fn Station.is_gap_noted(self) -> Bool {
 }
 
 // The latest wind sample to be judged, which was taken three samples ago.
-spec fn Station.latest_wind(self) -> TimedSample {
-  TimedSample { sample: @anemometer.samples.last() else :rejected(:before_start), at: @now - 15 }
+spec fn Station.latest_wind(self) -> Timed<Sample<WindReading>> {
+  Timed { value: @anemometer.samples.last() else :rejected(:before_start), at: @now - 15 }
 }
 
 pub fn Station.new(take day: Script, seed: Int) -> Station {
