@@ -48,13 +48,34 @@ pub spec fn Ladder.was_clear(self, level: Level, minutes: Int) -> Bool {
   }
 }
 
+// Whether `after` is `before` with one more minute checked, and `told` is just what changed in it.
+pub spec fn is_updated(before: Ladder, seen: Observation, told: [Change], after: Ladder) -> Bool {
+  checks_each_level(before, seen, after)
+    and tells_the_change(before, told, after)
+    and warns_of_what_is_reached(seen, after)
+    and eases_only_when_clear(before, told, after)
+    and holds_while_missing(before, seen, after)
+    and records_the_check(before, seen, told, after)
+}
+
 // Whether the next check takes in a level: it's listed, or is in force while the value is missing.
 spec fn Ladder.is_due(self, level: Level, seen: Observation) -> Bool {
   @levels.values.has(level) or (@alarm(level).is_raised and is_missing(@levels.condition, seen))
 }
 
-// Whether `after` is `before` with one more minute checked, and `told` is just what changed in it.
-pub spec fn is_updated(before: Ladder, seen: Observation, told: [Change], after: Ladder) -> Bool {
+// Each level that's due is checked by itself, and any other is forgotten.
+spec fn checks_each_level(before: Ladder, seen: Observation, after: Ladder) -> Bool {
+  every level: Level {
+    if before.is_due(level, seen) {
+      is_checked(before.alarm(level), before.levels.condition.zone(level, seen), after.alarm(level))
+    } else {
+      not after.alarms.has(level)
+    }
+  }
+}
+
+// A change of standing gets the one reason that README.md gives for it, and nothing else gets any.
+spec fn tells_the_change(before: Ladder, told: [Change], after: Ladder) -> Bool {
   condition = before.levels.condition
   expected: [Change] = match (before.standing, after.standing) {
     (none, none) => []
@@ -65,30 +86,46 @@ pub spec fn is_updated(before: Ladder, seen: Observation, told: [Change], after:
     (some(from), some(to)) => if condition.is_worse(to, from) { [:worsened] } else { [:eased] }
   }
 
-  told == expected
-    and told.is_empty() == (after.standing == before.standing)
-    and (if told is [:eased] | [:ended] {
-      before.standing is some(left) and after.was_clear(left, 10)
-    })
-    and every level in before.levels.values {
-      if condition.zone(level, seen) is :beyond {
-        after.standing is some(worst) and not condition.is_worse(level, worst)
-      }
-    }
-    and (if is_missing(condition, seen) and before.standing is some(was) {
-      after.standing is some(level) and not condition.is_worse(was, level)
-    })
-    and after.levels == before.levels
+  told == expected and told.is_empty() == (after.standing == before.standing)
+}
+
+spec fn Ladder.stands_at_least_at(self, level: Level) -> Bool {
+  @standing is some(worst) and not @levels.condition.is_worse(level, worst)
+}
+
+// Any listed level that's reached is then in force, or else a worse one is.
+spec fn warns_of_what_is_reached(seen: Observation, after: Ladder) -> Bool {
+  every level in after.levels.values {
+    if after.levels.condition.zone(level, seen) is :beyond { after.stands_at_least_at(level) }
+  }
+}
+
+// It only eases or ends after ten minutes that were clear of the level that it leaves, and never
+// because that level was removed.
+spec fn eases_only_when_clear(before: Ladder, told: [Change], after: Ladder) -> Bool {
+  if told.any(change => change is :eased | :ended) {
+    before.standing is some(left) and after.levels.values.has(left) and after.was_clear(left, 10)
+  }
+}
+
+// While its value is missing, its warning is never lowered or taken down.
+spec fn holds_while_missing(before: Ladder, seen: Observation, after: Ladder) -> Bool {
+  if is_missing(before.levels.condition, seen) and before.standing is some(was) {
+    after.stands_at_least_at(was)
+  }
+}
+
+// The list stays as it was, and the histories that other claims read each gain this minute.
+spec fn records_the_check(
+  before: Ladder,
+  seen: Observation,
+  told: [Change],
+  after: Ladder,
+) -> Bool {
+  after.levels == before.levels
     and after.has_kept_defaults == before.has_kept_defaults
     and after.changes == before.changes + told
     and after.checked == before.checked + [seen]
-    and every level: Level {
-      if before.is_due(level, seen) {
-        is_checked(before.alarm(level), condition.zone(level, seen), after.alarm(level))
-      } else {
-        not after.alarms.has(level)
-      }
-    }
 }
 
 pub fn Ladder.new(condition: Condition) -> Ladder {
