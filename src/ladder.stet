@@ -6,9 +6,11 @@ import ./observation { Observation }
 
 pub type Change = began | worsened | eased | ended | reset
 
+type Alarms = Map<Level, Alarm>
+
 pub type Ladder {
-  pub readonly levels: Levels,        // for the next check
-  alarms: Map<Level, Alarm> = Map(),  // for the levels of the last check
+  pub readonly levels: Levels,  // for the next check
+  alarms: Alarms = Map(),       // for the levels of the last check
   pub readonly standing: Level? = none,
   pub readonly checked: ProofOnly<List<Observation>> = proof_only([]),
   pub readonly changes: ProofOnly<List<Change>> = proof_only([]),
@@ -39,7 +41,9 @@ spec fn outlasts(mild: Alarm, worse: Alarm) -> Bool {
   if worse.is_raised { mild.is_raised and mild.clear_minutes <= worse.clear_minutes }
 }
 
-pub spec fn Ladder.alarm(self, level: Level) -> Alarm { @alarms.get(level) else Alarm() }
+spec fn alarm_in(alarms: Alarms, level: Level) -> Alarm { alarms.get(level) else Alarm() }
+
+pub spec fn Ladder.alarm(self, level: Level) -> Alarm { alarm_in(@alarms, level) }
 
 // Whether the latest so many minutes were all clear of a level.
 pub spec fn Ladder.was_clear(self, level: Level, minutes: Int) -> Bool {
@@ -149,68 +153,95 @@ pub fn Ladder.set_levels(edit self, take levels: Levels) {
 pub fn Ladder.update(edit self, seen: Observation) -> Change? {
   claim is_updated(old self, seen, if result is some(change) { [change] } else { [] }, self)
 
-  // New levels can't be judged without a value, so a removed one stays in force until there is one.
   condition = @levels.condition
-  is_waiting = not condition.has_value(seen)
-  @alarms.retain((level, alarm) => @levels.values.has(level) or (is_waiting and alarm.is_raised))
-  for at, level in @levels.values {
-    invariant every other: Level {
-      if (old self).is_due(other, seen) {
-        identical(@alarm(other), (old self).alarm(other))
-          and (@alarms.has(other) or @levels.values[at..].has(other))
-      } else {
-        not @alarms.has(other)
-      }
-    }
-
-    if not @alarms.has(level) { @alarms[level] = Alarm() }
-  }
-
-  stood_at = replace(edit @standing, none)
-  for level, edit alarm in @alarms {
-    invariant every other: Level {
-      @alarms.has(other) == (old self).is_due(other, seen)
-        and if _rest.has(other) {
-          identical(@alarm(other), (old self).alarm(other))
-        } else if @alarms.has(other) {
-          is_checked((old self).alarm(other), condition.zone(other, seen), @alarm(other))
-        }
-    }
-
-    invariant if @standing is some(worst) { not _rest.has(worst) and @alarm(worst).is_raised }
-    invariant every other: Level {
-      if not _rest.has(other) and @alarm(other).is_raised {
-        @standing is some(worst) and not condition.is_worse(other, worst)
-      }
-    }
-
-    alarm.update(condition.zone(level, seen))
-    if alarm.is_raised and (@standing is not some(worst) or condition.is_worse(level, worst)) {
-      @standing = level
-    }
-  }
+  renew_alarms(edit @alarms, @levels.values, is_value_missing: not condition.has_value(seen))
+  check_alarms(edit @alarms, condition, seen)
+  stood_at = replace(edit @standing, worst_raised(@alarms, condition))
 
   // The claim about the default levels rests on this.
-  spec first = @levels.values[0]
-  prove @levels.values.has(first) and @alarms.has(first)
-  prove is_checked((old self).alarm(first), condition.zone(first, seen), @alarm(first))
-  prove every level in @levels.values { not condition.is_worse(first, level) }
-  prove every level in @levels.values {
-    is_checked((old self).alarm(level), condition.zone(level, seen), @alarm(level))
-  }
-
-  prove every level in @levels.values {
-    if outlasts((old self).alarm(first), (old self).alarm(level)) {
-      outlasts(@alarm(first), @alarm(level))
-    }
-  } by {
-    zones_nest(condition, first, level, seen)
-  }
+  proof first_level_outlasts_the_rest(@levels, seen, old @alarms, @alarms)
 
   @checked = proof_only(@checked + [seen])
   change = try change_between(@levels, stood_at, @standing)
   @changes = proof_only(@changes + [change])
   change
+}
+
+// Leaves an alarm for each level of this check. New levels can't be judged without a value, so a
+// removed one stays in force until there is one.
+fn renew_alarms(edit alarms: Alarms, listed: [Level], is_value_missing: Bool) {
+  claim every level: Level {
+    before = alarm_in(old alarms, level)
+    alarms.has(level) == (listed.has(level) or (is_value_missing and before.is_raised))
+      and if alarms.has(level) { identical(alarm_in(alarms, level), before) }
+  }
+
+  alarms.retain((level, alarm) => listed.has(level) or (is_value_missing and alarm.is_raised))
+  for at, level in listed {
+    invariant every other: Level {
+      before = alarm_in(old alarms, other)
+      if listed.has(other) or (is_value_missing and before.is_raised) {
+        identical(alarm_in(alarms, other), before)
+          and (alarms.has(other) or listed[at..].has(other))
+      } else {
+        not alarms.has(other)
+      }
+    }
+
+    if not alarms.has(level) { alarms[level] = Alarm() }
+  }
+}
+
+fn check_alarms(edit alarms: Alarms, condition: Condition, seen: Observation) {
+  claim every level: Level {
+    alarms.has(level) == (old alarms).has(level)
+      and if alarms.has(level) {
+        is_checked(
+          alarm_in(old alarms, level),
+          condition.zone(level, seen),
+          alarm_in(alarms, level),
+        )
+      }
+  }
+
+  for level, edit alarm in alarms {
+    invariant every other: Level {
+      before = alarm_in(old alarms, other)
+      alarms.has(other) == (old alarms).has(other)
+        and if _rest.has(other) {
+          identical(alarm_in(alarms, other), before)
+        } else if alarms.has(other) {
+          is_checked(before, condition.zone(other, seen), alarm_in(alarms, other))
+        }
+    }
+
+    alarm.update(condition.zone(level, seen))
+  }
+}
+
+fn worst_raised(alarms: Alarms, condition: Condition) -> Level? {
+  claim if result is some(worst) { alarm_in(alarms, worst).is_raised }
+  claim every level, alarm in alarms {
+    if alarm.is_raised {
+      result is some(worst) and not condition.is_worse(level, worst)
+    }
+  }
+
+  var found: Level? = none
+  for level, alarm in alarms {
+    invariant if found is some(worst) { alarm_in(alarms, worst).is_raised }
+    invariant every other: Level {
+      if not _rest.has(other) and alarm_in(alarms, other).is_raised {
+        found is some(worst) and not condition.is_worse(other, worst)
+      }
+    }
+
+    if alarm.is_raised and (found is not some(worst) or condition.is_worse(level, worst)) {
+      found = level
+    }
+  }
+
+  found
 }
 
 fn change_between(levels: Levels, before: Level?, after: Level?) -> Change? {
@@ -219,4 +250,26 @@ fn change_between(levels: Levels, before: Level?, after: Level?) -> Change? {
   if not levels.values.has(from) { return :reset }
   to = after else return :ended
   if levels.condition.is_worse(to, from) { :worsened } else { :eased }
+}
+
+// If a list's first level was going to outlast another, it still is once both have been checked.
+proof fn first_level_outlasts_the_rest(
+  levels: Levels,
+  seen: Observation,
+  before: Alarms,
+  after: Alarms,
+) {
+  require every level in levels.values {
+    is_checked(alarm_in(before, level), levels.condition.zone(level, seen), alarm_in(after, level))
+  }
+
+  spec first = levels.values[0]
+  claim every level in levels.values {
+    if outlasts(alarm_in(before, first), alarm_in(before, level)) {
+      outlasts(alarm_in(after, first), alarm_in(after, level))
+    }
+  } by {
+    prove not levels.condition.is_worse(first, level)
+    zones_nest(levels.condition, first, level, seen)
+  }
 }
