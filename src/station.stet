@@ -1,17 +1,19 @@
 // The station itself: it samples its sensors, checks what they say, and issues reports.
-import ./conditions { Condition, Level, Levels, is_missing }
+part station_rules
+
+import ./conditions { Condition, Level, Levels }
 import ./hour_peak { PeakFinder, Timed, is_peak_of }
-import ./ladder { Ladder, is_updated }
+import ./ladder { Change, is_updated }
 import ./logbook { Logbook, Note, Remark }
 import ./observation { Observation }
 import ./pressure { PressureReading }
 import ./quality { Channel, Raw, finding, new_channel, verdict_delay }
-import ./rain { Gauge }
+import ./rain { Gauge, Period, Tips }
 import ./report { Kind, Report, explains_gap, is_explained, told_changes, told_levels }
 import ./script { Fault, Script }
-import ./sensors { Sensors }
+import ./sensors { Readings, Sensors }
 import ./sky { Echo }
-import ./specials { Watch, changes_in }
+import ./specials { Reason, Watch, changes_in }
 import ./station_time { Minutes, Time, hour, minute, sample_interval }
 import ./units { Instrument }
 import ./wind { WindReading }
@@ -43,212 +45,54 @@ pub type Station {
     }
   }
 
-// The times of the samples for which the logbook has this instrument in maintenance.
-spec fn Station.service_times(self, instrument: Instrument) -> [Time] {
-  @logbook.entries
-    .filter(entry => entry.note.instrument == instrument and entry.note.remark is :maintenance)
-    .map(entry => entry.at)
-}
-
-// Whether the logbook says why the gauge had a gap, at some time after this.
-spec fn Station.has_noted_gap(self, since: Int) -> Bool {
-  any entry in @logbook.entries { explains_gap(entry.note) and entry.at > since }
-}
-
-// Whether any gap in the open hour's rain has a note from that same hour.
-pub spec fn Station.is_gap_noted(self) -> Bool {
-  if @gauge.has_gap { @has_noted_gap(@now - @now % 3600) }
-}
-
-// The latest wind sample to be judged, which was taken three samples ago.
-spec fn Station.latest_wind(self) -> Timed<Sample<WindReading>> {
-  Timed { value: @anemometer.samples.last() else :rejected(:before_start), at: @now - 15 }
-}
-
 pub fn Station.new(take day: Script, seed: Int) -> Station {
   Station { script: Frozen.of(day), sensors: Sensors(seed) }
 }
 
-spec fn adds_one<T: Equal>(
-  after: [Raw<T>],
-  before: [Raw<T>],
-  reading: T?,
-  is_in_maintenance: Bool,
-) -> Bool {
-  after == before + [Raw { reading, is_in_maintenance }]
-}
-
-// Whether every level that a good sample rounds to, or a worse one, is in force.
-spec fn warns_of_gusts(gusts: Ladder, samples: [Sample<WindReading>]) -> Bool {
-  every level in gusts.levels.values {
-    if wind.reaches(samples, level) { gusts.standing is some(worst) and worst >= level }
-  }
-}
-
 // Lets one sampling interval pass, and returns the reports that are then due. A sample that's taken
 // on the hour covers the seconds before it, so it belongs to the period that ends there.
+// station_rules.stet spells out each rule that's named here.
 pub fn Station.tick(edit self) -> List<Report> {
   claim @now == old @now + sample_interval
 
-  // Each instrument's checks get its one reading, which is marked if it was taken in maintenance.
+  // Samples.
   claim Sensors.sample.calls.size == 1
   claim any Sensors.sample(_, _) returned readings {
-    adds_one(@anemometer.taken, old @anemometer.taken, readings.wind, @is_in_maintenance(:wind))
-      and adds_one(
-        @barometer.taken,
-        old @barometer.taken,
-        readings.pressure,
-        @is_in_maintenance(:pressure),
-      )
-      and adds_one(
-        @ceilometer.taken,
-        old @ceilometer.taken,
-        readings.echo,
-        @is_in_maintenance(:cloud),
-      )
+    checks_each_reading(old self, readings, self)
+      and judges_the_rain(old self, readings.tips, self)
+      and counts_every_tip(old self, readings.tips, self)
   }
 
-  // A rain sample is good exactly when the gauge's own reading meets the rule.
-  claim any Sensors.sample(_, _) returned readings {
-    if not @is_in_maintenance(:rain)
-        and readings.tips is some(tips)
-        and tips <= (if old @gauge.was_silent { 0 } else { 5 }) {
-      @gauge.samples.last() == :good(tips)
-    } else {
-      @gauge.samples.last() is some(:rejected(_))
-    }
-  }
-
-  claim any Sensors.sample(_, _) returned readings { @gauge.was_silent == (readings.tips is none) }
-
-  claim if @is_in_maintenance(:rain) {
-    @gauge.samples.last() is some(:rejected(_)) and @gauge.good_tips <= old @gauge.good_tips
-  }
-
-  // Maintenance is logged at each sample that it lasts for, and at no other. A report notes it
-  // exactly if it was logged in the hour before.
-  claim every instrument: Instrument {
-    @service_times(instrument)
-      == (old self).service_times(instrument)
-        + if @is_in_maintenance(instrument) { [@now] } else { [] }
-  }
-
-  claim every report in result {
-    every note: Note {
-      report.notes.has(note) == @logbook.has_entry_after(note, @now - 3600)
-    }
-  }
-
-  // The gauge is given every tip that's read.
-  claim any Sensors.sample(_, _) returned readings {
-    @gauge.tips.last_tip == old @gauge.tips.last_tip + (readings.tips else 0)
-  }
-
-  // A rain period ends on each hour and at no other time, and goes into one routine report.
-  claim result.count(report => report.kind is :routine(_, _))
-    == if @now % 3600 == 0 { 1 } else { 0 }
-  claim if @now % 3600 != 0 { @gauge.closed == old @gauge.closed }
-  claim every report in result {
-    if report.kind is :routine(period, _) { @gauge.closed == old @gauge.closed + [period.tips] }
-  }
-
-  // That report has the period just as the gauge closed it, total and all.
-  claim every report in result {
-    if report.kind is :routine(period, _) {
-      any Gauge.close_period(_) returned closed { period == closed }
-    }
-  }
-
-  // One rejected sample leaves a gap for the rest of its hour, which then has no total.
-  claim @gauge.has_gap
-    == (@now % 3600 != 0 and (old @gauge.has_gap or @gauge.samples.last() is some(:rejected(_))))
-  claim every report in result {
-    if report.kind is :routine(period, _) {
-      (period.total is none) == (old @gauge.has_gap or @gauge.samples.last() is some(:rejected(_)))
-    }
-  }
-
-  // A gap is noted in its own hour, so a report that has no total says why.
-  claim if old @now % 5 == 0 and (old self).is_gap_noted() {
-    @is_gap_noted() and every report in result { is_explained(report) }
-  }
-
-  // An hour's total counts every one of its tips, and none is still waiting in the gauge.
-  claim every report in result {
-    if report.kind is :routine(period, _) and period.total is some(total) {
-      total.units == 2 * (period.tips.last_tip - period.tips.tips_before)
-        and @sensors.unread_tips == 0
-    }
-  }
-
-  // The verdict on the wind sample of 15 seconds ago joins the open hour. On the hour, the routine
-  // report has the peak of just those samples, and the next hour begins with none.
-  claim @peak_finder.samples
-    == if @now % 3600 == 0 { [] } else { old @peak_finder.samples + [@latest_wind()] }
-  claim every report in result {
-    if report.kind is :routine(_, peak) {
-      is_peak_of(peak, old @peak_finder.samples + [@latest_wind()])
-    }
-  }
-
-  // Every report has the observation of this moment. Each condition is checked against it on every
-  // minute, the hour included, and a special report tells just what changed.
+  // All reports.
+  claim are_due(result, @now)
   claim every report in result { report.observation == @observe() }
-  claim if @now % 60 != 0 { result.is_empty() and identical(@watch, old @watch) }
-  claim every condition: Condition {
-    if @now % 60 == 0 {
-      is_updated(
-        (old @watch).ladder(condition),
-        @observe(),
-        told_changes(result, condition),
-        @watch.ladder(condition),
-      )
+
+  // Notes.
+  claim logs_maintenance(old self, self)
+  claim notes_the_past_hour(result, self)
+  claim explains_missing_totals(old self, result, self)
+
+  // The open hour, and the routine report that closes it.
+  claim carries_the_open_hour(old self, self)
+  claim every report in result {
+    if report.kind is :routine(period, peak) {
+      (any Gauge.close_period(_) returned closed { period == closed })
+        and lists_tips_once(old self, period, self)
+        and totals_only_a_sound_hour(old self, period, self)
+        and is_peak_of(peak, hour_of_wind(old self, self))
     }
   }
 
-  // A special gives the standing of every condition, and without a special none changes.
-  claim every condition: Condition {
-    standing = @watch.ladder(condition).standing
-    match told_levels(result, condition) {
-      [] => standing == (old @watch).ladder(condition).standing
-      [told] => told == standing
-      else => false
-    }
-  }
-
-  // A condition only eases or ends after ten minutes that were clear of the level that it leaves,
-  // and never because that level was removed.
-  claim every condition: Condition {
-    if told_changes(result, condition).any(change => change is :eased | :ended) {
-      (old @watch).ladder(condition).standing is some(left)
-        and @watch.ladder(condition).levels.values.has(left)
-        and @watch.ladder(condition).was_clear(left, 10)
-    }
-  }
-
-  // No measured gust goes without its warning, however many other samples were rejected.
+  // Specials.
   claim if @now % 60 == 0 {
-    warns_of_gusts(@watch.ladder(:strong_gusts), @anemometer.samples)
+    checks_each_condition(old @watch, @observe(), result, @watch)
+      and warns_of_gusts(@watch, @anemometer.samples)
+      and keeps_high_wind_in_gusts(old @watch, @observe(), told_changes(result, :high_wind))
+  } else {
+    identical(@watch, old @watch)
   }
 
-  // While a condition's value is missing, its warning is never lowered or taken down.
-  claim every condition: Condition {
-    if is_missing(condition, @observe()) and (old @watch).ladder(condition).standing is some(was) {
-      @watch.ladder(condition).standing is some(level) and not condition.is_worse(was, level)
-    }
-  }
-
-  // High wind only eases or ends when the peak is known, and is under 140% of the level it leaves.
-  claim if told_changes(result, :high_wind).any(change => change is :eased | :ended) {
-    (old @watch).ladder(:high_wind).standing is some(left)
-      and @observe().peak_knots() is some(peak)
-      and 100 * peak < 140 * left
-  }
-
-  // There's one special at most, which has a reason and comes before any routine report.
-  claim every at, report in result {
-    if report.kind is :special(reasons, _) { at == 0 and not reasons.is_empty() }
-  }
+  claim tells_every_standing(old @watch, result, @watch)
 
   @take_samples()
 
@@ -259,22 +103,8 @@ pub fn Station.tick(edit self) -> List<Report> {
 
   seen = @observe()
   reasons = @watch.update(seen)
-
-  // The claim about gusts rests on this.
-  prove every level: Level {
-    if wind.reaches(@anemometer.samples, level) {
-      Condition.strong_gusts.zone(level, seen) is :beyond
-    }
-  }
-
-  prove warns_of_gusts(@watch.ladder(:strong_gusts), @anemometer.samples)
-
-  // The claim about high wind rests on this, and is slow to prove without it.
-  prove if changes_in(reasons, :high_wind).any(change => change is :eased | :ended) {
-    (old @watch).ladder(:high_wind).standing is some(left)
-      and Condition.high_wind.zone(left, seen) is :clear
-  }
-
+  spec found = reasons
+  proof wind_rules_follow(old @watch, @anemometer.samples, seen, reasons, @watch)
   if not reasons.is_empty() {
     kind = Kind.special(reasons, @watch.standings())
     reports.push(Report { kind, observation: seen, notes: @notes() })
@@ -285,12 +115,19 @@ pub fn Station.tick(edit self) -> List<Report> {
     reports.push(Report { kind, observation: seen, notes: @notes() })
   }
 
+  // The claims about specials rest on this, and are slow to prove without it.
+  prove every condition: Condition {
+    told_changes(reports, condition) == changes_in(found, condition)
+  }
+
   reports
 }
 
 fn Station.take_samples(edit self) {
+  claim identical(@watch, old @watch)
+
   // Every rain sample that's rejected is noted at once.
-  claim if @gauge.samples.last() is some(:rejected(_)) { @has_noted_gap(@now - 1) }
+  claim if @is_rain_rejected() { @has_noted_gap(@now - 1) }
 
   for fault in @script.faults_starting_at(@now) { @sensors.begin_fault(fault) }
   readings = @sensors.sample(@script.weather_at(@now))
