@@ -5,6 +5,7 @@ import server/scenarios { checkpoint, close, send_sigterm, start, wait, write_by
 import ./quality { Raw }
 import ./script { Fault }
 import ./sensors { Sensors }
+import ./twin { Twin }
 import ./units { Instrument }
 import ./wind { WindReading }
 
@@ -913,18 +914,12 @@ const default_levels: List<(Text, List<Int>)> = [
 ]
 
 // A twin of the station's anemometer, since no reply shows a gust while the peak is missing.
-type WindLog {
-  day: Script,
-  sensors: Sensors = Sensors(1),
-  is_in_maintenance: Bool = false,
-  taken: List<Raw<WindReading>> = [],
-}
+type WindLog { twin: Twin, is_in_maintenance: Bool = false, taken: List<Raw<WindReading>> = [] }
 
 fn WindLog.run_minute(edit self) {
   for _ in 0..12 {
-    now = 5 * @taken.size
-    for fault in @day.faults_starting_at(now) { @sensors.begin_fault(fault) }
-    reading = @sensors.sample(@day.weather_at(now)).wind
+    @twin.sample()
+    reading = @twin.readings[@taken.size].wind
     @taken.push(Raw { reading, is_in_maintenance: @is_in_maintenance })
   }
 }
@@ -1051,7 +1046,8 @@ fn watch_each_minute(
   minutes: Int,
   before_minute: fn(Int, edit Forecaster, edit WindLog),
 ) {
-  var forecaster = Forecaster {}, wind_log = WindLog { day: script.parse(day) }, next = 1
+  var forecaster = Forecaster {}, next = 1
+  var wind_log = WindLog { twin: Twin { day: Frozen.of(script.parse(day)), sensors: Sensors(1) } }
   var one_level = Forecaster {
     levels: Map.of(default_levels, ((condition, levels)) => (condition, copy levels[..1])),
   }
@@ -1122,7 +1118,7 @@ test "so are those of weather that swings about every threshold, while callers i
       match minute % 37 {
         1 => {
           _ = ask("ICE {instrument} 4")
-          wind_log.sensors.begin_fault(Fault { kind: :ice, instrument, minutes: 4 })
+          wind_log.twin.sensors.begin_fault(Fault { kind: :ice, instrument, minutes: 4 })
         }
         20 => _ = ask("MAINTENANCE {instrument} on")
         23 => _ = ask("MAINTENANCE {instrument} off")

@@ -1,5 +1,6 @@
 import ./hour_peak { HourPeak }
 import ./script { Fault, FaultKind }
+import ./twin { Twin }
 import ./units { Instrument }
 
 const steady_day = """
@@ -9,8 +10,16 @@ const steady_day = """
   00:00 cloud 3000/6
   """
 
-fn steady_station(lines: Str = "") -> Station {
-  Station(script.parse("{steady_day}\n{lines}") catch e { panic("{e}") }, 1)
+fn steady_station(lines: Str = "", seed: Int = 1) -> Station {
+  Station(script.parse("{steady_day}\n{lines}") catch e { panic("{e}") }, seed)
+}
+
+// A twin of the sensors as they are now, with any faults that are under way.
+fn Station.twin(self) -> Twin { Twin { day: @script, sensors: @sensors, now: @now } }
+
+fn Station.tick_with(edit self, edit twin: Twin) -> List<Report> {
+  twin.sample()
+  @tick()
 }
 
 // Whether each good sample is the one that a sound sensor gave, if that one is good too.
@@ -50,7 +59,7 @@ test "no false pressure is good, whatever the pressure did under the ice and how
   cover: Flaw? = each(none, :silent, :maintenance)
   cover_at = if cover is none { 0 } else { each(18..=25) }
 
-  var station = steady_station(lines), twin = Sensors(1), real = List<PressureReading?>()
+  var station = steady_station(lines), twin = station.twin()
   for step in 0..60 {
     if step == 10 { station.ice(:pressure, 2) }
     if step == spikes_at {
@@ -62,10 +71,9 @@ test "no false pressure is good, whatever the pressure did under the ice and how
     }
 
     station.set_maintenance(:pressure, cover == :maintenance and cover_at <= step < cover_at + 12)
-    real.push(twin.sample(station.script.weather_at(station.now)).pressure)
-    _ = station.tick()
+    _ = station.tick_with(edit twin)
     if station.barometer.samples.last() is some(:good(reading)) {
-      expect reading == real[step - quality.neighbors]
+      expect reading == twin.just_judged()?.pressure
     }
   }
 
@@ -106,15 +114,11 @@ test "from the very start, no sound reading is lost, and no iced one is good" (
     for instrument in Instrument.all { station.ice(instrument, 1) }
   }
 
-  var twin = copy station.sensors, readings = List<sensors.Readings>()
-  while station.now < 2 * minute {
-    readings.push(twin.sample(station.script.weather_at(station.now)))
-    _ = station.tick()
-  }
-
-  expect keeps_all(station.anemometer.samples, readings.map(each => each.wind))
-  expect keeps_all(station.barometer.samples, readings.map(each => each.pressure))
-  expect keeps_all(station.ceilometer.samples, readings.map(each => each.echo))
+  var twin = station.twin()
+  while station.now < 2 * minute { _ = station.tick_with(edit twin) }
+  expect keeps_all(station.anemometer.samples, twin.readings.map(each => each.wind))
+  expect keeps_all(station.barometer.samples, twin.readings.map(each => each.pressure))
+  expect keeps_all(station.ceilometer.samples, twin.readings.map(each => each.echo))
 }
 
 type Pause = Int where 0 <= it <= 400  // in samples
@@ -155,9 +159,9 @@ fn Desk.tick(edit self) {
   @serviced_this_hour.add_all(@in_maintenance)
 
   // The twin gives the gauge's next reading, before any check. A sound one has one tip at most.
-  var twin = copy @station.sensors
-  tips = twin.sample(@station.script.weather_at(@station.now)).tips
-  reports = @station.tick()
+  var twin = @station.twin()
+  reports = @station.tick_with(edit twin)
+  tips = twin.readings[0].tips
   if @in_maintenance.has(:rain) or tips is not some(0 | 1) { @gauge_unsound_at = @station.now }
   for report in reports { @check(report) }
 
@@ -251,25 +255,23 @@ test "whatever the wind and the faults, no real reading is a spike, and no false
   mean = units.Knots.units(min(speeds[0], speeds[1]))
   peak = units.Knots.units(max(speeds[0], speeds[1]))
   wind = "wind 270 {mean} gusts {peak}"
-  var lines = "00:01 {wind}\n23:59 {wind}\n"
+  weather = "00:01 {wind}\n23:59 {wind}\n"
+  var lines = copy weather
   for at, fault in faults {
     if fault is some(kind) { lines.add("00:{10 + at} {kind} wind 1\n") }
   }
 
-  // The twins have the station's seed. One has its faults too, and the other reads the real wind.
-  var station = steady_station(lines), faulty = Sensors(seed), sound = Sensors(seed)
-  var readings = List<(WindReading?, WindReading?)>()
-  station.sensors = Sensors(seed)
+  // One twin has the station's faults too, and the other reads the real wind.
+  var station = steady_station(lines, seed), faulty = station.twin()
+  var sound = steady_station(weather, seed).twin()
   while station.now < hour {
-    for fault in station.script.faults_starting_at(station.now) { faulty.begin_fault(fault) }
-    weather = station.script.weather_at(station.now)
-    readings.push((faulty.sample(weather).wind, sound.sample(weather).wind))
-    _ = station.tick()
-
-    (given, real) = readings.get(readings.size - 1 - quality.neighbors) else continue
+    sound.sample()
+    _ = station.tick_with(edit faulty)
+    given = faulty.just_judged() else continue
+    real = sound.just_judged()?.wind
     verdict = station.anemometer.samples.last() else panic("it has just judged one")
     if verdict is :good(reading) { expect reading == real }
-    if verdict is :rejected(:spike) { expect given != real }
+    if verdict is :rejected(:spike) { expect given.wind != real }
   }
 }
 
@@ -296,18 +298,16 @@ test "neither wind condition eases or ends while the anemometer is still reading
     lines.add("0{at}:01 {wind}\n0{at}:59 {wind}\n")
   }
 
-  // The twin has the same seed, so it gives the station's own readings, before any check.
-  var station = steady_station(lines), twin = Sensors(1), speeds = List<units.Knots>()
+  var station = steady_station(lines), twin = station.twin()
   while station.now < 6 * hour {
-    reading = twin.sample(station.script.weather_at(station.now)).wind else panic("it's sound")
-    speeds.push(reading.speed)
     stood_at = Map.of(station.watch.standings(), standing => (standing.condition, standing.level))
-    for report in station.tick() {
+    for report in station.tick_with(edit twin) {
       :special(reasons, _) = report.kind else continue
       ended = reasons.filter(reason => reason.change is :ended).map(reason => reason.condition)
 
       // The last three haven't been judged yet.
-      recent = speeds[..speeds.size - 3].last_items(120)
+      recent = twin.readings[..twin.readings.size - 3].last_items(120)
+        .map(readings => readings.wind?.speed else panic("it's sound"))
       if ended.has(:strong_gusts) { expect recent.all(speed => speed < 30) }
       if ended.has(:high_wind) { expect recent.all(speed => speed < 35) }
       for reason in reasons.filter(reason => reason.change is :eased) {
@@ -337,21 +337,21 @@ test "each hour's peak is the plain model's, whatever callers and faults do" (
   seed: Int,
 ) {
   wind = "wind 355 {each("0", "0.5", "2", "20 gusts 60")}"
-  var desk = Desk { station: steady_station("00:01 {wind}\n23:59 {wind}") }
-  desk.station.sensors = Sensors(seed)
+  var desk = Desk { station: steady_station("00:01 {wind}\n23:59 {wind}", seed) }
 
-  // The twin reads the real wind, so each time comes from the clock as that sample is taken.
-  var twin = Sensors(seed), taken = List<(Time, WindReading)>(), good = List<(Time, WindReading)>()
+  // The twin reads the real wind, and its own clock says when each sample was taken.
+  var twin = desk.station.twin(), good = List<(Time, WindReading)>()
   for step, (action, pause) in steps {
     desk.act(action)
     edit station = desk.station
 
     // After the last step, it goes on for two more hours.
     for _ in 0..if step == steps.size - 1 { pause + 1440 } else { pause } {
-      real = twin.sample(station.script.weather_at(station.now)).wind else panic("it's sound")
-      reports = station.tick()
-      taken.push((station.now, real))
-      if station.anemometer.samples.last() is some(:good(_)) { good.push(taken[taken.size - 4]) }
+      reports = station.tick_with(edit twin)
+      if station.anemometer.samples.last() is some(:good(_)) {
+        good.push((twin.now - 15, twin.just_judged()?.wind else panic("it's sound")))
+      }
+
       for report in reports {
         :routine(_, peak) = report.kind else continue
         expect peak == peak_before(station.now, good)
