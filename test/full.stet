@@ -1,20 +1,10 @@
 // Checks what a caller is told by a full station. With only 64 open files, the built server has
 // places for 40.
-import exec
 import net
-import settings
 import server/listener
+import ./harness { ask, check, next_line, with_server }
 
 const places = 40
-
-fn ask(edit caller: listener.Connection, line: Str) -> Text {
-  caller.send("{line}\n")
-  caller.read_line(4096).utf8_lossy()
-}
-
-fn check(is_right: Bool, reply: Str) {
-  if not is_right { panic("unexpected reply: {reply}") }
-}
 
 // Each caller stays connected for as long as its socket is in the list.
 fn overfill(port: net.Port) {
@@ -37,19 +27,8 @@ fn overfill(port: net.Port) {
 }
 
 fn expect_hang_up(edit caller: listener.Connection) {
-  line = caller.read_line(4096) catch :closed { return }
-  panic("expected a hang-up, and got: {line.utf8_lossy()}")
+  line = next_line(edit caller) catch :closed { return }
+  panic("expected a hang-up, and got: {line}")
 }
 
-fn main() {
-  program = Env.get("PROGRAM") else panic("PROGRAM isn't set")
-  port = settings.port("PORT") else panic("PORT isn't set")
-  launch = `ulimit -n 64 && exec "$0" --listen "$1" --speed 0`
-  command = exec.any_program("sh", ["-c", launch, copy Str(program), "127.0.0.1:{port}"])
-  :started(server) = exec.start(command, exec.Start { output: :pipe, error: :inherit })
-    else panic("the server didn't start")
-  if Exec.stream(server, :output)?.next() is none { panic("the server didn't start") }
-
-  overfill(port)
-  if exec.stop(server, :term, 10s) is not :exited(0) { panic("the server didn't stop cleanly") }
-}
+fn main() { with_server(["--speed", "0"], max_files: 64, overfill) }

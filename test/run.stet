@@ -1,11 +1,10 @@
 // Checks the built server on real sockets, with the largest script, the longest lists of levels,
 // many callers, a full archive and the top speed.
-import exec
 import io
 import net
-import settings
 import tasks
 import server/listener
+import ./harness { ask, check, next_line, with_server }
 
 // A script of nearly 1 MiB, with a line for each instrument in every minute.
 fn largest_script() -> Text {
@@ -19,17 +18,6 @@ fn largest_script() -> Text {
   }
 
   text
-}
-
-fn ask(edit caller: listener.Connection, line: Str) -> Text {
-  caller.send("{line}\n")
-  next_line(edit caller)
-}
-
-fn next_line(edit caller: listener.Connection) -> Text { caller.read_line(4096).utf8_lossy() }
-
-fn check(is_right: Bool, reply: Str) {
-  if not is_right { panic("unexpected reply: {reply}") }
 }
 
 fn set_most_levels(port: net.Port) {
@@ -126,23 +114,10 @@ fn first_tip(line: Str) -> Int {
 }
 
 fn main() {
-  program = Env.get("PROGRAM") else panic("PROGRAM isn't set")
-  port = settings.port("PORT") else panic("PORT isn't set")
   io.save("day.txt", largest_script())
-  command = exec.any_program(program, [
-    "--listen",
-    "127.0.0.1:{port}",
-    "--speed",
-    "3600",
-    "--script",
-    "day.txt",
-  ])
-  :started(server) = exec.start(command, exec.Start { output: :pipe, error: :inherit })
-    else panic("the server didn't start")
-  if Exec.stream(server, :output)?.next() is none { panic("the server didn't start") }
-
-  set_most_levels(port)
-  advance_together(port)
-  read_archive(port)
-  if exec.stop(server, :term, 10s) is not :exited(0) { panic("the server didn't stop cleanly") }
+  with_server(["--speed", "3600", "--script", "day.txt"], port => {
+    set_most_levels(port)
+    advance_together(port)
+    read_archive(port)
+  })
 }
