@@ -9,26 +9,17 @@ import ./twin { Twin }
 import ./units { Instrument }
 import ./wind { WindReading }
 
-const steady_day = """
-  00:00 wind 360 20
-  00:00 pressure 1000
-  00:00 rain 1.2
-  00:00 cloud 3000/8
-  """
+const built_in_day: Str? = none
 
-const flags: [Str] = ["--listen", "127.0.0.1:8090", "--speed", "0", "--script", "day.txt"]
-
-// Starts a station whose time only moves on ADVANCE. `lines` are added to its steady day.
-fn with_station(lines: Str = "", scenario: fn()) { with_day("{steady_day}\n{lines}", scenario) }
-
-fn with_day(day: Str, seed: Int = 1, scenario: fn()) {
-  seed_text = "{seed}"
-  scenarios.run(
-    main,
-    settings: flags + ["--seed", seed_text],
-    files: [("day.txt", day.bytes)],
-    scenario,
-  )
+// Starts a station on this day's script, and plays the scene. Unless it's given another speed, its
+// time only moves on ADVANCE. A flag that's none is left out, so the station uses its own default.
+fn with_station(day: Str?, seed: Int? = none, speed: Int? = 0, scene: fn()) {
+  var flags = "--listen 127.0.0.1:8090"
+  if day is not none { flags.add(" --script day.txt") }
+  if seed is some(number) { flags.add(" --seed {number}") }
+  if speed is some(number) { flags.add(" --speed {number}") }
+  script = day else ""
+  scenarios.run(main, settings: flags.words().list(), files: [("day.txt", script.bytes)], scene)
 }
 
 // A day that begins with this weather.
@@ -42,6 +33,11 @@ fn plain_day(
   "00:00 wind {wind}\n00:00 pressure {pressure}\n00:00 rain {rain}\n00:00 cloud {cloud}\n{lines}"
 }
 
+// A day on which every instrument has something to measure, though nothing reaches a level.
+fn damp_day(lines: Str = "") -> Text {
+  plain_day(wind: "360 20", rain: "1.2", cloud: "3000/8", lines: lines)
+}
+
 // Sends a line on the named connection, which stays open, and returns the reply.
 fn ask_as(caller: Str, line: Str) -> Text {
   write_bytes(caller, "{line}\n", 1s).bytes().utf8_lossy().trim_end()
@@ -50,7 +46,7 @@ fn ask_as(caller: Str, line: Str) -> Text {
 fn ask(line: Str) -> Text { ask_as("desk", line) }
 
 test "ADVANCE moves the time that all callers share" with scenarios {
-  with_station(() => {
+  with_station(damp_day(), () => {
     expect ask_as("a", "ADVANCE 90") == "OK day=1 time=01:30:00"
     wait(10s)
     expect ask_as("b", "advance 1440\r") == "OK day=2 time=01:30:00"
@@ -58,14 +54,14 @@ test "ADVANCE moves the time that all callers share" with scenarios {
 }
 
 test "by default a minute passes each second" with scenarios {
-  scenarios.run(main, settings: ["--listen", "127.0.0.1:8090"], () => {
+  with_station(built_in_day, speed: none, () => {
     wait(30s)
     expect ask("ADVANCE 60").starts_with("OK day=1 time=01:30:")
   })
 }
 
 test "bad arguments keep the connection, and anything else closes it" with scenarios {
-  with_station(() => {
+  with_station(damp_day(), () => {
     for line in ["ADVANCE", "ADVANCE 0", "ADVANCE 1441", "ADVANCE -1", "ADVANCE 1 2"] {
       expect ask(line) == "ERR usage ADVANCE minutes"
     }
@@ -77,7 +73,7 @@ test "bad arguments keep the connection, and anything else closes it" with scena
 }
 
 test "the station hangs up after a minute's silence, and not before" with scenarios {
-  with_station(() => {
+  with_station(damp_day(), () => {
     _ = ask("STATUS")
     wait(55s)
     expect not write_bytes("desk", "", 1s).is_closed()
@@ -86,14 +82,14 @@ test "the station hangs up after a minute's silence, and not before" with scenar
 }
 
 test "callers that advance at once each move the time" with scenarios {
-  with_station(() => {
+  with_station(damp_day(), () => {
     replies = simulate(only: [], () => tasks.map_index(3, i => ask_as("caller-{i}", "ADVANCE 1")))
     expect replies.sorted() == List.filled_by(3, i => "OK day=1 time=00:0{i + 1}:00")
   })
 }
 
 test "a shutdown doesn't wait for an idle caller" with scenarios {
-  scenarios.run(main, settings: ["--listen", "127.0.0.1:8090"], () => {
+  with_station(built_in_day, speed: none, () => {
     expect ask("ADVANCE 1").starts_with("OK")
     since = checkpoint()
     send_sigterm()
@@ -110,7 +106,7 @@ fn field(reply: Str, name: Str) -> Text {
 }
 
 test "NOW is missing until there are enough samples, and then gives the weather" with scenarios {
-  with_station(() => {
+  with_station(damp_day(), () => {
     expect ask("NOW").count("=missing") == 7
     _ = ask("ADVANCE 2")
     expect ask("NOW").count("=missing") == 4
@@ -123,7 +119,7 @@ test "NOW is missing until there are enough samples, and then gives the weather"
 
 test "scripted faults make values missing, and they come back" with scenarios {
   faults = "00:20 ice wind 9\n00:20 spikes pressure 9\n00:20 outage rain 9\n00:20 ice cloud 9"
-  with_station(faults, () => {
+  with_station(damp_day(faults), () => {
     _ = ask("ADVANCE 25")
     expect ask("NOW").count("=missing") == 7
     _ = ask("ADVANCE 15")
@@ -134,13 +130,13 @@ test "scripted faults make values missing, and they come back" with scenarios {
 test "a bad script stops the station from starting" with scenarios {
   scenarios.run(main, autostart: false, files: [("day.txt", "00:00 rain lots")], () => {
     since = checkpoint()
-    start(flags.map(flag => "{flag}"))
+    start(["--listen", "127.0.0.1:8090", "--speed", "0", "--script", "day.txt"])
     expect since.exit_codes() == [2] and since.was_logged("line 1: expected `rain MM_PER_HOUR`")
   })
 }
 
 test "a routine report is issued on each hour, with that hour's tips" with scenarios {
-  with_station("01:30 rain 0", () => {
+  with_station(damp_day("01:30 rain 0"), () => {
     _ = ask("ADVANCE 59")
     expect ask("ROUTINE") == "ERR none_yet" and ask("REPORTS") == "OK 0"
     _ = ask("ADVANCE 2")
@@ -158,7 +154,7 @@ test "a routine report is issued on each hour, with that hour's tips" with scena
 }
 
 test "tips made in an outage across the hour are listed once, and not as rain" with scenarios {
-  with_station("00:45 outage rain 30", () => {
+  with_station(damp_day("00:45 outage rain 30"), () => {
     _ = ask("ADVANCE 60")
     expect ask("ROUTINE").contains(" rain_mm=missing tips=1-4 rejected_tips=0")
     _ = ask("ADVANCE 60")
@@ -168,7 +164,7 @@ test "tips made in an outage across the hour are listed once, and not as rain" w
 
 test "an hour isn't called dry if the gauge is still holding its shower when it ends"
     with scenarios {
-  with_station("00:01 rain 0\n00:57 rain 100\n00:57 outage rain 3\n01:00 rain 0", () => {
+  with_station(damp_day("00:01 rain 0\n00:57 rain 100\n00:57 outage rain 3\n01:00 rain 0"), () => {
     _ = ask("ADVANCE 60")
     expect ask("ROUTINE").contains(" rain_mm=missing tips=none rejected_tips=0 ")
     _ = ask("ADVANCE 60")
@@ -181,7 +177,7 @@ test "an hour isn't called dry if the gauge is still holding its shower when it 
 test "an hour with a shower in a short outage has no total, though a good tip follows"
     with scenarios {
   lines = "00:20 rain 150\n00:20 outage rain 2\n00:22 rain 0\n00:40 rain 12\n00:41 rain 0"
-  with_day(plain_day(lines: lines), () => {
+  with_station(plain_day(lines: lines), () => {
     _ = ask("ADVANCE 60")
     expect ask("ROUTINE").contains(" rain_mm=missing tips=1-26 rejected_tips=25 ")
     _ = ask("ADVANCE 60")
@@ -190,7 +186,7 @@ test "an hour with a shower in a short outage has no total, though a good tip fo
 }
 
 test "an hour whose only shower fell on an iced gauge isn't called dry" with scenarios {
-  with_day(plain_day(lines: "00:20 rain 150\n00:20 ice rain 2\n00:22 rain 0"), () => {
+  with_station(plain_day(lines: "00:20 rain 150\n00:20 ice rain 2\n00:22 rain 0"), () => {
     _ = ask("ADVANCE 60")
     expect ask("ROUTINE").contains(" rain_mm=missing tips=none rejected_tips=0 ")
     expect ask("ROUTINE").ends_with(" notes=rain:silent")
@@ -203,7 +199,7 @@ test "tips that are read just after an outage leave a note in the hour that they
     ("5", "rain_mm=missing tips=21-50 rejected_tips=5", "rain:silent", "5.0"),
     ("0", "rain_mm=0.0 tips=none rejected_tips=0", "none", "0.0"),
   )
-  with_day(plain_day(rain: rain, lines: "00:50 outage rain 10"), () => {
+  with_station(plain_day(rain: rain, lines: "00:50 outage rain 10"), () => {
     _ = ask("ADVANCE 180")
     [_, second, third] = poll_as("desk", 1) else panic("expected three reports")
     expect second.contains(" {second_hour} ") and field(second, "notes") == notes
@@ -212,7 +208,7 @@ test "tips that are read just after an outage leave a note in the hour that they
 }
 
 test "so does a tip that's read just after ice" with scenarios {
-  with_day(plain_day(rain: "200", lines: "00:50 ice rain 10"), () => {
+  with_station(plain_day(rain: "200", lines: "00:50 ice rain 10"), () => {
     _ = ask("ADVANCE 120")
     expect ask("ROUTINE").contains(" rain_mm=missing tips=834-1833 rejected_tips=1 ")
     expect field(ask("ROUTINE"), "notes") == "rain:silent"
@@ -220,7 +216,7 @@ test "so does a tip that's read just after ice" with scenarios {
 }
 
 test "maintenance costs the hour its rain total, unless no sample is taken in it" with scenarios {
-  with_day(plain_day(rain: "12"), () => {
+  with_station(plain_day(rain: "12"), () => {
     for line in ["ADVANCE 20", "MAINTENANCE rain on", "ADVANCE 1", "MAINTENANCE rain off"] {
       _ = ask(line)
     }
@@ -249,7 +245,7 @@ const squall = """
   """
 
 test "a squall between two hours is in the next routine report, and only that one" with scenarios {
-  with_day(plain_day(lines: squall), () => {
+  with_station(plain_day(lines: squall), () => {
     _ = ask("ADVANCE 120")
     expect ask("ROUTINE")
       == "OK 9 ROUTINE day=1 time=02:00:00 wind_dir=266 wind_kt=10 gust_kt=none peak_kt=11 "
@@ -261,7 +257,7 @@ test "a squall between two hours is in the next routine report, and only that on
 }
 
 test "the hour's peak is the latest of equally fast samples, up to midnight" with scenarios {
-  with_day(plain_day(), () => {
+  with_station(plain_day(), () => {
     _ = ask("ADVANCE 1440")
     reports = poll_as("desk", 1)
     expect reports.size == 24 and reports[23].starts_with("24 ROUTINE day=2 time=00:00:00 ")
@@ -272,7 +268,7 @@ test "the hour's peak is the latest of equally fast samples, up to midnight" wit
 
 test "an hour's last three wind samples count toward the next hour's peak" with scenarios {
   lines = "00:58 wind 270 10\n00:59 wind 270 60\n01:00 wind 270 10\n23:00 wind 270 10"
-  with_day(plain_day(lines: lines), () => {
+  with_station(plain_day(lines: lines), () => {
     _ = ask("ADVANCE 120")
     routines = poll_as("desk", 1).filter(line => line.contains(" ROUTINE "))
     expect routines.map(line => hour_peak(line)) == ["65 263 00:59:05", "22 281 00:59:50"]
@@ -280,7 +276,7 @@ test "an hour's last three wind samples count toward the next hour's peak" with 
 }
 
 test "the hour's peak from due north is from 360" with scenarios {
-  with_day(plain_day(wind: "355 20 gusts 30"), () => {
+  with_station(plain_day(wind: "355 20 gusts 30"), () => {
     _ = ask("ADVANCE 60")
     expect field(ask("ROUTINE"), "peak_kt") == "29"
     expect hour_peak(ask("ROUTINE")) == "30 360 00:47:45"
@@ -288,14 +284,14 @@ test "the hour's peak from due north is from 360" with scenarios {
 }
 
 test "a still hour's peak is calm, at its last sample" with scenarios {
-  with_day(plain_day(wind: "270 0"), () => {
+  with_station(plain_day(wind: "270 0"), () => {
     _ = ask("ADVANCE 60")
     expect hour_peak(ask("ROUTINE")) == "0 calm 00:59:45"
   })
 }
 
 test "the built-in day has its hours' peaks, in routine reports alone" with scenarios {
-  scenarios.run(main, settings: ["--listen", "127.0.0.1:8090", "--speed", "0"], () => {
+  with_station(built_in_day, () => {
     _ = ask("ADVANCE 1440")
     reports = poll_as("desk", 1)
     expect reports.size == 41
@@ -313,7 +309,7 @@ test "the hour's peak is missing once over a quarter of the hour is lost" with s
   (minutes, expected) = each((14, "30 360 00:47:45"), (15, "missing missing missing"))
 
   // The first hour also lacks the three samples from before midnight, so 15 minutes are too many.
-  with_day(plain_day(wind: "355 20 gusts 30"), () => {
+  with_station(plain_day(wind: "355 20 gusts 30"), () => {
     for line in ["MAINTENANCE wind on", "ADVANCE {minutes}", "MAINTENANCE wind off"] {
       _ = ask(line)
     }
@@ -325,7 +321,7 @@ test "the hour's peak is missing once over a quarter of the hour is lost" with s
 
 test "a gust in the very first sample is the hour's peak, and gets its warning" with scenarios {
   day = plain_day(wind: "270 10 gusts 60", lines: "00:01 wind 270 10\n23:59 wind 270 10")
-  with_day(day, seed: 36, () => {
+  with_station(day, seed: 36, () => {
     _ = ask("ADVANCE 60")
     expect hour_peak(ask("ROUTINE")) == "56 275 00:00:05"
       and field(ask("ROUTINE"), "notes") == "none"
@@ -335,7 +331,7 @@ test "a gust in the very first sample is the hour's peak, and gets its warning" 
 }
 
 test "an hour of iced cups has no peak, and isn't called calm" with scenarios {
-  with_day(plain_day(lines: "00:00 ice wind 60"), () => {
+  with_station(plain_day(lines: "00:00 ice wind 60"), () => {
     _ = ask("ADVANCE 60")
     expect hour_peak(ask("ROUTINE")) == "missing missing missing"
   })
@@ -356,7 +352,7 @@ test "a wind that hovers at the threshold for hours gets one special, and one wh
     lines.add("0{hour}:00 wind 360 27\n0{hour}:30 wind 360 22\n")
   }
 
-  with_station("{lines}09:00 wind 360 10", () => {
+  with_station(damp_day("{lines}09:00 wind 360 10"), () => {
     expect ask("SPECIAL") == "ERR none_yet"
     _ = ask("ADVANCE 510")
     expect special_reasons() == ["high_wind:began"]
@@ -369,7 +365,7 @@ test "a wind that hovers at the threshold for hours gets one special, and one wh
 
 test "a low deck that hovers at half of the sky gets one special, whatever is just above it"
     with scenarios {
-  with_station("00:01 cloud 900/4 1050/1 1250/8", () => {
+  with_station(damp_day("00:01 cloud 900/4 1050/1 1250/8"), () => {
     _ = ask("ADVANCE 1440")
     _ = ask("ADVANCE 1440")
     expect special_reasons() == ["low_ceiling:began"]
@@ -377,14 +373,17 @@ test "a low deck that hovers at half of the sky gets one special, whatever is ju
 }
 
 test "steady violent gusts get one special for each level, and one when they drop" with scenarios {
-  with_station("00:01 wind 270 20 gusts 65\n20:00 wind 270 20 gusts 65\n20:01 wind 270 10", () => {
-    _ = ask("ADVANCE 1200")
-    expect special_reasons().filter(reasons => reasons.contains("strong_gusts:"))
-      == ["strong_gusts:began", "strong_gusts:worsened"]
-    expect field(ask("STATUS"), "conditions").contains("strong_gusts")
-    _ = ask("ADVANCE 21")
-    expect special_reasons().last() == "high_wind:ended,strong_gusts:ended"
-  })
+  with_station(
+    damp_day("00:01 wind 270 20 gusts 65\n20:00 wind 270 20 gusts 65\n20:01 wind 270 10"),
+    () => {
+      _ = ask("ADVANCE 1200")
+      expect special_reasons().filter(reasons => reasons.contains("strong_gusts:"))
+        == ["strong_gusts:began", "strong_gusts:worsened"]
+      expect field(ask("STATUS"), "conditions").contains("strong_gusts")
+      _ = ask("ADVANCE 21")
+      expect special_reasons().last() == "high_wind:ended,strong_gusts:ended"
+    },
+  )
 }
 
 // The time and reasons of every special among the first 200 reports.
@@ -395,7 +394,7 @@ fn timed_specials() -> List<Text> {
 }
 
 test "a violent gust is reported, and raises its specials" with scenarios {
-  with_day(plain_day(wind: "270 20 gusts 75"), () => {
+  with_station(plain_day(wind: "270 20 gusts 75"), () => {
     _ = ask("ADVANCE 60")
     expect ask("ROUTINE").contains(" wind_kt=22 gust_kt=73 peak_kt=73 ")
     expect field(ask("ROUTINE"), "notes") == "none"
@@ -405,7 +404,7 @@ test "a violent gust is reported, and raises its specials" with scenarios {
 }
 
 test "a wind spike is noted, and isn't reported as a gust" with scenarios {
-  with_day(plain_day(lines: "00:55 spikes wind 1"), () => {
+  with_station(plain_day(lines: "00:55 spikes wind 1"), () => {
     _ = ask("ADVANCE 60")
     expect ask("ROUTINE").contains(" wind_kt=10 gust_kt=none peak_kt=11 ")
     expect field(ask("ROUTINE"), "hour_peak_kt") == "11"
@@ -416,7 +415,7 @@ test "a wind spike is noted, and isn't reported as a gust" with scenarios {
 test "a wind spike doesn't put off the end of strong gusts" with scenarios {
   lines = "02:00 wind 270 12 gusts 45\n02:01 wind 270 12\n23:00 wind 270 12\n"
   spikes = each("", "02:09 spikes wind 1")
-  with_day(plain_day(wind: "270 12 gusts 45", lines: "{lines}{spikes}"), () => {
+  with_station(plain_day(wind: "270 12 gusts 45", lines: "{lines}{spikes}"), () => {
     _ = ask("ADVANCE 180")
     expect timed_specials()
       == ["day 1 00:06:00 strong_gusts:began", "day 1 02:19:00 strong_gusts:ended"]
@@ -424,7 +423,7 @@ test "a wind spike doesn't put off the end of strong gusts" with scenarios {
 }
 
 test "five days of unchanging gusty wind get one special about high wind" with scenarios {
-  with_day(plain_day(wind: "270 19 gusts 55"), () => {
+  with_station(plain_day(wind: "270 19 gusts 55"), () => {
     for _ in 0..5 { _ = ask("ADVANCE 1440") }
     expect timed_specials()
       == ["day 1 00:06:00 strong_gusts:began", "day 1 04:15:00 high_wind:began"]
@@ -440,7 +439,7 @@ test "high wind outlasts its mean, and ends when the gusts do" with scenarios {
     23:00 wind 270 12
     02:09 spikes wind 1
     """
-  with_day(plain_day(wind: "270 30 gusts 45", lines: lines), () => {
+  with_station(plain_day(wind: "270 30 gusts 45", lines: lines), () => {
     _ = ask("ADVANCE 180")
     expect timed_specials() == [
       "day 1 00:02:00 high_wind:began",
@@ -466,7 +465,7 @@ test "a wind that grows between two hours is reported at each worse standing" wi
     01:30 wind 270 70 gusts 95
     01:31 wind 270 26 gusts 38
     """
-  with_day(plain_day(wind: "270 26 gusts 38", lines: lines), () => {
+  with_station(plain_day(wind: "270 26 gusts 38", lines: lines), () => {
     _ = ask("ADVANCE 180")
     expect summaries() == [
       "00:02 high_wind:began high_wind:25",
@@ -482,7 +481,7 @@ test "a wind that grows between two hours is reported at each worse standing" wi
 }
 
 test "a squall gets its gust warnings, though spikes leave the peak missing" with scenarios {
-  with_day(plain_day(lines: "{squall}\n01:15 spikes wind 35"), () => {
+  with_station(plain_day(lines: "{squall}\n01:15 spikes wind 35"), () => {
     _ = ask("ADVANCE 150")
     expect summaries() == [
       "01:24 strong_gusts:began strong_gusts:35",
@@ -498,7 +497,7 @@ test "a squall gets its gust warnings, though spikes leave the peak missing" wit
 
 test "a ceiling worsens as it falls, and eases as it lifts" with scenarios {
   lines = "01:10 cloud 400/8\n01:30 cloud 100/8\n02:00 cloud 800/8\n02:30 cloud clear"
-  with_day(plain_day(cloud: "900/8", lines: lines), () => {
+  with_station(plain_day(cloud: "900/8", lines: lines), () => {
     _ = ask("ADVANCE 180")
     expect summaries() == [
       "00:08 low_ceiling:began low_ceiling:1000",
@@ -516,7 +515,7 @@ test "a ceiling worsens as it falls, and eases as it lifts" with scenarios {
 
 test "values that hover at their second levels for three days are each reported once"
     with scenarios {
-  with_day(plain_day(wind: "270 33", pressure: "970.05", rain: "19.5"), () => {
+  with_station(plain_day(wind: "270 33", pressure: "970.05", rain: "19.5"), () => {
     for _ in 0..3 { _ = ask("ADVANCE 1440") }
     expect timed_specials() == [
       "day 1 00:01:00 strong_gusts:began",
@@ -534,7 +533,7 @@ test "values that hover at their second levels for three days are each reported 
 test "a wind that drops while the cups are iced keeps its standing, and then just ends"
     with scenarios {
   lines = "00:30 wind 270 50\n00:31 wind 270 10\n23:00 wind 270 10"
-  with_day(plain_day(wind: "270 50", lines: lines), () => {
+  with_station(plain_day(wind: "270 50", lines: lines), () => {
     for line in ["ADVANCE 20", "ICE wind 40", "ADVANCE 40"] { _ = ask(line) }
     expect ask("STATUS").ends_with(" levels=high_wind:48,strong_gusts:50")
     _ = ask("ADVANCE 30")
@@ -562,7 +561,7 @@ test "a special is issued in its first minute, and on the hour it comes before t
     ("00:59", "1 SPECIAL 01:00:00, 2 ROUTINE 01:00:00, 3 SPECIAL 01:01:00, 4 SPECIAL 01:04:00"),
     ("01:00", "1 ROUTINE 01:00:00, 2 SPECIAL 01:01:00, 3 SPECIAL 01:02:00, 4 SPECIAL 01:05:00"),
   )
-  with_station("{downpour_at} rain 100", () => {
+  with_station(damp_day("{downpour_at} rain 100"), () => {
     _ = ask("ADVANCE 90")
     expect headings().join(", ") == expected
     expect special_reasons() == ["heavy_rain:began", "heavy_rain:worsened", "heavy_rain:worsened"]
@@ -574,7 +573,7 @@ test "a special is issued in its first minute, and on the hour it comes before t
 }
 
 test "a condition that ends on the hour gets its special too" with scenarios {
-  with_station("00:30 rain 100\n00:41 rain 0", () => {
+  with_station(damp_day("00:30 rain 100\n00:41 rain 0"), () => {
     _ = ask("ADVANCE 90")
     expect headings().join(", ")
       == "1 SPECIAL 00:31:00, 2 SPECIAL 00:32:00, 3 SPECIAL 00:35:00, 4 SPECIAL 00:58:00, "
@@ -592,14 +591,14 @@ test "faults raise no special, and don't end one" with scenarios {
     )
   }
 
-  with_station(lines, () => {
+  with_station(damp_day(lines), () => {
     _ = ask("ADVANCE 300")
     expect special_reasons() == ["low_ceiling:began"]
   })
 }
 
 test "iced cups are missing and never calm, until the heater clears them" with scenarios {
-  with_station(() => {
+  with_station(damp_day(), () => {
     _ = ask("ADVANCE 20")
     expect ask("ICE wind") == "OK day=1 time=00:20:00"
     for _ in 0..10 {
@@ -628,9 +627,7 @@ test "a pressure spike that matches the iced reading before it isn't reported" w
     01:00 ice pressure 600
     11:00 spikes pressure 1
     """
-  day = plain_day(pressure: "975", lines: lines)
-  running: [Str] = ["--listen", "127.0.0.1:8090", "--speed", "10", "--script", "day.txt"]
-  scenarios.run(main, settings: running, files: [("day.txt", day.bytes)], () => {
+  with_station(plain_day(pressure: "975", lines: lines), speed: 10, () => {
     _ = ask("ADVANCE 661")
     var pressures = Map<Text, Text>()
     while not pressures.has("11:03:00") {
@@ -651,7 +648,7 @@ test "maintenance hides only its own instrument's values, and is noted" with sce
     ("rain", "rain_mm_h rain_mm"),
     ("cloud", "sky"),
   )
-  with_station(() => {
+  with_station(damp_day(), () => {
     _ = ask("ADVANCE 40")
     _ = ask_as("technician", "MAINTENANCE {instrument} on")
     close("technician")
@@ -668,7 +665,7 @@ test "maintenance hides only its own instrument's values, and is noted" with sce
 
 test "callers that work on different instruments at once are all noted" with scenarios {
   lines = ["HEATER wind on", "ICE pressure 5", "MAINTENANCE rain on", "MAINTENANCE cloud on"]
-  with_station(() => {
+  with_station(damp_day(), () => {
     _ = simulate(only: [], () => tasks.map(lines, line => ask_as(line, line)))
     _ = ask("ADVANCE 60")
     expect field(ask("ROUTINE"), "notes")
@@ -680,7 +677,7 @@ test "each fault is noted against its own instrument, for an hour" with scenario
   instrument = each("wind", "pressure", "rain", "cloud")
   iced = if instrument == "rain" { "silent" } else { "stuck" }
   (fault, remark) = each(("spikes", "spike"), ("outage", "silent"), ("ice", iced))
-  with_station("00:20 {fault} {instrument} 5", () => {
+  with_station(damp_day("00:20 {fault} {instrument} 5"), () => {
     _ = ask("ADVANCE 84")
     expect field(ask("ROUTINE"), "notes") == "{instrument}:{remark}"
     expect field(ask("NOW"), "notes") == "{instrument}:{remark}"
@@ -690,14 +687,14 @@ test "each fault is noted against its own instrument, for an hour" with scenario
 }
 
 test "a heater that's off again before the next sample is still noted" with scenarios {
-  with_station(() => {
+  with_station(damp_day(), () => {
     for line in ["HEATER cloud on", "HEATER cloud off", "ADVANCE 60"] { _ = ask(line) }
     expect field(ask("ROUTINE"), "notes") == "cloud:heater"
   })
 }
 
 test "a control needs a real instrument and setting" with scenarios {
-  with_station(() => {
+  with_station(damp_day(), () => {
     for line in ["HEATER roof on", "HEATER wind", "MAINTENANCE wind maybe", "ICE", "ICE wind 0"] {
       expect ask(line).starts_with("ERR usage {line.cut(' ').0} wind|pressure|rain|cloud ")
     }
@@ -705,7 +702,7 @@ test "a control needs a real instrument and setting" with scenarios {
 }
 
 test "STATUS shows the switches, the ice and the conditions in force" with scenarios {
-  with_station("00:01 rain 30", () => {
+  with_station(damp_day("00:01 rain 30"), () => {
     expect ask("STATUS")
       == "OK day=1 time=00:00:00 heaters=none maintenance=none iced=none conditions=none levels=none"
     for line in ["HEATER cloud on", "HEATER rain on", "MAINTENANCE pressure on", "ICE wind"] {
@@ -725,7 +722,7 @@ const levels_usage = "LEVELS high_wind|strong_gusts|low_ceiling|heavy_rain|low_p
 
 test "LEVELS gives and sets a list that all callers share, and a bad one changes nothing"
     with scenarios {
-  with_day(plain_day(), () => {
+  with_station(plain_day(), () => {
     six = "low_ceiling 3000 1500 1000 500 300 200"
     expect ask("LEVELS low_ceiling") == "OK low_ceiling 1000 500 200"
     expect ask("LEVELS {six}") == "OK {six}"
@@ -761,7 +758,7 @@ test "each condition's levels may reach both ends of its range, and no further" 
     ("heavy_rain", "2 500", "1 501"),
     ("low_pressure", "1100 300", "1101 299"),
   )
-  with_station(() => {
+  with_station(damp_day(), () => {
     expect ask("LEVELS {condition} {ends}") == "OK {condition} {ends}"
     for level in outside.words() {
       expect ask("LEVELS {condition} {level}") == "ERR usage {levels_usage}"
@@ -771,7 +768,7 @@ test "each condition's levels may reach both ends of its range, and no further" 
 
 test "new levels take effect at the next check, and earlier reports stay as they were"
     with scenarios {
-  with_day(plain_day(wind: "270 30"), () => {
+  with_station(plain_day(wind: "270 30"), () => {
     _ = ask("ADVANCE 10")
     issued = poll_as("desk", 1)
     _ = ask("LEVELS high_wind 40 50")
@@ -788,7 +785,7 @@ test "new levels take effect at the next check, and earlier reports stay as they
 
 test "levels that are put back before the next check carry on as they were" with scenarios {
   is_setting = each(false, true)
-  with_day(plain_day(rain: "30", lines: "00:30 rain 0"), () => {
+  with_station(plain_day(rain: "30", lines: "00:30 rain 0"), () => {
     _ = ask("ADVANCE 42")
     if is_setting {
       for levels in ["heavy_rain 100", "heavy_rain 8 20 60"] {
@@ -806,7 +803,7 @@ test "levels that are put back before the next check carry on as they were" with
 }
 
 test "stricter levels don't take a warning down while the cups are iced" with scenarios {
-  with_day(plain_day(wind: "270 60"), () => {
+  with_station(plain_day(wind: "270 60"), () => {
     for line in ["ADVANCE 20", "ICE wind 30", "ADVANCE 10", "LEVELS high_wind 20 30 45 60"] {
       _ = ask(line)
     }
@@ -826,7 +823,7 @@ test "stricter levels don't take a warning down while the cups are iced" with sc
 test "a level that's removed in maintenance is reset once there's a value, unless it's back"
     with scenarios {
   is_put_back = each(false, true)
-  with_day(plain_day(pressure: "960"), () => {
+  with_station(plain_day(pressure: "960"), () => {
     for line in ["ADVANCE 10", "MAINTENANCE pressure on", "ADVANCE 5", "LEVELS low_pressure 940"] {
       _ = ask(line)
     }
@@ -844,7 +841,7 @@ test "a level that's removed in maintenance is reset once there's a value, unles
 }
 
 test "HELP lists the commands, and QUIT closes the connection" with scenarios {
-  with_station(() => {
+  with_station(damp_day(), () => {
     expect ask("HELP").starts_with("OK 12\nNOW\n") and ask("HELP").count("\n") == 12
     expect ask("HELP").contains("\n{levels_usage}\n")
     reply = write_bytes("desk", "QUIT\nNOW\n", 1s)
@@ -853,7 +850,7 @@ test "HELP lists the commands, and QUIT closes the connection" with scenarios {
 }
 
 test "the built-in day's fog and storm pass through their levels" with scenarios {
-  scenarios.run(main, settings: ["--listen", "127.0.0.1:8090", "--speed", "0"], () => {
+  with_station(built_in_day, () => {
     _ = ask("ADVANCE 1440")
     expect headings().size == 41 and summaries()[0] == "04:06 low_ceiling:began low_ceiling:500"
     expect timed_specials().map(special => "{special.trim_prefix("day 1 ")}") == [
@@ -881,7 +878,7 @@ test "the built-in day's fog and storm pass through their levels" with scenarios
 const winter_day_reports: Str = embed "winter_day_reports.txt"
 
 test "the built-in day's reports are word for word those on record" with scenarios {
-  scenarios.run(main, settings: ["--listen", "127.0.0.1:8090", "--speed", "0"], () => {
+  with_station(built_in_day, () => {
     _ = ask("ADVANCE 1440")
     expect ask("REPORTS") == "OK 41\n{winter_day_reports.trim_end()}"
   })
@@ -890,7 +887,7 @@ test "the built-in day's reports are word for word those on record" with scenari
 fn begins_or_ends(reasons: Str) -> Bool { reasons.contains(":began") or reasons.contains(":ended") }
 
 test "the built-in day has each kind of special, and the next day has them again" with scenarios {
-  scenarios.run(main, settings: ["--listen", "127.0.0.1:8090", "--speed", "0"], () => {
+  with_station(built_in_day, () => {
     _ = ask("ADVANCE 1440")
     _ = ask("ADVANCE 1440")
     one_day = """
@@ -1095,7 +1092,7 @@ fn watch_each_minute(
 
 test "the built-in day's reports are those that each minute's observation calls for"
     with scenarios {
-  scenarios.run(main, settings: ["--listen", "127.0.0.1:8090", "--speed", "0"], () => {
+  with_station(built_in_day, () => {
     watch_each_minute(winter_day, 1440, (_, _, _) => {})
   })
 }
@@ -1111,8 +1108,8 @@ test "so are those of weather that swings about every threshold, while callers i
     lines.add("{at} cloud {["900/5", "1100/8", "500/1 800/7", "1300/8", "clear"][turn % 5]}\n")
   }
 
-  day = "{steady_day}\n{lines}"
-  with_day(day, () => {
+  day = damp_day(lines)
+  with_station(day, () => {
     watch_each_minute(day, 330, (minute, _, wind_log) => {
       instrument = Instrument.all[minute / 37 % 4]
       match minute % 37 {
@@ -1165,8 +1162,8 @@ test "so are those of wild weather, with the default levels or as the desk keeps
     with scenarios {
   var rng = random.new(each(1..=4))
   is_setting = each(false, true)
-  day = "{steady_day}\n{wild_weather(edit rng)}"
-  with_day(day, () => {
+  day = damp_day(wild_weather(edit rng))
+  with_station(day, () => {
     watch_each_minute(day, 300, (_, forecaster, _) => {
       while is_setting and rng.below(4) == 0 {
         (condition, choices) = level_choices[rng.below(5)]
@@ -1184,7 +1181,7 @@ test "so are those of wild weather, with the default levels or as the desk keeps
 test "callers that set levels while others advance leave whole lists, and no silent change"
     with scenarios {
   lists = ["high_wind 20 28", "high_wind 25 40", "high_wind 50"]
-  with_day(plain_day(wind: "270 30"), () => {
+  with_station(plain_day(wind: "270 30"), () => {
     _ = ask("ADVANCE 2")
     _ = simulate(only: [], () => tasks.map(lists, levels => {
       for _ in 0..2 {
@@ -1222,7 +1219,7 @@ fn poll_as(caller: Str, times: Int) -> List<Text> {
 }
 
 test "pollers get each report once and in order while other callers advance" with scenarios {
-  with_station("00:59 rain 100\n01:41 rain 0", () => {
+  with_station(damp_day("00:59 rain 100\n01:41 rain 0"), () => {
     polled = simulate(only: [], () => tasks.map_index(4, i => {
       if i < 2 { return poll_as("poller-{i}", 5) }
       for _ in 0..3 { _ = ask_as("driver-{i}", "ADVANCE 30") }
@@ -1242,14 +1239,10 @@ test "pollers get each report once and in order while other callers advance" wit
 // The first twenty reports of the built-in day, at this speed and with this seed.
 fn first_reports(speed: Int, seed: Int, let_time_pass: fn()) -> List<Text> {
   var reports = List<Text>()
-  scenarios.run(
-    main,
-    settings: ["--listen", "127.0.0.1:8090", "--speed", "{speed}", "--seed", "{seed}"],
-    () => {
-      let_time_pass()
-      reports = copy poll_as("desk", 1)[..20]
-    },
-  )
+  with_station(built_in_day, seed: seed, speed: speed, () => {
+    let_time_pass()
+    reports = copy poll_as("desk", 1)[..20]
+  })
 
   reports
 }
@@ -1263,7 +1256,7 @@ test "a running clock gives the same reports as ADVANCE does, for the same seed"
 test "maintenance that ends before the next sample is noted for an hour, in specials too"
     with scenarios {
   instrument = each("wind", "pressure", "rain", "cloud")
-  with_station("01:58 rain 100", () => {
+  with_station(damp_day("01:58 rain 100"), () => {
     for line in ["ADVANCE 60", "MAINTENANCE {instrument} on", "MAINTENANCE {instrument} off"] {
       _ = ask(line)
     }
@@ -1278,7 +1271,7 @@ test "maintenance that ends before the next sample is noted for an hour, in spec
 }
 
 test "a heater doesn't stop ice from forming, and maintenance doesn't clear it" with scenarios {
-  with_day(plain_day(), () => {
+  with_station(plain_day(), () => {
     for line in ["HEATER cloud on", "ADVANCE 20", "ICE cloud 60", "ADVANCE 4"] { _ = ask(line) }
     expect field(ask("STATUS"), "iced") == "cloud" and field(ask("NOW"), "sky") == "missing"
     _ = ask("ADVANCE 1")
@@ -1300,7 +1293,7 @@ test "a heater doesn't stop ice from forming, and maintenance doesn't clear it" 
 }
 
 test "tips from an outage that are read in maintenance get just its note" with scenarios {
-  with_day(plain_day(rain: "5", lines: "00:50 outage rain 10"), () => {
+  with_station(plain_day(rain: "5", lines: "00:50 outage rain 10"), () => {
     for line in ["ADVANCE 60", "MAINTENANCE rain on", "ADVANCE 1", "MAINTENANCE rain off"] {
       _ = ask(line)
     }
@@ -1313,7 +1306,7 @@ test "tips from an outage that are read in maintenance get just its note" with s
 
 test "an outage across midnight costs both of its hours their totals, and loses no tip"
     with scenarios {
-  with_day(plain_day(rain: "6", lines: "23:50 outage rain 20"), () => {
+  with_station(plain_day(rain: "6", lines: "23:50 outage rain 20"), () => {
     for line in ["ADVANCE 1440", "ADVANCE 120"] { _ = ask(line) }
     [before, after, next] = poll_as("desk", 1)[23..] else panic("expected 26 reports")
     expect before.contains(" rain_mm=missing tips=691-715 rejected_tips=0 ")
@@ -1330,7 +1323,7 @@ test "a fast fall in pressure is noted as a spike only at the start, with no ear
     ("00:05 pressure 975", 2, "995.6", "pressure:spike"),
     ("00:10 pressure 1000\n00:15 pressure 975", 12, "996.4", "none"),
   )
-  with_day(plain_day(lines: "{fall}\n23:00 pressure 975"), () => {
+  with_station(plain_day(lines: "{fall}\n23:00 pressure 975"), () => {
     _ = ask("ADVANCE {minutes}")
     expect field(ask("NOW"), "pressure_hpa") == pressure and field(ask("NOW"), "notes") == notes
   })
@@ -1342,7 +1335,7 @@ test "once its milder levels are removed, a condition ends where it would have e
     (true, "00:47 low_ceiling:ended none"),
     (false, "00:47 low_ceiling:eased low_ceiling:1000"),
   )
-  with_day(plain_day(cloud: "400/8", lines: "00:30 cloud 800/8"), () => {
+  with_station(plain_day(cloud: "400/8", lines: "00:30 cloud 800/8"), () => {
     _ = ask("ADVANCE 20")
     if is_removed { _ = ask("LEVELS low_ceiling 500") }
     _ = ask("ADVANCE 39")
@@ -1357,7 +1350,7 @@ test "while the peak is missing, a gust resets a removed level to a worse one" w
     23:00 wind 270 10 gusts 70
     00:15 spikes wind 40
     """
-  with_day(plain_day(wind: "270 10 gusts 45", lines: lines), () => {
+  with_station(plain_day(wind: "270 10 gusts 45", lines: lines), () => {
     for line in ["ADVANCE 28", "LEVELS strong_gusts 60", "ADVANCE 2"] { _ = ask(line) }
     expect ask("STATUS").ends_with(" levels=strong_gusts:35")
     _ = ask("ADVANCE 15")
@@ -1369,7 +1362,7 @@ test "while the peak is missing, a gust resets a removed level to a worse one" w
 
 test "a wind that turns right round is variable on the way, and keeps its speed" with scenarios {
   lines = "00:10 wind 90 8\n00:11 wind 270 8\n23:00 wind 270 8"
-  with_day(plain_day(wind: "90 8", lines: lines), () => {
+  with_station(plain_day(wind: "90 8", lines: lines), () => {
     for (minutes, direction) in [(10, "090"), (1, "071"), (1, "variable"), (1, "272")] {
       _ = ask("ADVANCE {minutes}")
       expect ask("NOW").contains(" wind_dir={direction} wind_kt=8 ")
@@ -1379,7 +1372,7 @@ test "a wind that turns right round is variable on the way, and keeps its speed"
 
 test "a line may have 256 bytes, and a longer or an empty one closes the connection"
     with scenarios {
-  with_day(plain_day(), () => {
+  with_station(plain_day(), () => {
     expect ask("NOW".pad_end(256)).starts_with("OK day=1 time=00:00:00 wind_dir=")
     long = write_bytes("desk", "{"NOW".pad_end(257)}\n", 1s)
     expect long.bytes() == "ERR too_long\n" and long.is_closed()
