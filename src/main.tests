@@ -8,6 +8,9 @@ import ./sensors { Sensors }
 import ./twin { Twin }
 import ./units { Instrument }
 import ./wind { WindReading }
+import ./scenes/caller {
+  all_reports, ask, ask_as, field, fields, headings, hour_peak, poll_as, specials,
+}
 
 const built_in_day: Str? = none
 
@@ -37,13 +40,6 @@ fn plain_day(
 fn damp_day(lines: Str = "") -> Text {
   plain_day(wind: "360 20", rain: "1.2", cloud: "3000/8", lines: lines)
 }
-
-// Sends a line on the named connection, which stays open, and returns the reply.
-fn ask_as(caller: Str, line: Str) -> Text {
-  write_bytes(caller, "{line}\n", 1s).bytes().utf8_lossy().trim_end()
-}
-
-fn ask(line: Str) -> Text { ask_as("desk", line) }
 
 test "ADVANCE moves the time that all callers share" with scenarios {
   with_station(damp_day(), () => {
@@ -96,13 +92,6 @@ test "a shutdown doesn't wait for an idle caller" with scenarios {
     expect since.exit_codes() == [0]
     expect checkpoint().at - since.at < 1000
   })
-}
-
-// The value of one field in a reply.
-fn field(reply: Str, name: Str) -> Text {
-  word = reply.words().first_where(word => word.starts_with("{name}="))
-    else panic("no {name} in {reply}")
-  word.trim_prefix("{name}=")
 }
 
 test "NOW is missing until there are enough samples, and then gives the weather" with scenarios {
@@ -201,7 +190,7 @@ test "tips that are read just after an outage leave a note in the hour that they
   )
   with_station(plain_day(rain: rain, lines: "00:50 outage rain 10"), () => {
     _ = ask("ADVANCE 180")
-    [_, second, third] = poll_as("desk", 1) else panic("expected three reports")
+    [_, second, third] = all_reports() else panic("expected three reports")
     expect second.contains(" {second_hour} ") and field(second, "notes") == notes
     expect field(third, "rain_mm") == third_total and field(third, "notes") == "none"
   })
@@ -231,11 +220,6 @@ test "maintenance costs the hour its rain total, unless no sample is taken in it
   })
 }
 
-// The speed, direction and time of a routine report's peak.
-fn hour_peak(routine: Str) -> Text {
-  ["kt", "dir", "time"].map(part => field(routine, "hour_peak_{part}")).join(" ")
-}
-
 const squall = """
   01:20 wind 270 10
   01:25 wind 310 40 gusts 62
@@ -259,7 +243,7 @@ test "a squall between two hours is in the next routine report, and only that on
 test "the hour's peak is the latest of equally fast samples, up to midnight" with scenarios {
   with_station(plain_day(), () => {
     _ = ask("ADVANCE 1440")
-    reports = poll_as("desk", 1)
+    reports = all_reports()
     expect reports.size == 24 and reports[23].starts_with("24 ROUTINE day=2 time=00:00:00 ")
     expect hour_peak(reports[0]) == "11 281 00:59:15"
     expect hour_peak(reports[23]) == "11 266 23:57:05"
@@ -270,7 +254,7 @@ test "an hour's last three wind samples count toward the next hour's peak" with 
   lines = "00:58 wind 270 10\n00:59 wind 270 60\n01:00 wind 270 10\n23:00 wind 270 10"
   with_station(plain_day(lines: lines), () => {
     _ = ask("ADVANCE 120")
-    routines = poll_as("desk", 1).filter(line => line.contains(" ROUTINE "))
+    routines = all_reports().filter(line => line.contains(" ROUTINE "))
     expect routines.map(line => hour_peak(line)) == ["65 263 00:59:05", "22 281 00:59:50"]
   })
 }
@@ -293,7 +277,7 @@ test "a still hour's peak is calm, at its last sample" with scenarios {
 test "the built-in day has its hours' peaks, in routine reports alone" with scenarios {
   with_station(built_in_day, () => {
     _ = ask("ADVANCE 1440")
-    reports = poll_as("desk", 1)
+    reports = all_reports()
     expect reports.size == 41
     expect reports[24].starts_with("25 ROUTINE day=1 time=15:00:00 ")
     expect hour_peak(reports[24]) == "47 217 14:52:20"
@@ -325,8 +309,8 @@ test "a gust in the very first sample is the hour's peak, and gets its warning" 
     _ = ask("ADVANCE 60")
     expect hour_peak(ask("ROUTINE")) == "56 275 00:00:05"
       and field(ask("ROUTINE"), "notes") == "none"
-    expect summaries()
-      == ["00:01 strong_gusts:began strong_gusts:50", "00:20 strong_gusts:ended none"]
+    expect specials("time reasons levels")
+      == ["00:01:00 strong_gusts:began strong_gusts:50", "00:20:00 strong_gusts:ended none"]
   })
 }
 
@@ -335,14 +319,6 @@ test "an hour of iced cups has no peak, and isn't called calm" with scenarios {
     _ = ask("ADVANCE 60")
     expect hour_peak(ask("ROUTINE")) == "missing missing missing"
   })
-}
-
-// The reasons of every special report so far.
-fn special_reasons() -> List<Text> {
-  ask("REPORTS")
-    .lines()
-    .filter(line => line.contains(" SPECIAL "))
-    .map(line => field(line, "reasons"))
 }
 
 test "a wind that hovers at the threshold for hours gets one special, and one when it drops"
@@ -355,11 +331,11 @@ test "a wind that hovers at the threshold for hours gets one special, and one wh
   with_station(damp_day("{lines}09:00 wind 360 10"), () => {
     expect ask("SPECIAL") == "ERR none_yet"
     _ = ask("ADVANCE 510")
-    expect special_reasons() == ["high_wind:began"]
+    expect specials("reasons") == ["high_wind:began"]
     expect ask("SPECIAL").starts_with("OK 1 SPECIAL day=1 time=00:")
     expect field(ask("SPECIAL"), "wind_kt") == "25"
     _ = ask("ADVANCE 60")
-    expect special_reasons() == ["high_wind:began", "high_wind:ended"]
+    expect specials("reasons") == ["high_wind:began", "high_wind:ended"]
   })
 }
 
@@ -368,7 +344,7 @@ test "a low deck that hovers at half of the sky gets one special, whatever is ju
   with_station(damp_day("00:01 cloud 900/4 1050/1 1250/8"), () => {
     _ = ask("ADVANCE 1440")
     _ = ask("ADVANCE 1440")
-    expect special_reasons() == ["low_ceiling:began"]
+    expect specials("reasons") == ["low_ceiling:began"]
   })
 }
 
@@ -377,20 +353,13 @@ test "steady violent gusts get one special for each level, and one when they dro
     damp_day("00:01 wind 270 20 gusts 65\n20:00 wind 270 20 gusts 65\n20:01 wind 270 10"),
     () => {
       _ = ask("ADVANCE 1200")
-      expect special_reasons().filter(reasons => reasons.contains("strong_gusts:"))
+      expect specials("reasons").filter(reasons => reasons.contains("strong_gusts:"))
         == ["strong_gusts:began", "strong_gusts:worsened"]
       expect field(ask("STATUS"), "conditions").contains("strong_gusts")
       _ = ask("ADVANCE 21")
-      expect special_reasons().last() == "high_wind:ended,strong_gusts:ended"
+      expect specials("reasons").last() == "high_wind:ended,strong_gusts:ended"
     },
   )
-}
-
-// The time and reasons of every special among the first 200 reports.
-fn timed_specials() -> List<Text> {
-  poll_as("desk", 2)
-    .filter(line => line.contains(" SPECIAL "))
-    .map(line => "day {field(line, "day")} {field(line, "time")} {field(line, "reasons")}")
 }
 
 test "a violent gust is reported, and raises its specials" with scenarios {
@@ -398,8 +367,8 @@ test "a violent gust is reported, and raises its specials" with scenarios {
     _ = ask("ADVANCE 60")
     expect ask("ROUTINE").contains(" wind_kt=22 gust_kt=73 peak_kt=73 ")
     expect field(ask("ROUTINE"), "notes") == "none"
-    expect timed_specials()
-      == ["day 1 00:06:00 strong_gusts:began", "day 1 00:23:00 high_wind:began"]
+    expect specials("day time reasons")
+      == ["1 00:06:00 strong_gusts:began", "1 00:23:00 high_wind:began"]
   })
 }
 
@@ -417,16 +386,16 @@ test "a wind spike doesn't put off the end of strong gusts" with scenarios {
   spikes = each("", "02:09 spikes wind 1")
   with_station(plain_day(wind: "270 12 gusts 45", lines: "{lines}{spikes}"), () => {
     _ = ask("ADVANCE 180")
-    expect timed_specials()
-      == ["day 1 00:06:00 strong_gusts:began", "day 1 02:19:00 strong_gusts:ended"]
+    expect specials("day time reasons")
+      == ["1 00:06:00 strong_gusts:began", "1 02:19:00 strong_gusts:ended"]
   })
 }
 
 test "five days of unchanging gusty wind get one special about high wind" with scenarios {
   with_station(plain_day(wind: "270 19 gusts 55"), () => {
     for _ in 0..5 { _ = ask("ADVANCE 1440") }
-    expect timed_specials()
-      == ["day 1 00:06:00 strong_gusts:began", "day 1 04:15:00 high_wind:began"]
+    expect specials("day time reasons")
+      == ["1 00:06:00 strong_gusts:began", "1 04:15:00 high_wind:began"]
   })
 }
 
@@ -441,21 +410,12 @@ test "high wind outlasts its mean, and ends when the gusts do" with scenarios {
     """
   with_station(plain_day(wind: "270 30 gusts 45", lines: lines), () => {
     _ = ask("ADVANCE 180")
-    expect timed_specials() == [
-      "day 1 00:02:00 high_wind:began",
-      "day 1 00:06:00 strong_gusts:began",
-      "day 1 02:19:00 high_wind:ended,strong_gusts:ended",
+    expect specials("day time reasons") == [
+      "1 00:02:00 high_wind:began",
+      "1 00:06:00 strong_gusts:began",
+      "1 02:19:00 high_wind:ended,strong_gusts:ended",
     ]
   })
-}
-
-// The time, reasons and levels of a special.
-fn summary(special: Str) -> Text {
-  "{field(special, "time")[..5]} {field(special, "reasons")} {field(special, "levels")}"
-}
-
-fn summaries() -> List<Text> {
-  poll_as("desk", 2).filter(line => line.contains(" SPECIAL ")).map(line => summary(line))
 }
 
 test "a wind that grows between two hours is reported at each worse standing" with scenarios {
@@ -467,15 +427,15 @@ test "a wind that grows between two hours is reported at each worse standing" wi
     """
   with_station(plain_day(wind: "270 26 gusts 38", lines: lines), () => {
     _ = ask("ADVANCE 180")
-    expect summaries() == [
-      "00:02 high_wind:began high_wind:25",
-      "00:06 strong_gusts:began high_wind:25,strong_gusts:35",
-      "01:06 strong_gusts:worsened high_wind:25,strong_gusts:50",
-      "01:07 high_wind:worsened,strong_gusts:worsened high_wind:48,strong_gusts:65",
-      "01:08 high_wind:worsened high_wind:64,strong_gusts:65",
-      "01:09 strong_gusts:worsened high_wind:64,strong_gusts:80",
-      "01:46 high_wind:eased high_wind:48,strong_gusts:80",
-      "01:50 high_wind:eased,strong_gusts:eased high_wind:25,strong_gusts:35",
+    expect specials("time reasons levels") == [
+      "00:02:00 high_wind:began high_wind:25",
+      "00:06:00 strong_gusts:began high_wind:25,strong_gusts:35",
+      "01:06:00 strong_gusts:worsened high_wind:25,strong_gusts:50",
+      "01:07:00 high_wind:worsened,strong_gusts:worsened high_wind:48,strong_gusts:65",
+      "01:08:00 high_wind:worsened high_wind:64,strong_gusts:65",
+      "01:09:00 strong_gusts:worsened high_wind:64,strong_gusts:80",
+      "01:46:00 high_wind:eased high_wind:48,strong_gusts:80",
+      "01:50:00 high_wind:eased,strong_gusts:eased high_wind:25,strong_gusts:35",
     ]
   })
 }
@@ -483,12 +443,12 @@ test "a wind that grows between two hours is reported at each worse standing" wi
 test "a squall gets its gust warnings, though spikes leave the peak missing" with scenarios {
   with_station(plain_day(lines: "{squall}\n01:15 spikes wind 35"), () => {
     _ = ask("ADVANCE 150")
-    expect summaries() == [
-      "01:24 strong_gusts:began strong_gusts:35",
-      "01:25 strong_gusts:worsened strong_gusts:50",
-      "02:02 strong_gusts:ended none",
+    expect specials("time reasons levels") == [
+      "01:24:00 strong_gusts:began strong_gusts:35",
+      "01:25:00 strong_gusts:worsened strong_gusts:50",
+      "02:02:00 strong_gusts:ended none",
     ]
-    expect poll_as("desk", 1)[2]
+    expect all_reports()[2]
       == "3 SPECIAL day=1 time=01:25:00 wind_dir=missing wind_kt=missing gust_kt=missing "
         + "peak_kt=missing pressure_hpa=1000.0 sky=clear rain_mm_h=0.0 "
         + "reasons=strong_gusts:worsened levels=strong_gusts:50 notes=wind:spike"
@@ -499,14 +459,14 @@ test "a ceiling worsens as it falls, and eases as it lifts" with scenarios {
   lines = "01:10 cloud 400/8\n01:30 cloud 100/8\n02:00 cloud 800/8\n02:30 cloud clear"
   with_station(plain_day(cloud: "900/8", lines: lines), () => {
     _ = ask("ADVANCE 180")
-    expect summaries() == [
-      "00:08 low_ceiling:began low_ceiling:1000",
-      "01:16 low_ceiling:worsened low_ceiling:500",
-      "01:36 low_ceiling:worsened low_ceiling:200",
-      "02:17 low_ceiling:eased low_ceiling:1000",
-      "02:47 low_ceiling:ended none",
+    expect specials("time reasons levels") == [
+      "00:08:00 low_ceiling:began low_ceiling:1000",
+      "01:16:00 low_ceiling:worsened low_ceiling:500",
+      "01:36:00 low_ceiling:worsened low_ceiling:200",
+      "02:17:00 low_ceiling:eased low_ceiling:1000",
+      "02:47:00 low_ceiling:ended none",
     ]
-    expect poll_as("desk", 1)[2]
+    expect all_reports()[2]
       == "3 SPECIAL day=1 time=01:16:00 wind_dir=271 wind_kt=10 gust_kt=none peak_kt=11 "
         + "pressure_hpa=1000.0 sky=BKN004,OVC009 rain_mm_h=0.0 reasons=low_ceiling:worsened "
         + "levels=low_ceiling:500 notes=none"
@@ -517,13 +477,13 @@ test "values that hover at their second levels for three days are each reported 
     with scenarios {
   with_station(plain_day(wind: "270 33", pressure: "970.05", rain: "19.5"), () => {
     for _ in 0..3 { _ = ask("ADVANCE 1440") }
-    expect timed_specials() == [
-      "day 1 00:01:00 strong_gusts:began",
-      "day 1 00:02:00 high_wind:began,low_pressure:began",
-      "day 1 00:07:00 low_pressure:worsened",
-      "day 1 00:10:00 heavy_rain:began",
-      "day 1 00:13:00 heavy_rain:worsened",
-      "day 1 00:21:00 high_wind:worsened",
+    expect specials("day time reasons") == [
+      "1 00:01:00 strong_gusts:began",
+      "1 00:02:00 high_wind:began,low_pressure:began",
+      "1 00:07:00 low_pressure:worsened",
+      "1 00:10:00 heavy_rain:began",
+      "1 00:13:00 heavy_rain:worsened",
+      "1 00:21:00 high_wind:worsened",
     ]
     expect ask("STATUS")
       .ends_with(" levels=high_wind:34,strong_gusts:35,heavy_rain:20,low_pressure:970")
@@ -537,19 +497,11 @@ test "a wind that drops while the cups are iced keeps its standing, and then jus
     for line in ["ADVANCE 20", "ICE wind 40", "ADVANCE 40"] { _ = ask(line) }
     expect ask("STATUS").ends_with(" levels=high_wind:48,strong_gusts:50")
     _ = ask("ADVANCE 30")
-    expect summaries() == [
-      "00:01 strong_gusts:began strong_gusts:50",
-      "00:02 high_wind:began high_wind:48,strong_gusts:50",
-      "01:17 high_wind:ended,strong_gusts:ended none",
+    expect specials("time reasons levels") == [
+      "00:01:00 strong_gusts:began strong_gusts:50",
+      "00:02:00 high_wind:began high_wind:48,strong_gusts:50",
+      "01:17:00 high_wind:ended,strong_gusts:ended none",
     ]
-  })
-}
-
-// The number, kind and time of every report so far.
-fn headings() -> List<Text> {
-  ask("REPORTS").lines()[1..].map(line => {
-    [number, kind, ..] = line.words().list() else panic("no heading in {line}")
-    "{number} {kind} {field(line, "time")}"
   })
 }
 
@@ -564,7 +516,7 @@ test "a special is issued in its first minute, and on the hour it comes before t
   with_station(damp_day("{downpour_at} rain 100"), () => {
     _ = ask("ADVANCE 90")
     expect headings().join(", ") == expected
-    expect special_reasons() == ["heavy_rain:began", "heavy_rain:worsened", "heavy_rain:worsened"]
+    expect specials("reasons") == ["heavy_rain:began", "heavy_rain:worsened", "heavy_rain:worsened"]
     page = ask("REPORTS")
     expect ask("SPECIAL") == "OK {page.lines()[4]}"
     expect [ask("ROUTINE")]
@@ -578,7 +530,7 @@ test "a condition that ends on the hour gets its special too" with scenarios {
     expect headings().join(", ")
       == "1 SPECIAL 00:31:00, 2 SPECIAL 00:32:00, 3 SPECIAL 00:35:00, 4 SPECIAL 00:58:00, "
         + "5 SPECIAL 00:59:00, 6 SPECIAL 01:00:00, 7 ROUTINE 01:00:00"
-    expect special_reasons()
+    expect specials("reasons")
       == "began worsened worsened eased eased ended".words().map(change => "heavy_rain:{change}")
   })
 }
@@ -593,7 +545,7 @@ test "faults raise no special, and don't end one" with scenarios {
 
   with_station(damp_day(lines), () => {
     _ = ask("ADVANCE 300")
-    expect special_reasons() == ["low_ceiling:began"]
+    expect specials("reasons") == ["low_ceiling:began"]
   })
 }
 
@@ -770,16 +722,16 @@ test "new levels take effect at the next check, and earlier reports stay as they
     with scenarios {
   with_station(plain_day(wind: "270 30"), () => {
     _ = ask("ADVANCE 10")
-    issued = poll_as("desk", 1)
+    issued = all_reports()
     _ = ask("LEVELS high_wind 40 50")
     expect ask("STATUS").ends_with(" conditions=high_wind levels=high_wind:25")
     _ = ask("ADVANCE 1")
-    expect summary(ask("SPECIAL")) == "00:11 high_wind:reset none"
+    expect fields(ask("SPECIAL"), "time reasons levels") == "00:11:00 high_wind:reset none"
     for line in ["LEVELS high_wind 20 28 40", "ADVANCE 1"] { _ = ask(line) }
-    expect summary(ask("SPECIAL")) == "00:12 high_wind:began high_wind:28"
+    expect fields(ask("SPECIAL"), "time reasons levels") == "00:12:00 high_wind:began high_wind:28"
     for line in ["LEVELS high_wind 20", "ADVANCE 1"] { _ = ask(line) }
-    expect summary(ask("SPECIAL")) == "00:13 high_wind:reset high_wind:20"
-    expect poll_as("desk", 1)[..issued.size] == issued
+    expect fields(ask("SPECIAL"), "time reasons levels") == "00:13:00 high_wind:reset high_wind:20"
+    expect all_reports()[..issued.size] == issued
   })
 }
 
@@ -794,10 +746,10 @@ test "levels that are put back before the next check carry on as they were" with
     }
 
     _ = ask("ADVANCE 18")
-    expect summaries() == [
-      "00:10 heavy_rain:began heavy_rain:20",
-      "00:46 heavy_rain:eased heavy_rain:8",
-      "00:48 heavy_rain:ended none",
+    expect specials("time reasons levels") == [
+      "00:10:00 heavy_rain:began heavy_rain:20",
+      "00:46:00 heavy_rain:eased heavy_rain:8",
+      "00:48:00 heavy_rain:ended none",
     ]
   })
 }
@@ -812,10 +764,10 @@ test "stricter levels don't take a warning down while the cups are iced" with sc
     expect ask("STATUS").ends_with(" levels=high_wind:48,strong_gusts:65")
     expect ask("LEVELS high_wind") == "OK high_wind 20 30 45 60"
     _ = ask("ADVANCE 20")
-    expect summaries() == [
-      "00:01 strong_gusts:began strong_gusts:65",
-      "00:02 high_wind:began high_wind:48,strong_gusts:65",
-      "00:52 high_wind:reset high_wind:60,strong_gusts:65",
+    expect specials("time reasons levels") == [
+      "00:01:00 strong_gusts:began strong_gusts:65",
+      "00:02:00 high_wind:began high_wind:48,strong_gusts:65",
+      "00:52:00 high_wind:reset high_wind:60,strong_gusts:65",
     ]
   })
 }
@@ -833,10 +785,10 @@ test "a level that's removed in maintenance is reset once there's a value, unles
     if is_put_back { _ = ask("LEVELS low_pressure 970") }
     for line in ["MAINTENANCE pressure off", "ADVANCE 5"] { _ = ask(line) }
     both: List<Text> = [
-      "00:02 low_pressure:began low_pressure:970",
-      "00:22 low_pressure:reset none",
+      "00:02:00 low_pressure:began low_pressure:970",
+      "00:22:00 low_pressure:reset none",
     ]
-    expect summaries() == both[..if is_put_back { 1 } else { 2 }]
+    expect specials("time reasons levels") == both[..if is_put_back { 1 } else { 2 }]
   })
 }
 
@@ -852,25 +804,26 @@ test "HELP lists the commands, and QUIT closes the connection" with scenarios {
 test "the built-in day's fog and storm pass through their levels" with scenarios {
   with_station(built_in_day, () => {
     _ = ask("ADVANCE 1440")
-    expect headings().size == 41 and summaries()[0] == "04:06 low_ceiling:began low_ceiling:500"
-    expect timed_specials().map(special => "{special.trim_prefix("day 1 ")}") == [
-      "04:06:00 low_ceiling:began",
-      "07:17:00 low_ceiling:eased",
-      "08:46:00 low_ceiling:ended",
-      "11:56:00 high_wind:began",
-      "13:24:00 low_pressure:began",
-      "13:41:00 strong_gusts:began",
-      "14:43:00 heavy_rain:began",
-      "14:44:00 high_wind:worsened",
-      "14:47:00 low_ceiling:began",
-      "14:49:00 heavy_rain:worsened",
-      "15:45:00 heavy_rain:eased",
-      "15:49:00 heavy_rain:ended",
-      "15:56:00 low_ceiling:ended",
-      "16:02:00 high_wind:eased",
-      "16:37:00 low_pressure:ended",
-      "17:40:00 high_wind:ended",
-      "17:59:00 strong_gusts:ended",
+    expect headings().size == 41
+      and specials("time reasons levels")[0] == "04:06:00 low_ceiling:began low_ceiling:500"
+    expect specials("day time reasons") == [
+      "1 04:06:00 low_ceiling:began",
+      "1 07:17:00 low_ceiling:eased",
+      "1 08:46:00 low_ceiling:ended",
+      "1 11:56:00 high_wind:began",
+      "1 13:24:00 low_pressure:began",
+      "1 13:41:00 strong_gusts:began",
+      "1 14:43:00 heavy_rain:began",
+      "1 14:44:00 high_wind:worsened",
+      "1 14:47:00 low_ceiling:began",
+      "1 14:49:00 heavy_rain:worsened",
+      "1 15:45:00 heavy_rain:eased",
+      "1 15:49:00 heavy_rain:ended",
+      "1 15:56:00 low_ceiling:ended",
+      "1 16:02:00 high_wind:eased",
+      "1 16:37:00 low_pressure:ended",
+      "1 17:40:00 high_wind:ended",
+      "1 17:59:00 strong_gusts:ended",
     ]
   })
 }
@@ -898,7 +851,7 @@ test "the built-in day has each kind of special, and the next day has them again
       .map(word => "{word}")
 
     // The worse levels that the storm reaches depend on each day's noise.
-    expect special_reasons().filter(reasons => begins_or_ends(reasons)) == one_day + one_day
+    expect specials("reasons").filter(reasons => begins_or_ends(reasons)) == one_day + one_day
   })
 }
 
@@ -1125,7 +1078,7 @@ test "so are those of weather that swings about every threshold, while callers i
       wind_log.is_in_maintenance = instrument is :wind and 20 <= minute % 37 < 23
     })
 
-    reasons = special_reasons().join(",")
+    reasons = specials("reasons").join(",")
     expect default_levels.all(((condition, _)) => reasons.count("{condition}:ended") >= 2)
   })
 }
@@ -1172,7 +1125,7 @@ test "so are those of wild weather, with the default levels or as the desk keeps
       }
     })
 
-    reasons = summaries().join(" ")
+    reasons = specials("time reasons levels").join(" ")
     expect ["began", "worsened", "eased", "ended"].all(change => reasons.contains(":{change}"))
     expect reasons.contains(":reset") == is_setting
   })
@@ -1195,7 +1148,7 @@ test "callers that set levels while others advance leave whole lists, and no sil
 
     // No two lists share a level, so every change from a level is a reset.
     var standing = "none"
-    for special in poll_as("desk", 1) {
+    for special in all_reports() {
       expect field(special, "levels") != standing
       expect field(special, "reasons")
         == if standing == "none" { "high_wind:began" } else { "high_wind:reset" }
@@ -1206,24 +1159,17 @@ test "callers that set levels while others advance leave whole lists, and no sil
   })
 }
 
-// Polls from the next number several times, and returns every report that it was given.
-fn poll_as(caller: Str, times: Int) -> List<Text> {
-  var reports = List<Text>()
-  for _ in 0..times {
-    page = ask_as(caller, "REPORTS {reports.size + 1}")
-    expect page.lines()[0] == "OK {page.lines().size - 1}"
-    for line in page.lines()[1..] { reports.push(line) }
-  }
-
-  reports
-}
-
 test "pollers get each report once and in order while other callers advance" with scenarios {
   with_station(damp_day("00:59 rain 100\n01:41 rain 0"), () => {
     polled = simulate(only: [], () => tasks.map_index(4, i => {
-      if i < 2 { return poll_as("poller-{i}", 5) }
-      for _ in 0..3 { _ = ask_as("driver-{i}", "ADVANCE 30") }
-      List<Text>()
+      var reports = List<Text>()
+      if i < 2 {
+        for _ in 0..5 { poll_as("poller-{i}", edit reports) }
+      } else {
+        for _ in 0..3 { _ = ask_as("driver-{i}", "ADVANCE 30") }
+      }
+
+      reports
     }))
 
     expect headings().join(", ")
@@ -1231,7 +1177,7 @@ test "pollers get each report once and in order while other callers advance" wit
         + "5 SPECIAL 01:58:00, 6 SPECIAL 01:59:00, 7 SPECIAL 02:00:00, 8 ROUTINE 02:00:00, "
         + "9 ROUTINE 03:00:00"
 
-    all = poll_as("desk", 1)
+    all = all_reports()
     for reports in polled[..2] { expect reports == all[..reports.size] }
   })
 }
@@ -1241,10 +1187,10 @@ fn first_reports(speed: Int, seed: Int, let_time_pass: fn()) -> List<Text> {
   var reports = List<Text>()
   with_station(built_in_day, seed: seed, speed: speed, () => {
     let_time_pass()
-    reports = copy poll_as("desk", 1)[..20]
+    poll_as("desk", edit reports)
   })
 
-  reports
+  reports[..20]
 }
 
 test "a running clock gives the same reports as ADVANCE does, for the same seed" with scenarios {
@@ -1262,7 +1208,7 @@ test "maintenance that ends before the next sample is noted for an hour, in spec
     }
 
     _ = ask("ADVANCE 60")
-    notes = poll_as("desk", 1).map(report => field(report, "notes"))
+    notes = all_reports().map(report => field(report, "notes"))
     noted = "{instrument}:maintenance"
     expect notes == ["none", noted, noted, noted]
     _ = ask("ADVANCE 1")
@@ -1308,7 +1254,7 @@ test "an outage across midnight costs both of its hours their totals, and loses 
     with scenarios {
   with_station(plain_day(rain: "6", lines: "23:50 outage rain 20"), () => {
     for line in ["ADVANCE 1440", "ADVANCE 120"] { _ = ask(line) }
-    [before, after, next] = poll_as("desk", 1)[23..] else panic("expected 26 reports")
+    [before, after, next] = all_reports()[23..] else panic("expected 26 reports")
     expect before.contains(" rain_mm=missing tips=691-715 rejected_tips=0 ")
     expect after.contains(" rain_mm=missing tips=716-750 rejected_tips=10 ")
     expect before.ends_with(" notes=rain:silent") and after.ends_with(" notes=rain:silent")
@@ -1332,14 +1278,15 @@ test "a fast fall in pressure is noted as a spike only at the start, with no ear
 test "once its milder levels are removed, a condition ends where it would have eased"
     with scenarios {
   (is_removed, lifted) = each(
-    (true, "00:47 low_ceiling:ended none"),
-    (false, "00:47 low_ceiling:eased low_ceiling:1000"),
+    (true, "00:47:00 low_ceiling:ended none"),
+    (false, "00:47:00 low_ceiling:eased low_ceiling:1000"),
   )
   with_station(plain_day(cloud: "400/8", lines: "00:30 cloud 800/8"), () => {
     _ = ask("ADVANCE 20")
     if is_removed { _ = ask("LEVELS low_ceiling 500") }
     _ = ask("ADVANCE 39")
-    expect summaries() == ["00:08 low_ceiling:began low_ceiling:500", "{lifted}"]
+    expect specials("time reasons levels")
+      == ["00:08:00 low_ceiling:began low_ceiling:500", "{lifted}"]
   })
 }
 
@@ -1354,8 +1301,10 @@ test "while the peak is missing, a gust resets a removed level to a worse one" w
     for line in ["ADVANCE 28", "LEVELS strong_gusts 60", "ADVANCE 2"] { _ = ask(line) }
     expect ask("STATUS").ends_with(" levels=strong_gusts:35")
     _ = ask("ADVANCE 15")
-    expect summaries()
-      == ["00:06 strong_gusts:began strong_gusts:35", "00:33 strong_gusts:reset strong_gusts:60"]
+    expect specials("time reasons levels") == [
+      "00:06:00 strong_gusts:began strong_gusts:35",
+      "00:33:00 strong_gusts:reset strong_gusts:60",
+    ]
     expect field(ask("SPECIAL"), "peak_kt") == "missing"
   })
 }
