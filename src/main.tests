@@ -196,7 +196,7 @@ test "tips that are read just after an outage leave a note in the hour that they
   })
 }
 
-test "so does a tip that's read just after ice" with scenarios {
+test "a tip that's read just after ice leaves a note in the hour that it spoils" with scenarios {
   with_station(plain_day(rain: "200", lines: "00:50 ice rain 10"), () => {
     _ = ask("ADVANCE 120")
     expect ask("ROUTINE").contains(" rain_mm=missing tips=834-1833 rejected_tips=1 ")
@@ -828,6 +828,15 @@ test "the built-in day's fog and storm pass through their levels" with scenarios
   })
 }
 
+// The built-in day's reports with the default seed. If a change is meant to alter them, renew the
+// record from the project's top, in bash, and check each line of its diff against that change:
+//
+//   stet build
+//   tmp/main --listen 127.0.0.1:9000 --speed 0 & sleep 1
+//   exec 3<> /dev/tcp/127.0.0.1/9000
+//   printf 'ADVANCE 1440\nREPORTS\nQUIT\n' >&3
+//   grep -v '^OK' <&3 > src/winter_day_reports.txt
+//   kill $!
 const winter_day_reports: Str = embed "winter_day_reports.txt"
 
 test "the built-in day's reports are word for word those on record" with scenarios {
@@ -1050,7 +1059,7 @@ test "the built-in day's reports are those that each minute's observation calls 
   })
 }
 
-test "so are those of weather that swings about every threshold, while callers interfere"
+test "reports follow the model as weather swings about every threshold and callers interfere"
     with scenarios {
   var lines = ""
   for turn in 1..=24 {
@@ -1111,7 +1120,7 @@ fn wild_weather(edit rng: random.Rng) -> Text {
   lines
 }
 
-test "so are those of wild weather, with the default levels or as the desk keeps changing them"
+test "reports follow the model in wild weather, with the default levels or changing ones"
     with scenarios {
   var rng = random.new(each(1..=4))
   is_setting = each(false, true)
