@@ -1,22 +1,15 @@
 // These tests run the real main on a simulated network and clock.
-import random
 import tasks
 import server/scenarios { checkpoint, close, send_sigterm, start, wait, write_bytes }
-import ./quality { Raw }
-import ./script { Fault }
-import ./sensors { Sensors }
-import ./twin { Twin }
-import ./units { Instrument }
-import ./wind { WindReading }
 import ./scenes/caller {
-  all_reports, ask, ask_as, field, fields, headings, hour_peak, poll_as, specials,
+  all_reports, ask, ask_as, begins_or_ends, field, fields, headings, hour_peak, poll_as, specials,
 }
 
-const built_in_day: Str? = none
+pub const built_in_day: Str? = none
 
 // Starts a station on this day's script, and plays the scene. Unless it's given another speed, its
 // time only moves on ADVANCE. A flag that's none is left out, so the station uses its own default.
-fn with_station(day: Str?, seed: Int? = none, speed: Int? = 0, scene: fn()) {
+pub fn with_station(day: Str?, seed: Int? = none, speed: Int? = 0, scene: fn()) {
   var flags = "--listen 127.0.0.1:8090"
   if day is not none { flags.add(" --script day.txt") }
   if seed is some(number) { flags.add(" --seed {number}") }
@@ -26,7 +19,7 @@ fn with_station(day: Str?, seed: Int? = none, speed: Int? = 0, scene: fn()) {
 }
 
 // A day that begins with this weather.
-fn plain_day(
+pub fn plain_day(
   wind: Str = "270 10",
   pressure: Str = "1000",
   rain: Str = "0",
@@ -37,7 +30,7 @@ fn plain_day(
 }
 
 // A day on which every instrument has something to measure, though nothing reaches a level.
-fn damp_day(lines: Str = "") -> Text {
+pub fn damp_day(lines: Str = "") -> Text {
   plain_day(wind: "360 20", rain: "1.2", cloud: "3000/8", lines: lines)
 }
 
@@ -846,8 +839,6 @@ test "the built-in day's reports are word for word those on record" with scenari
   })
 }
 
-fn begins_or_ends(reasons: Str) -> Bool { reasons.contains(":began") or reasons.contains(":ended") }
-
 test "the built-in day has each kind of special, and the next day has them again" with scenarios {
   with_station(built_in_day, () => {
     _ = ask("ADVANCE 1440")
@@ -861,282 +852,6 @@ test "the built-in day has each kind of special, and the next day has them again
 
     // The worse levels that the storm reaches depend on each day's noise.
     expect specials("reasons").filter(reasons => begins_or_ends(reasons)) == one_day + one_day
-  })
-}
-
-const default_levels: List<(Text, List<Int>)> = [
-  ("high_wind", [25, 34, 48, 64]),
-  ("strong_gusts", [35, 50, 65, 80]),
-  ("low_ceiling", [1000, 500, 200]),
-  ("heavy_rain", [8, 20, 50]),
-  ("low_pressure", [990, 970, 950]),
-]
-
-// A twin of the station's anemometer, since no reply shows a gust while the peak is missing.
-type WindLog { twin: Twin, is_in_maintenance: Bool = false, taken: List<Raw<WindReading>> = [] }
-
-fn WindLog.run_minute(edit self) {
-  for _ in 0..12 {
-    @twin.sample()
-    reading = @twin.readings[@taken.size].wind
-    @taken.push(Raw { reading, is_in_maintenance: @is_in_maintenance })
-  }
-}
-
-// The fastest good sample of the last ten minutes that have been judged, by README.md's rule.
-fn WindLog.fastest(self) -> Int? {
-  var speeds = List<Int>()
-  for at in max(@taken.size - 123, 0)..@taken.size - 3 {
-    reading = @taken[at].reading else continue
-    is_stuck = any start in max(at - 3, 0)..=at {
-      @taken[start..start + 4].all(raw => raw.reading is none or raw.reading == reading)
-    }
-
-    if not is_stuck and not @taken[at].is_in_maintenance and reading.speed <= 250 {
-      speeds.push((reading.speed.units + 5) / 10)
-    }
-  }
-
-  speeds.max()
-}
-
-// Whether a minute reaches a level, and whether it's clear of it, by README.md's table. A missing
-// value is neither, but any good wind sample can reach a level of gusts.
-fn verdict(reply: Str, fastest: Int?, condition: Str, level: Int) -> (Bool, Bool) {
-  limit = F64(level)
-  sky = field(reply, "sky")
-  layers = sky.split(',').filter_map(layer => (layer[..3], 100 * try layer[3..].to_int()))
-  has_low_peak = field(reply, "peak_kt").to_int() is some(peak) and 100 * peak < 140 * level
-  match condition {
-    "high_wind" => judge(field(reply, "wind_kt"), knots => {
-      (knots >= limit, 100.0 * knots < 80.0 * limit and has_low_peak)
-    })
-    "strong_gusts" => (
-      fastest is some(knots) and knots >= level,
-      field(reply, "peak_kt").to_int() is some(peak) and 100 * peak < 85 * level,
-    )
-    "low_ceiling" => (
-      layers.any(((code, feet)) => code is "BKN" | "OVC" and feet < level),
-      sky != "missing" and layers.all(((code, feet)) => code == "FEW" or 100 * feet >= 120 * level),
-    )
-    "heavy_rain" => judge(field(reply, "rain_mm_h"), rate => (rate >= limit, rate < limit / 2.0))
-    else => judge(field(reply, "pressure_hpa"), hpa => (hpa <= limit, hpa > limit + 1.0))
-  }
-}
-
-fn judge(value: Str, test: fn(F64) -> (Bool, Bool)) -> (Bool, Bool) {
-  value.to_float().map(number => test(number)) else (false, false)
-}
-
-table value_name(condition: Str) -> Str {
-  "high_wind"    => "wind_kt"
-  "strong_gusts" => "peak_kt"
-  "low_ceiling"  => "sky"
-  "heavy_rain"   => "rain_mm_h"
-  else           => "pressure_hpa"
-}
-
-// A plain model of the specials. It has the minute that each level in force was last not clear.
-type Forecaster {
-  levels: Map<Text, List<Int>> = Map.of_pairs(default_levels),
-  in_force: Map<(Text, Int), Int> = Map(),
-  standings: Map<Text, Int> = Map(),
-  has_set_levels: Bool = false,
-}
-
-fn Forecaster.set_levels(edit self, condition: Str, levels: [Int]) {
-  words = levels.map(level => "{level}").join(" ")
-  expect ask("LEVELS {condition} {words}") == "OK {condition} {words}"
-  @levels[condition] = levels
-  @has_set_levels = true
-}
-
-fn Forecaster.reasons(edit self, minute: Int, reply: Str, fastest: Int?) -> List<Text> {
-  last_in_force = replace(edit @in_force, Map())
-  last_standings = replace(edit @standings, Map())
-  var reasons = List<Text>()
-  for condition, levels in @levels {
-    // While the value is missing, the levels in force are watched whether they're listed or not.
-    var watched = copy levels
-    if field(reply, value_name(condition)) == "missing" {
-      for (other, level), _ in last_in_force {
-        if other == condition { watched.push_unique(level) }
-      }
-    }
-
-    watched.sort_by(level => if condition.starts_with("low_") { -level } else { level })
-    for level in watched {
-      (is_reached, is_clear) = verdict(reply, fastest, condition, level)
-      last_not_clear = last_in_force.get((condition, level))
-      if is_reached or (last_not_clear is not none and not is_clear) {
-        @in_force[(condition, level)] = minute
-      } else if last_not_clear is some(since) and minute < since + 10 {
-        @in_force[(condition, level)] = since
-      }
-
-      if @in_force.has((condition, level)) { @standings[condition] = level }
-    }
-
-    change = match (last_standings.get(condition), @standings.get(condition)) {
-      (before, after) if before == after => continue
-      (none, _) => "began"
-      (some(before), _) if not levels.has(before) => "reset"
-      (_, none) => "ended"
-      (some(before), some(after)) => {
-        is_later = levels.find(after) is some(at) and levels[..at].has(before)
-        if is_later { "worsened" } else { "eased" }
-      }
-    }
-
-    reasons.push("{condition}:{change}")
-  }
-
-  reasons
-}
-
-fn Forecaster.levels_field(self) -> Text {
-  items = @standings.map((condition, level) => "{condition}:{level}")
-  if items.is_empty() { "levels=none" } else { "levels={items.join(",")}" }
-}
-
-// Reads NOW each minute, and expects a poll to give just the reports that it calls for.
-fn watch_each_minute(
-  day: Str,
-  minutes: Int,
-  before_minute: fn(Int, edit Forecaster, edit WindLog),
-) {
-  var forecaster = Forecaster {}, next = 1
-  var wind_log = WindLog { twin: Twin { day: Frozen.of(script.parse(day)), sensors: Sensors(1) } }
-  var one_level = Forecaster {
-    levels: Map.of(default_levels, ((condition, levels)) => (condition, copy levels[..1])),
-  }
-
-  for minute in 1..=minutes {
-    before_minute(minute, edit forecaster, edit wind_log)
-    expect ask("STATUS").ends_with(" {forecaster.levels_field()}")
-    _ = ask("ADVANCE 1")
-    wind_log.run_minute()
-    now = ask("NOW")
-    fastest = wind_log.fastest()
-    expect field(now, "peak_kt").to_int() is not some(peak) or peak == fastest
-    (values, _) = now.trim_prefix("OK ").cut_text(" notes=")
-    notes = "notes={field(now, "notes")}"
-    reasons = forecaster.reasons(minute, now, fastest)
-    levels = forecaster.levels_field()
-    expect ask("STATUS").ends_with(" {levels}")
-
-    // The worse default levels don't move a beginning or an end.
-    if not forecaster.has_set_levels {
-      expect one_level.reasons(minute, now, fastest)
-        == reasons.filter(reason => begins_or_ends(reason))
-    }
-
-    page = ask("REPORTS {next}")
-    lines = page.lines()[1..]
-
-    var count = 0
-    if not reasons.is_empty() {
-      expect lines.first() == "{next} SPECIAL {values} reasons={reasons.join(",")} {levels} {notes}"
-      count += 1
-    }
-
-    if minute % 60 == 0 {
-      expect lines.last() is some(line)
-        and line.starts_with("{next + count} ROUTINE {values} rain_mm=")
-        and line.ends_with(" {notes}")
-      count += 1
-    }
-
-    expect page.lines()[0] == "OK {count}" and lines.size == count
-    next += count
-  }
-}
-
-test "the built-in day's reports are those that each minute's observation calls for"
-    with scenarios {
-  with_station(built_in_day, () => {
-    watch_each_minute(winter_day, 1440, (_, _, _) => {})
-  })
-}
-
-test "reports follow the model as weather swings about every threshold and callers interfere"
-    with scenarios {
-  var lines = ""
-  for turn in 1..=24 {
-    at = "0{turn * 13 / 60}:{(turn * 13 % 60).zero_pad(2)}"
-    lines.add("{at} wind 360 {["26 gusts 37", "22 gusts 32", "12", "10", "25"][turn % 5]}\n")
-    lines.add("{at} pressure {["989.9", "990.6", "989.5", "993", "992"][turn % 5]}\n")
-    lines.add("{at} rain {["9", "6", "9", "0", "2", "30"][turn % 6]}\n")
-    lines.add("{at} cloud {["900/5", "1100/8", "500/1 800/7", "1300/8", "clear"][turn % 5]}\n")
-  }
-
-  day = damp_day(lines)
-  with_station(day, () => {
-    watch_each_minute(day, 330, (minute, _, wind_log) => {
-      instrument = Instrument.all[minute / 37 % 4]
-      match minute % 37 {
-        1 => {
-          _ = ask("ICE {instrument} 4")
-          wind_log.twin.sensors.begin_fault(Fault { kind: :ice, instrument, minutes: 4 })
-        }
-        20 => _ = ask("MAINTENANCE {instrument} on")
-        23 => _ = ask("MAINTENANCE {instrument} off")
-        else => {}
-      }
-
-      wind_log.is_in_maintenance = instrument is :wind and 20 <= minute % 37 < 23
-    })
-
-    reasons = specials("reasons").join(",")
-    expect default_levels.all(((condition, _)) => reasons.count("{condition}:ended") >= 2)
-  })
-}
-
-// Each condition has few levels to draw from, so that a new list often keeps some of the old.
-const level_choices: List<(Text, List<Int>)> = [
-  ("high_wind", [10, 24, 25, 34, 48, 64]),
-  ("strong_gusts", [20, 35, 50, 51, 65, 80]),
-  ("low_ceiling", [3000, 1000, 900, 500, 300, 200]),
-  ("heavy_rain", [2, 7, 8, 20, 50, 60]),
-  ("low_pressure", [1000, 990, 989, 970, 950, 949]),
-]
-
-// Five hours of weather that jumps among those levels, with faults that make each value missing.
-fn wild_weather(edit rng: random.Rng) -> Text {
-  choices = [
-    ("wind 270", ["5", "19 gusts 30", "26 gusts 38", "36 gusts 52", "70 gusts 95"]),
-    ("pressure", ["1005", "990.5", "989", "970", "945"]),
-    ("rain", ["0", "3", "8", "22", "70"]),
-    ("cloud", ["clear", "1100/3 2500/8", "800/8", "400/6", "100/8"]),
-  ]
-
-  var lines = ""
-  for minute in 1..300 by 25 {
-    at = "0{minute / 60}:{(minute % 60).zero_pad(2)}"
-    for (instrument, values) in choices { lines.add("{at} {instrument} {values[rng.below(5)]}\n") }
-    lines.add("{at} outage {["wind", "pressure", "rain", "cloud"][rng.below(4)]} 4\n")
-  }
-
-  lines
-}
-
-test "reports follow the model in wild weather, with the default levels or changing ones"
-    with scenarios {
-  var rng = random.new(each(1..=4))
-  is_setting = each(false, true)
-  day = damp_day(wild_weather(edit rng))
-  with_station(day, () => {
-    watch_each_minute(day, 300, (_, forecaster, _) => {
-      while is_setting and rng.below(4) == 0 {
-        (condition, choices) = level_choices[rng.below(5)]
-        levels = choices.filter(_ => rng.below(3) > 0)
-        if not levels.is_empty() { forecaster.set_levels(condition, levels) }
-      }
-    })
-
-    reasons = specials("time reasons levels").join(" ")
-    expect ["began", "worsened", "eased", "ended"].all(change => reasons.contains(":{change}"))
-    expect reasons.contains(":reset") == is_setting
   })
 }
 

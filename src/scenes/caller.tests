@@ -54,3 +54,7 @@ pub fn headings() -> List<Text> {
 pub fn hour_peak(routine: Str) -> Text {
   fields(routine, "hour_peak_kt hour_peak_dir hour_peak_time")
 }
+
+pub fn begins_or_ends(reasons: Str) -> Bool {
+  reasons.contains(":began") or reasons.contains(":ended")
+}
