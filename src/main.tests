@@ -34,6 +34,15 @@ pub fn damp_day(lines: Str = "") -> Text {
   plain_day(wind: "360 20", rain: "1.2", cloud: "3000/8", lines: lines)
 }
 
+// Lines for a plain day, with a squall that's over before the second hour ends.
+pub const squall = """
+  01:20 wind 270 10
+  01:25 wind 310 40 gusts 62
+  01:35 wind 310 40 gusts 62
+  01:40 wind 270 10
+  23:00 wind 270 10
+  """
+
 test "by default a minute passes each second" with scenarios {
   with_station(built_in_day, speed: none, () => {
     wait(30s)
@@ -69,138 +78,6 @@ test "a bad script stops the station from starting" with scenarios {
   })
 }
 
-test "tips made in an outage across the hour are listed once, and not as rain" with scenarios {
-  with_station(damp_day("00:45 outage rain 30"), () => {
-    _ = ask("ADVANCE 60")
-    expect ask("ROUTINE").contains(" rain_mm=missing tips=1-4 rejected_tips=0")
-    _ = ask("ADVANCE 60")
-    expect ask("ROUTINE").contains(" rain_mm=missing tips=5-12 rejected_tips=3")
-  })
-}
-
-test "an hour isn't called dry if the gauge is still holding its shower when it ends"
-    with scenarios {
-  with_station(damp_day("00:01 rain 0\n00:57 rain 100\n00:57 outage rain 3\n01:00 rain 0"), () => {
-    _ = ask("ADVANCE 60")
-    expect ask("ROUTINE").contains(" rain_mm=missing tips=none rejected_tips=0 ")
-    _ = ask("ADVANCE 60")
-    expect ask("ROUTINE").contains(" rain_mm=missing tips=1-25 rejected_tips=25 ")
-    _ = ask("ADVANCE 60")
-    expect ask("ROUTINE").contains(" rain_mm=0.0 tips=none rejected_tips=0 ")
-  })
-}
-
-test "an hour with a shower in a short outage has no total, though a good tip follows"
-    with scenarios {
-  lines = "00:20 rain 150\n00:20 outage rain 2\n00:22 rain 0\n00:40 rain 12\n00:41 rain 0"
-  with_station(plain_day(lines: lines), () => {
-    _ = ask("ADVANCE 60")
-    expect ask("ROUTINE").contains(" rain_mm=missing tips=1-26 rejected_tips=25 ")
-    _ = ask("ADVANCE 60")
-    expect ask("ROUTINE").contains(" rain_mm=0.0 tips=none rejected_tips=0 ")
-  })
-}
-
-test "an hour whose only shower fell on an iced gauge isn't called dry" with scenarios {
-  with_station(plain_day(lines: "00:20 rain 150\n00:20 ice rain 2\n00:22 rain 0"), () => {
-    _ = ask("ADVANCE 60")
-    expect ask("ROUTINE").contains(" rain_mm=missing tips=none rejected_tips=0 ")
-    expect ask("ROUTINE").ends_with(" notes=rain:silent")
-  })
-}
-
-test "tips that are read just after an outage leave a note in the hour that they spoil"
-    with scenarios {
-  (rain, second_hour, notes, third_total) = each(
-    ("5", "rain_mm=missing tips=21-50 rejected_tips=5", "rain:silent", "5.0"),
-    ("0", "rain_mm=0.0 tips=none rejected_tips=0", "none", "0.0"),
-  )
-  with_station(plain_day(rain: rain, lines: "00:50 outage rain 10"), () => {
-    _ = ask("ADVANCE 180")
-    [_, second, third] = all_reports() else panic("expected three reports")
-    expect second.contains(" {second_hour} ") and field(second, "notes") == notes
-    expect field(third, "rain_mm") == third_total and field(third, "notes") == "none"
-  })
-}
-
-test "a tip that's read just after ice leaves a note in the hour that it spoils" with scenarios {
-  with_station(plain_day(rain: "200", lines: "00:50 ice rain 10"), () => {
-    _ = ask("ADVANCE 120")
-    expect ask("ROUTINE").contains(" rain_mm=missing tips=834-1833 rejected_tips=1 ")
-    expect field(ask("ROUTINE"), "notes") == "rain:silent"
-  })
-}
-
-test "maintenance costs the hour its rain total, unless no sample is taken in it" with scenarios {
-  with_station(plain_day(rain: "12"), () => {
-    for line in ["ADVANCE 20", "MAINTENANCE rain on", "ADVANCE 1", "MAINTENANCE rain off"] {
-      _ = ask(line)
-    }
-
-    _ = ask("ADVANCE 39")
-    expect ask("ROUTINE").contains(" rain_mm_h=12.0 rain_mm=missing tips=1-60 rejected_tips=1 ")
-    _ = ask("ADVANCE 60")
-    expect ask("ROUTINE").contains(" rain_mm=12.0 tips=61-120 rejected_tips=0 ")
-    for line in ["MAINTENANCE rain on", "MAINTENANCE rain off", "ADVANCE 60"] { _ = ask(line) }
-    expect ask("ROUTINE").contains(" rain_mm=12.0 tips=121-180 rejected_tips=0 ")
-    expect ask("ROUTINE").ends_with(" notes=rain:maintenance")
-  })
-}
-
-const squall = """
-  01:20 wind 270 10
-  01:25 wind 310 40 gusts 62
-  01:35 wind 310 40 gusts 62
-  01:40 wind 270 10
-  23:00 wind 270 10
-  """
-
-test "a squall between two hours is in the next routine report, and only that one" with scenarios {
-  with_station(plain_day(lines: squall), () => {
-    _ = ask("ADVANCE 120")
-    expect ask("ROUTINE")
-      == "OK 9 ROUTINE day=1 time=02:00:00 wind_dir=266 wind_kt=10 gust_kt=none peak_kt=11 "
-        + "pressure_hpa=1000.0 sky=clear rain_mm_h=0.0 rain_mm=0.0 tips=none rejected_tips=0 "
-        + "hour_peak_kt=61 hour_peak_dir=298 hour_peak_time=01:32:00 notes=none"
-    _ = ask("ADVANCE 60")
-    expect hour_peak(ask("ROUTINE")) == "11 263 02:59:40"
-  })
-}
-
-test "the hour's peak is the latest of equally fast samples, up to midnight" with scenarios {
-  with_station(plain_day(), () => {
-    _ = ask("ADVANCE 1440")
-    reports = all_reports()
-    expect reports.size == 24 and reports[23].starts_with("24 ROUTINE day=2 time=00:00:00 ")
-    expect hour_peak(reports[0]) == "11 281 00:59:15"
-    expect hour_peak(reports[23]) == "11 266 23:57:05"
-  })
-}
-
-test "an hour's last three wind samples count toward the next hour's peak" with scenarios {
-  lines = "00:58 wind 270 10\n00:59 wind 270 60\n01:00 wind 270 10\n23:00 wind 270 10"
-  with_station(plain_day(lines: lines), () => {
-    _ = ask("ADVANCE 120")
-    routines = all_reports().filter(line => line.contains(" ROUTINE "))
-    expect routines.map(line => hour_peak(line)) == ["65 263 00:59:05", "22 281 00:59:50"]
-  })
-}
-
-test "the hour's peak from due north is from 360" with scenarios {
-  with_station(plain_day(wind: "355 20 gusts 30"), () => {
-    _ = ask("ADVANCE 60")
-    expect field(ask("ROUTINE"), "peak_kt") == "29"
-    expect hour_peak(ask("ROUTINE")) == "30 360 00:47:45"
-  })
-}
-
-test "a still hour's peak is calm, at its last sample" with scenarios {
-  with_station(plain_day(wind: "270 0"), () => {
-    _ = ask("ADVANCE 60")
-    expect hour_peak(ask("ROUTINE")) == "0 calm 00:59:45"
-  })
-}
-
 test "the built-in day has its hours' peaks, in routine reports alone" with scenarios {
   with_station(built_in_day, () => {
     _ = ask("ADVANCE 1440")
@@ -213,38 +90,6 @@ test "the built-in day has its hours' peaks, in routine reports alone" with scen
     for line in reports + [ask("NOW"), ask("STATUS")] {
       expect line.contains("hour_peak") == line.contains(" ROUTINE ")
     }
-  })
-}
-
-test "the hour's peak is missing once over a quarter of the hour is lost" with scenarios {
-  (minutes, expected) = each((14, "30 360 00:47:45"), (15, "missing missing missing"))
-
-  // The first hour also lacks the three samples from before midnight, so 15 minutes are too many.
-  with_station(plain_day(wind: "355 20 gusts 30"), () => {
-    for line in ["MAINTENANCE wind on", "ADVANCE {minutes}", "MAINTENANCE wind off"] {
-      _ = ask(line)
-    }
-
-    _ = ask("ADVANCE {60 - minutes}")
-    expect field(ask("ROUTINE"), "peak_kt") == "29" and hour_peak(ask("ROUTINE")) == expected
-  })
-}
-
-test "a gust in the very first sample is the hour's peak, and gets its warning" with scenarios {
-  day = plain_day(wind: "270 10 gusts 60", lines: "00:01 wind 270 10\n23:59 wind 270 10")
-  with_station(day, seed: 36, () => {
-    _ = ask("ADVANCE 60")
-    expect hour_peak(ask("ROUTINE")) == "56 275 00:00:05"
-      and field(ask("ROUTINE"), "notes") == "none"
-    expect specials("time reasons levels")
-      == ["00:01:00 strong_gusts:began strong_gusts:50", "00:20:00 strong_gusts:ended none"]
-  })
-}
-
-test "an hour of iced cups has no peak, and isn't called calm" with scenarios {
-  with_station(plain_day(lines: "00:00 ice wind 60"), () => {
-    _ = ask("ADVANCE 60")
-    expect hour_peak(ask("ROUTINE")) == "missing missing missing"
   })
 }
 
@@ -788,31 +633,6 @@ test "a heater doesn't stop ice from forming, and maintenance doesn't clear it" 
     _ = ask("ADVANCE 25")
     expect ask("ROUTINE")
       .ends_with(" notes=pressure:maintenance,pressure:stuck,cloud:heater,cloud:stuck")
-  })
-}
-
-test "tips from an outage that are read in maintenance get just its note" with scenarios {
-  with_station(plain_day(rain: "5", lines: "00:50 outage rain 10"), () => {
-    for line in ["ADVANCE 60", "MAINTENANCE rain on", "ADVANCE 1", "MAINTENANCE rain off"] {
-      _ = ask(line)
-    }
-
-    _ = ask("ADVANCE 59")
-    expect ask("ROUTINE").contains(" rain_mm=missing tips=21-50 rejected_tips=5 ")
-    expect field(ask("ROUTINE"), "notes") == "rain:maintenance"
-  })
-}
-
-test "an outage across midnight costs both of its hours their totals, and loses no tip"
-    with scenarios {
-  with_station(plain_day(rain: "6", lines: "23:50 outage rain 20"), () => {
-    for line in ["ADVANCE 1440", "ADVANCE 120"] { _ = ask(line) }
-    [before, after, next] = all_reports()[23..] else panic("expected 26 reports")
-    expect before.contains(" rain_mm=missing tips=691-715 rejected_tips=0 ")
-    expect after.contains(" rain_mm=missing tips=716-750 rejected_tips=10 ")
-    expect before.ends_with(" notes=rain:silent") and after.ends_with(" notes=rain:silent")
-    expect next.contains(" rain_mm=6.0 tips=751-780 rejected_tips=0 ")
-    expect field(next, "notes") == "none"
   })
 }
 
