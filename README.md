@@ -1,13 +1,63 @@
 # Automatic weather station
 
-A polled weather station that ices up on request. It samples a scripted day of wind, pressure, rain
-and cloud every five seconds, checks the samples, and issues a routine report each hour and a special
-one when the weather crosses a warning level. Callers reach it over TCP.
+This is a simulated weather station for the data desk at a weather service. The desk polls it over
+TCP as it would a real station, and can make it ice up on request, to see what the reports say when
+an instrument fails.
+
+The station plays a scripted day of wind, pressure, rain and cloud. It samples each instrument every
+five seconds, and rejects the samples that it can't trust. It issues a routine report each hour, and
+a special report when the weather crosses a warning level. Callers can fetch those reports, run the
+heaters, put an instrument into maintenance and set the warning levels.
 
 ## Running it
+Build the station, and start it with its clock stopped, so that time only passes when you say so:
 
     stet build
     tmp/main --listen 127.0.0.1:9000 --speed 0
+
+Then connect from another terminal, as with `nc 127.0.0.1 9000`. In the session below, `>` marks
+what you type. Let an hour pass, and fetch the first routine report:
+
+    > ADVANCE 60
+    OK day=1 time=01:00:00
+    > ROUTINE
+    OK 1 ROUTINE day=1 time=01:00:00 wind_dir=360 wind_kt=6 gust_kt=none peak_kt=6 pressure_hpa=1007.7 sky=clear rain_mm_h=0.0 rain_mm=0.0 tips=none rejected_tips=0 hour_peak_kt=7 hour_peak_dir=341 hour_peak_time=00:11:25 notes=none
+
+Fog comes down at 04:00, and the station issues a special report about the low ceiling:
+
+    > ADVANCE 190
+    OK day=1 time=04:10:00
+    > SPECIAL
+    OK 5 SPECIAL day=1 time=04:06:00 wind_dir=calm wind_kt=0 gust_kt=none peak_kt=0 pressure_hpa=1006.6 sky=BKN003 rain_mm_h=0.0 reasons=low_ceiling:began levels=low_ceiling:500 notes=none
+
+Both kinds of report share one series of numbers. To be sure of missing none, poll from the number
+after the last that you have. The reply says how many reports follow, which is 0 if none is new:
+
+    > REPORTS 4
+    OK 2
+    4 ROUTINE day=1 time=04:00:00 wind_dir=calm wind_kt=0 gust_kt=none peak_kt=0 pressure_hpa=1006.7 sky=clear rain_mm_h=0.0 rain_mm=0.0 tips=none rejected_tips=0 hour_peak_kt=2 hour_peak_dir=024 hour_peak_time=03:01:10 notes=none
+    5 SPECIAL day=1 time=04:06:00 wind_dir=calm wind_kt=0 gust_kt=none peak_kt=0 pressure_hpa=1006.6 sky=BKN003 rain_mm_h=0.0 reasons=low_ceiling:began levels=low_ceiling:500 notes=none
+    > REPORTS 6
+    OK 0
+
+Now ice up the anemometer. The wind is reported as missing, and not as calm. The heater brings it
+back, and the next report notes what happened:
+
+    > ICE wind
+    OK day=1 time=04:10:00
+    > ADVANCE 5
+    OK day=1 time=04:15:00
+    > NOW
+    OK day=1 time=04:15:00 wind_dir=missing wind_kt=missing gust_kt=missing peak_kt=missing pressure_hpa=1006.6 sky=OVC003 rain_mm_h=0.0 notes=wind:stuck
+    > HEATER wind on
+    OK day=1 time=04:15:00
+    > ADVANCE 45
+    OK day=1 time=05:00:00
+    > REPORTS 6
+    OK 1
+    6 ROUTINE day=1 time=05:00:00 wind_dir=154 wind_kt=1 gust_kt=none peak_kt=2 pressure_hpa=1006.3 sky=OVC003 rain_mm_h=0.0 rain_mm=0.0 tips=none rejected_tips=0 hour_peak_kt=2 hour_peak_dir=154 hour_peak_time=04:59:10 notes=wind:heater,wind:stuck
+
+These are the station's flags:
 
 | Flag | Meaning |
 |-|-|
@@ -19,23 +69,6 @@ one when the weather crosses a warning level. Callers reach it over TCP.
 Nothing is saved, so each start begins at midnight on day 1. **If you poll by number, beware that
 the numbers begin again at 1 after a restart.** You get `ERR not_issued` while your number is ahead
 of the station's, but once it catches up, nothing tells you that you've missed the earlier reports.
-
-Here is a session, as with `nc 127.0.0.1 9000`, in which `>` marks what the caller types:
-
-    > ADVANCE 50
-    OK day=1 time=00:50:00
-    > ICE wind
-    OK day=1 time=00:50:00
-    > ADVANCE 10
-    OK day=1 time=01:00:00
-    > ROUTINE
-    OK 1 ROUTINE day=1 time=01:00:00 wind_dir=missing wind_kt=missing gust_kt=missing peak_kt=missing pressure_hpa=1007.7 sky=clear rain_mm_h=0.0 rain_mm=0.0 tips=none rejected_tips=0 hour_peak_kt=7 hour_peak_dir=341 hour_peak_time=00:11:25 notes=wind:stuck
-    > HEATER wind on
-    OK day=1 time=01:00:00
-    > ADVANCE 15
-    OK day=1 time=01:15:00
-    > NOW
-    OK day=1 time=01:15:00 wind_dir=360 wind_kt=5 gust_kt=none peak_kt=6 pressure_hpa=1007.6 sky=clear rain_mm_h=0.0 notes=wind:heater,wind:stuck
 
 ## Commands
 A command is one line, in either case. An instrument is `wind`, `pressure`, `rain` or `cloud`.
@@ -57,8 +90,7 @@ Bad arguments get `ERR usage …`. The station hangs up after `ERR unknown_comma
 (over 256 bytes) and `ERR full` (too many callers), and after a minute's silence.
 
 ## Reports
-A value says `missing` if under 75% of its samples are good, or under 95% for the rain rate.
-An hour's rain total needs all 720 of its samples to be good.
+Reports and `NOW` are lines of `name=value` fields.
 
 | Field | Meaning |
 |-|-|
@@ -75,18 +107,36 @@ An hour's rain total needs all 720 of its samples to be good.
 
 Like `peak_kt`, the hour's peak runs 15 seconds behind the clock, so the 02:00 report covers the
 samples taken from 00:59:50 through 01:59:45. If under 540 of those 720 are good, all three of its
-fields are `missing`.
+fields are `missing`, even if a gust was measured in the rest of the hour.
 
-A wind reading over 250 knots is a spike, and is left out of every value. The readings can't tell a
-lone gust from a smaller spike, so a false reading of 250 knots or less would pass for a gust.
+### Which samples are good
+Every value is made from good samples alone. It says `missing` if under 75% of its samples are good,
+or under 95% for the rain rate. An hour's rain total needs all 720 of its samples to be good.
+
+A sample is good unless the instrument was silent, was in maintenance, or fails one of the checks
+below. A sample's neighbors are the three before it and the three after, so wind, pressure and cloud
+are judged 15 seconds late. The time before the station starts gives no readings, but isn't a silence.
+
+- A wind, pressure or cloud reading is rejected if it's one of four running that are alike or
+  silent, since the instrument may be stuck. A clear sky is exempt.
+- A wind reading is a spike if it's over 250 knots, whatever its neighbors are. The readings can't
+  tell a lone gust from a smaller spike, so a false one of 250 knots or less would pass for a gust.
+- A pressure reading is a spike unless three of its neighbors are within 1 hPa of it. An earlier
+  neighbor doesn't count if it repeats the reading before, as one of four that are alike or silent.
+- A cloud reading is a spike if it's a hit above 30,000 feet, or if over three of its neighbors are
+  that or give no reading.
+- A rain sample is a spike if it has over five tips. It's also rejected if it has any tips just
+  after a silence, since they could have fallen at any time in it.
 
 ## Conditions and their levels
 Each level is checked by itself, every minute, against the values as a report gives them. It comes
 into force in the first minute that it's reached, and goes out in its tenth clear minute running.
 The margins aren't rounded.
 
-A missing value neither reaches a level nor is clear of it. But one good sample is enough to know
-that a gust came, so `strong_gusts` can begin or worsen while `peak_kt` says `missing`.
+A missing value neither reaches a level nor is clear of it. So a warning stands for as long as its
+value is missing, whatever the weather does, and no special says that the value was lost. But one
+good sample is enough to know that a gust came, so `strong_gusts` can begin or worsen while
+`peak_kt` says `missing`.
 
 | Condition | Default levels | Allowed | Level L is reached at | L is clear at |
 |-|-|-|-|-|
@@ -127,77 +177,64 @@ one line to the next, while rain and cloud hold until the next. A script may be 
 Ice stops the wind's cups and vane, seals the barometer, plugs the rain gauge and blinds the
 ceilometer. The checks aren't told of it, and have to find it in the readings.
 
-## What's proved
-The numbers are those of the rules in [NOTES.md](NOTES.md). The proofs cover the calls that return,
-so they don't rule out a panic.
+## What's proved, and what's only tested
+A proof holds for every script and every order of commands, while a test tries only some. The proofs
+cover the calls that return, so they don't rule out a panic. `stet prove` checks the proofs, and
+`stet test --scripts` runs the tests.
 
-1. **Missing values.** Each value in an observation, apart from `gust_kt`, is missing exactly when
-   too few of its instrument's samples were judged good.
-2. **Tips.** Every tip that the station has read belongs to exactly one hour, and each hour is in
-   exactly one numbered routine report. An hour ends on the hour, and at no other time.
-3. **Specials.** Each level is checked every minute, against the values that a report of that minute
-   would give, and the fastest good wind sample. It comes into force in the first minute that it's
-   reached, and goes out only in its tenth clear minute running, or at the first check that finds it
-   removed and its value known. So a value may hover at a level without bringing it in again, as
-   long as it isn't clear for ten minutes. Steady gusts or patchy cloud can be clear for that long
-   by chance, though rarely. Apart from rules 9, 15 and 16, which values reach a level or are clear
-   of it is only tested.
-4. **Bad samples.** The mean speed, the peak, the pressure and the rain rate are those of just the
-   good samples, rounded. The direction is worked out from good samples too, and each layer's base
-   is a good hit's rounded height. A sample is good unless it's silent, is taken in maintenance, or
-   fails one of these checks:
-   - Wind, pressure and cloud: it's one of four running that are alike or silent. A clear sky is
-     exempt. The time before the station starts isn't a silence, and gives no readings.
-   - Wind: it's over 250 knots.
-   - Pressure: fewer than three of its six neighbors are within 1 hPa of it. An earlier neighbor
-     doesn't count if it repeats the reading before, as one of four that are alike or silent.
-   - Cloud: it's a hit above 30,000 feet, or over three of its six neighbors are that or give no
-     reading.
-   - Rain: it has over five tips, or has any tips just after a silence.
-5. **North.** None of this rule is proved. Averaging directions, and when they're `variable`, are
-   only tested.
-6. **Maintenance.** If an instrument was put into maintenance, or sampled during it, in the hour
-   before a report, that report notes it. That it isn't noted at other times is only tested, and so
-   are the other kinds of note, apart from rule 17.
-7. **Polling.** Within one run, reports are numbered from 1 as they're issued, and keep their
-   numbers. Asking for any of the latest 10,000 gives that report and those after it, up to 100,
-   with none skipped or repeated. An older number is refused as expired, with the oldest that's
-   kept.
-8. **Gusts.** No wind reading over 250 knots is good, and no slower one is rejected for how far it
-   is from those around it.
-9. **High wind.** It's never said to have eased or ended while the peak is missing, or is 140% or
-   more of the level that it leaves.
-10. **Rain totals.** An hour has a total exactly when none of its rain samples was rejected. The
-    total is 0.2 mm for every one of that hour's tips, and none is still waiting in the gauge.
-11. **Standings.** A condition stands at the worst of its levels in force, and that's where the
-    latest special put it. Each change of standing is in exactly one numbered special, in order,
-    with the reason that's described above, and no reason is given without a change. Setting a list
-    replaces just that list, and changes no standing. Which lists are allowed, and which way is
-    worse for each condition, are only tested.
-12. **Easing.** A condition is only said to have eased or ended if the level that it leaves is still
-    on its list, and the last ten minutes were all clear of it.
-13. **Default levels.** Until its list is changed, a condition is in force exactly when its first
-    level is. That the default levels are those in the table is only tested.
-14. **The hour's peak.** Every wind sample belongs to exactly one routine report's hour, which runs
-    15 seconds behind the clock. The peak is missing exactly when under 540 of the hour's samples
-    are good. Otherwise its speed, direction and time are those of the fastest good sample, and of
-    the latest if several are as fast. A gust in a sample that rule 4 rejects is still missed.
-15. **Measured gusts.** If a good wind sample of the last ten minutes rounds to a listed level of
-    `strong_gusts` or more, then that level or a worse one is in force after each minute's check,
-    however many other samples were rejected.
-16. **Standing warnings.** No check lowers a condition's standing or takes it down while its value
-    is missing, whatever its list of levels is by then.
-17. **Missing totals.** Every routine report with no rain total has a `maintenance`, `spike` or
-    `silent` note about the gauge. Which of those it gets is only tested.
+### Values
+It's proved that:
+- Each sample is judged good exactly when it meets the rule above.
+- Each value but `gust_kt` is missing exactly when too few of its samples are good.
+- The mean speed, the peak, the pressure and the rain rate are those of just the good samples,
+  rounded. The direction comes from good samples too, and each layer's base is a good hit's height,
+  rounded.
+- Every wind sample belongs to exactly one hour. That hour's peak is its fastest good sample, and is
+  missing exactly when under 540 are good. A gust in a rejected sample is still missed.
 
-These are only tested:
-- The simulated sensors: that their ice, spikes and outages get samples rejected, that scripted
-  gusts stay under 250 knots, and that the gauge hands over all of its bucket's tips.
-- `gust_kt`, how hits are grouped into layers, each layer's cover, and which way a half is rounded.
-- Reading commands and scripts, passing each command to the station, and keeping pace with the real
-  clock.
-- The text of reports and replies, including the word `missing`.
+Averaging directions around north, and calling them `variable`, are only tested. So are `gust_kt`,
+how hits are grouped into layers, each layer's cover, and which way a half is rounded.
 
-One test reads `NOW` on every minute of the built-in day, works out the specials from the table
-above and a twin anemometer, and expects polling to give just those. Another does the same in wild
-weather, while the levels keep changing.
+### Rain and notes
+It's proved that:
+- Every tip that the station has read belongs to exactly one hour. Each hour ends on the hour, and
+  is in exactly one routine report.
+- An hour has a rain total exactly when none of its rain samples was rejected. The total is 0.2 mm
+  for each of that hour's tips, and none is still waiting in the gauge.
+- A routine report with no total has a `maintenance`, `spike` or `silent` note about the gauge.
+- A report notes any maintenance in the hour before it.
+
+Which of those notes a missing total gets is only tested. So are the other notes, and that
+maintenance isn't noted at other times.
+
+### Warnings
+It's proved that:
+- Each level is checked every minute, and comes into force in the first minute that it's reached.
+  It goes out only in its tenth clear minute running, or at the first check that finds it removed
+  and its value known. So a value can hover at a level without bringing it in again.
+- A condition stands at the worst of its levels in force. Each change of standing is in exactly one
+  special, in order and with the right reason, and no reason is given without a change.
+- If a good wind sample of the last ten minutes rounds to a listed level of `strong_gusts` or more,
+  then each check leaves that level or a worse one in force, however many samples were rejected.
+- A condition only eases or ends if the level that it leaves is still listed, and the last ten
+  minutes were clear of it. High wind also needs a known peak under 140% of that level.
+- No check lowers a warning or takes it down while its value is missing.
+- Setting a list of levels replaces just that list, and changes no standing. Until its list is
+  changed, a condition is in force exactly when its first level is.
+
+Otherwise, the table of conditions is only tested: the default and allowed levels, which way is
+worse, and which values reach a level or are clear of it. Some tests work out each minute's specials
+from that table and a twin anemometer, and expect polling to give just those. They do that for the
+built-in day, and for wild weather while the levels keep changing.
+
+### Polling
+It's proved that:
+- Within one run, reports are numbered from 1 as they're issued, and keep their numbers.
+- Asking for any of the latest 10,000 gives that report and those after it, up to 100, with none
+  skipped or repeated. An older number is refused as expired, with the oldest that's kept.
+
+### The rest
+Everything else is only tested. That includes reading commands and scripts, passing each command to
+the station, keeping pace with the real clock, and the text of each reply, down to the word
+`missing`. It also includes the simulated sensors: that their faults get samples rejected, that
+scripted gusts stay under 250 knots, and that the gauge hands over all of its bucket's tips.

@@ -68,8 +68,8 @@ pub spec fn is_stale<T: Equal + Copy>(ten: [Raw<T>], at: Int) -> Bool {
     and not has_moved(ten, at)
 }
 
-// The rule in NOTES.md for a good sample, of the seventh of ten. It wasn't taken in maintenance, it
-// has moved, and it isn't a spike. Each kind of reading has its own claim about what a spike is.
+// The rule in README.md for a good sample, of the seventh of ten. It wasn't taken in maintenance,
+// it has moved, and it isn't a spike. Each kind of reading has its own claim about what a spike is.
 pub spec fn is_sound<T: Reading + Equal + Copy>(ten: [Raw<T>]) -> Bool {
   if ten.size != 10 or ten[6].is_in_maintenance { return false }
   reading = ten[6].reading else return false
