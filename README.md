@@ -119,8 +119,9 @@ are judged 15 seconds late. The time before the station starts gives no readings
 
 - A wind, pressure or cloud reading is rejected if it's one of four running that are alike or
   silent, since the instrument may be stuck. A clear sky is exempt.
-- A wind reading is a spike if it's over 250 knots, whatever its neighbors are. The readings can't
-  tell a lone gust from a smaller spike, so a false one of 250 knots or less would pass for a gust.
+- A wind reading is a spike if it's over 250 knots, whatever its neighbors are. So it never raises a
+  warning, and only puts off the end of one by leaving a value missing. The readings can't tell a
+  lone gust from a smaller spike, so a false one of 250 knots or less would pass for a gust.
 - A pressure reading is a spike unless three of its neighbors are within 1 hPa of it. An earlier
   neighbor doesn't count if it repeats the reading before, as one of four that are alike or silent.
 - A cloud reading is a spike if it's a hit above 30,000 feet, or if over three of its neighbors are
@@ -184,7 +185,7 @@ cover the calls that return, so they don't rule out a panic. `stet prove` checks
 
 ### Values
 It's proved that:
-- Each sample is judged good exactly when it meets the rule above.
+- A sample is judged good exactly when it meets [the rule for good samples](#which-samples-are-good).
 - Each value but `gust_kt` is missing exactly when too few of its samples are good.
 - The mean speed, the peak, the pressure and the rain rate are those of just the good samples,
   rounded. The direction comes from good samples too, and each layer's base is a good hit's height,
@@ -209,9 +210,11 @@ maintenance isn't noted at other times.
 
 ### Warnings
 It's proved that:
-- Each level is checked every minute, and comes into force in the first minute that it's reached.
-  It goes out only in its tenth clear minute running, or at the first check that finds it removed
-  and its value known. So a value can hover at a level without bringing it in again.
+- Each level is checked every minute, against the values that a report of that minute would give and
+  the fastest good wind sample. It comes into force in the first minute that it's reached. It goes
+  out only in its tenth clear minute running, or at the first check that finds it removed and its
+  value known. So a value can hover at a level without bringing it in again, as long as it isn't
+  clear for ten minutes.
 - A condition stands at the worst of its levels in force. Each change of standing is in exactly one
   special, in order and with the right reason, and no reason is given without a change.
 - If a good wind sample of the last ten minutes rounds to a listed level of `strong_gusts` or more,
