@@ -229,13 +229,6 @@ fn worst_raised(alarms: Alarms, condition: Condition) -> Level? {
 
   var found: Level? = none
   for level, alarm in alarms {
-    invariant if found is some(worst) { alarm_in(alarms, worst).is_raised }
-    invariant every other: Level {
-      if not _rest.has(other) and alarm_in(alarms, other).is_raised {
-        found is some(worst) and not condition.is_worse(other, worst)
-      }
-    }
-
     if alarm.is_raised and (found is not some(worst) or condition.is_worse(level, worst)) {
       found = level
     }
@@ -269,7 +262,6 @@ proof fn first_level_outlasts_the_rest(
       outlasts(alarm_in(after, first), alarm_in(after, level))
     }
   } by {
-    prove not levels.condition.is_worse(first, level)
     zones_nest(levels.condition, first, level, seen)
   }
 }

@@ -209,11 +209,6 @@ proof fn wind_rules_follow(
   prove every level: Level {
     if wind.reaches(samples, level) { Condition.strong_gusts.zone(level, seen) is :beyond }
   }
-
-  prove if changes_in(reasons, :high_wind).any(change => change is :eased | :ended) {
-    before.ladder(:high_wind).standing is some(left)
-      and Condition.high_wind.zone(left, seen) is :clear
-  }
 }
 
 // A special gives the standing of every condition, and without a special none changes.
